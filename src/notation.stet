@@ -1,0 +1,92 @@
+// Reads trees that are written as nested lists, such as `(call print "hello")`.
+import scan
+import ./tree { Form, Tree }
+
+// Trees are walked by recursion, and this many levels fit on the stack.
+const max_nesting = 4000
+
+// A mistake in a file of trees or of rules. The message is worded to be read aloud.
+pub data Mistake { line: Int, message: Text }
+
+pub type Reader { input: scan.Scanner, lines: scan.LineIndex }
+
+pub fn Reader.new(source: Str) -> Reader {
+  text = source.trim_prefix("\u{feff}")
+  Reader { input: scan.new(text, scan.Comments { line: ";" }), lines: scan.LineIndex.new(text) }
+}
+
+pub fn read_trees(source: Str) -> List<Tree> {
+  var reader = Reader.new(source), trees = List<Tree>()
+  while reader.has_more() { trees.push(reader.tree()) }
+  trees
+}
+
+// Skips spaces and comments, and returns whether anything follows them.
+pub fn Reader.has_more(edit self) -> Bool { @input.skip_to_token() is not none }
+
+pub fn Reader.tree(edit self) -> Tree {
+  @round_tree() catch TooDeep(_) {
+    fail @mistake("lists are nested more than {max_nesting} deep")
+  }
+}
+
+fn Reader.line(self) -> Int { @lines.line_at(@input.offset()) }
+
+fn Reader.mistake(self, message: Str) -> Mistake { Mistake { line: @line(), message } }
+
+fn is_symbol_char(c: Char) -> Bool { not c.is_space() and c is not '(' | ')' | '"' | ';' }
+
+fn Reader.round_tree(edit self) -> Tree {
+  max_depth max_nesting + 1
+
+  line = @line()
+  if @input.eat("\"") { return Tree { form: :leaf(:string(@string())), line } }
+  if not @input.eat("(") { return Tree { form: @symbol(), line } }
+
+  var items = List<Tree>()
+  while not @input.eat_token(")") {
+    if not @has_more() { fail Mistake { line, message: "a list is never closed" } }
+    items.push(@round_tree())
+  }
+
+  Tree { form: :list(items), line }
+}
+
+fn Reader.symbol(edit self) -> Form {
+  name = @input.eat_chars_while(is_symbol_char)
+  if not name.is_empty() { return :leaf(:symbol(name)) }
+  if @input.peek() == ')' { fail @mistake("a closing bracket has no list to close") }
+  fail @mistake("an unusual kind of space has to be in quotes")
+}
+
+// Reads what follows an opening quote. The escapes are JSON's.
+fn Reader.string(edit self) -> Text {
+  line = @line()
+  var text = ""
+  loop {
+    text.add(@input.eat_chars_while(c => c is not '"' | '\\'))
+    if @input.eat("\"") { return text }
+    if @input.is_at_end() { fail Mistake { line, message: "a string is never closed" } }
+    text.push_char(@escape() else fail @mistake("a string has an unknown escape"))
+  }
+}
+
+fn Reader.escape(edit self) -> Char? {
+  if scan.unicode_escape(@input.rest) is some((c, size)) {
+    for _ in 0..size { _ = @input.next() }
+    return c
+  }
+
+  _ = @input.eat("\\")
+  match try @input.next() {
+    '"' => '"'
+    '\\' => '\\'
+    '/' => '/'
+    'b' => '\u{8}'
+    'f' => '\u{c}'
+    'n' => '\n'
+    'r' => '\r'
+    't' => '\t'
+    else => none
+  }
+}

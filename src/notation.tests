@@ -1,0 +1,33 @@
+fn only(source: Str) -> Tree {
+  [tree] = read_trees(source) else panic("expected one tree")
+  tree
+}
+
+test "lists nest, and each node knows its line" {
+  trees = read_trees("; a comment\n(if (< a 1)\n  ())  x")
+  expect trees.map(tree => tree.line) == [2, 3]
+  expect trees[0].kind() == "if" and trees[0].items()[1].kind() == "<"
+  expect trees[0].items()[2].form == :list([]) and trees[0].items()[2].line == 3
+  expect trees[1].form == :leaf(:symbol("x"))
+}
+
+test "a string keeps its brackets, and has JSON's escapes" {
+  expect only(`"(a; \"b\")\n\u00e9\ud83d\ude00!"`).form == :leaf(:string("(a; \"b\")\né😀!"))
+}
+
+test "code is the same whatever its layout, but a string isn't a symbol" {
+  expect only("(f (g x))").is_same_code(only("\u{feff}\r\n( f\n(g x) )"))
+  expect not only("(f x)").is_same_code(only(each(`(f "x")`, "(f (x))", "(f x x)", "(f)", "f")))
+}
+
+expect only("(1 2)").kind() is none and only("((f) x)").kind() is none
+expect read_trees(" ; nothing").is_empty()
+expect read_trees("\n(a\n(b)") fails Mistake { line: 2, message: "a list is never closed" }
+expect read_trees("a)") fails Mistake { line: 1, message: "a closing bracket has no list to close" }
+expect read_trees("\"a\n") fails Mistake { line: 1, message: "a string is never closed" }
+expect read_trees(`"\q"`) fails Mistake { line: 1, message: "a string has an unknown escape" }
+
+expect read_trees("(".repeat(6000)) fails Mistake {
+  line: 1,
+  message: "lists are nested more than 4000 deep",
+}
