@@ -1,6 +1,7 @@
-// Reads trees that are written as nested lists, such as `(call print "hello")`.
+// Reads trees that are written as nested lists, either with round brackets, as in `(call f 1)`, or
+// as JSON arrays, as in `["call", "f", 1]`.
 import scan
-import ./tree { Form, Tree }
+import ./tree { Form, Leaf, Tree, is_numeric }
 
 // Trees are walked by recursion, and this many levels fit on the stack.
 const max_nesting = 4000
@@ -17,7 +18,15 @@ pub fn Reader.new(source: Str) -> Reader {
 
 pub fn read_trees(source: Str) -> List<Tree> {
   var reader = Reader.new(source), trees = List<Tree>()
-  while reader.has_more() { trees.push(reader.tree()) }
+  while reader.has_more() {
+    // These would pass for symbols, and broken JSON would then be read out as code.
+    if reader.input.peek() is some('{' | ']' | ',') {
+      fail reader.mistake("each JSON tree has to be an array, with no commas between trees")
+    }
+
+    trees.push(reader.tree())
+  }
+
   trees
 }
 
@@ -25,7 +34,8 @@ pub fn read_trees(source: Str) -> List<Tree> {
 pub fn Reader.has_more(edit self) -> Bool { @input.skip_to_token() is not none }
 
 pub fn Reader.tree(edit self) -> Tree {
-  @round_tree() catch TooDeep(_) {
+  is_json = @input.skip_to_token() == '['
+  (if is_json { @json_tree() } else { @round_tree() }) catch TooDeep(_) {
     fail @mistake("lists are nested more than {max_nesting} deep")
   }
 }
@@ -57,6 +67,46 @@ fn Reader.symbol(edit self) -> Form {
   if not name.is_empty() { return :leaf(:symbol(name)) }
   if @input.peek() == ')' { fail @mistake("a closing bracket has no list to close") }
   fail @mistake("an unusual kind of space has to be in quotes")
+}
+
+fn Reader.json_tree(edit self) -> Tree {
+  max_depth max_nesting + 1
+
+  line = @line()
+  if @input.eat("\"") {
+    return Tree { form: :leaf(json_string_leaf(@string())), line }
+  }
+
+  if not @input.eat("[") {
+    literal = @input.eat_chars_while(c => is_symbol_char(c) and c is not ',' | '[' | ']')
+    if not is_json_literal(literal) {
+      fail @mistake("expected a JSON array, string or number, or true, false or null")
+    }
+
+    return Tree { form: :leaf(:symbol(literal)), line }
+  }
+
+  var items = List<Tree>()
+  while not @input.eat_token("]") {
+    is_separated = items.is_empty() or @input.eat_token(",")
+    if not @has_more() { fail Mistake { line, message: "a list is never closed" } }
+    if not is_separated {
+      fail @mistake("expected a comma or a closing square bracket")
+    }
+
+    items.push(@json_tree())
+  }
+
+  Tree { form: :list(items), line }
+}
+
+fn is_json_literal(text: Str) -> Bool { is_numeric(text) or text is "true" | "false" | "null" }
+
+// JSON has to quote every name, so its strings are symbols where they can be. But "1" stays a
+// string, or it couldn't be told from the number.
+fn json_string_leaf(take text: Text) -> Leaf {
+  is_name = not text.is_empty() and text.chars.all(is_symbol_char) and not is_json_literal(text)
+  if is_name { :symbol(text) } else { :string(text) }
 }
 
 // Reads what follows an opening quote. The escapes are JSON's.

@@ -31,3 +31,18 @@ expect read_trees("(".repeat(6000)) fails Mistake {
   line: 1,
   message: "lists are nested more than 4000 deep",
 }
+
+test "a JSON array is the same tree as a list in round brackets" {
+  expect only(`["call", "f", [-1.5, true, null, []], "two words", "", "1", "true"]`)
+    .is_same_code(only(`(call f (-1.5 true null ()) "two words" "" "1" "true")`))
+}
+
+test "commas and square brackets are ordinary symbols inside round brackets" {
+  expect only("(op , [])").items().map(item => item.form)
+    == [:leaf(:symbol("op")), :leaf(:symbol(",")), :leaf(:symbol("[]"))]
+}
+
+test "broken JSON is refused" {
+  source = each(`["a" "b"]`, `["a",]`, `["a"`, `['a']`, `[{"a": 1}]`, `{"a": 1}`, "[]]", "[], []")
+  expect read_trees(source) fails Mistake { line: 1, .. }
+}
