@@ -1,0 +1,27 @@
+fn said(text: Str) -> Text { words(text).join(" ") }
+
+expect said("max_size") == "max size" and said("max-size") == "max size"
+expect said("maxSize2") == "max Size2" and said("HTTP") == "HTTP"
+expect said("__init__") == "underscore underscore init underscore underscore"
+expect said("<=") == "less than equals" and said("-1.5") == "minus 1 dot 5"
+expect said("n-1") == "n minus 1" and said("don't") == "don't"
+expect said(" a, b  c\n") == "space a comma b space space c newline"
+expect said("größe") == "größe" and said("e\u{301}") == "e\u{301}"
+expect said("a\u{200b}b\u{3164}\u{1b}") == "a unicode 200b b unicode 3164 unicode 001b"
+expect leaf_words(:string("")) == ["empty", "string"]
+expect leaf_words(:string("hi")) == ["quote", "hi", "unquote"]
+
+test "any text makes a sound, and has no punctuation for an engine to skip" (text: Text) {
+  spoken = words(text)
+  expect spoken.is_empty() == text.is_empty()
+  for word in spoken {
+    expect word.chars.all(c => c == '\'' or not unicode.is_punctuation_or_symbol(c))
+    expect word.chars.all(c => unicode.is_printable(c) and not c.is_space())
+  }
+}
+
+test "each ASCII character has a sound of its own" {
+  var sounds = Set<Text>()
+  for code in 0..128 { sounds.add(said("{Char(u8(code))}")) }
+  expect sounds.size == 128 and not sounds.has("")
+}
