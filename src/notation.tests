@@ -1,7 +1,4 @@
-fn only(source: Str) -> Tree {
-  [tree] = read_trees(source) else panic("expected one tree")
-  tree
-}
+import ./helpers { tree_of }
 
 test "lists nest, and each node knows its line" {
   trees = read_trees("; a comment\n(if (< a 1)\n  ())  x")
@@ -12,15 +9,16 @@ test "lists nest, and each node knows its line" {
 }
 
 test "a string keeps its brackets, and has JSON's escapes" {
-  expect only(`"(a; \"b\")\n\u00e9\ud83d\ude00!"`).form == :leaf(:string("(a; \"b\")\né😀!"))
+  expect tree_of(`"(a; \"b\")\n\u00e9\ud83d\ude00!"`).form == :leaf(:string("(a; \"b\")\né😀!"))
 }
 
 test "code is the same whatever its layout, but a string isn't a symbol" {
-  expect only("(f (g x))").is_same_code(only("\u{feff}\r\n( f\n(g x) )"))
-  expect not only("(f x)").is_same_code(only(each(`(f "x")`, "(f (x))", "(f x x)", "(f)", "f")))
+  expect tree_of("(f (g x))").is_same_code(tree_of("\u{feff}\r\n( f\n(g x) )"))
+  expect not tree_of("(f x)")
+    .is_same_code(tree_of(each(`(f "x")`, "(f (x))", "(f x x)", "(f)", "f")))
 }
 
-expect only("(1 2)").kind() is none and only("((f) x)").kind() is none
+expect tree_of("(1 2)").kind() is none and tree_of("((f) x)").kind() is none
 expect read_trees(" ; nothing").is_empty()
 expect read_trees("\n(a\n(b)") fails Mistake { line: 2, message: "a list is never closed" }
 expect read_trees("a)") fails Mistake { line: 1, message: "a closing bracket has no list to close" }
@@ -33,12 +31,12 @@ expect read_trees("(".repeat(6000)) fails Mistake {
 }
 
 test "a JSON array is the same tree as a list in round brackets" {
-  expect only(`["call", "f", [-1.5, true, null, []], "two words", "", "1", "true"]`)
-    .is_same_code(only(`(call f (-1.5 true null ()) "two words" "" "1" "true")`))
+  expect tree_of(`["call", "f", [-1.5, true, null, []], "two words", "", "1", "true"]`)
+    .is_same_code(tree_of(`(call f (-1.5 true null ()) "two words" "" "1" "true")`))
 }
 
 test "commas and square brackets are ordinary symbols inside round brackets" {
-  expect only("(op , [])").items().map(item => item.form)
+  expect tree_of("(op , [])").items().map(item => item.form)
     == [:leaf(:symbol("op")), :leaf(:symbol(",")), :leaf(:symbol("[]"))]
 }
 

@@ -39,3 +39,9 @@ pub fn Tree.is_same_code(self, other: Tree) -> Bool {
     }
   }
 }
+
+// Follows a route, which says which item to take at each level.
+pub fn Tree.at(self, route: [Int]) -> read Tree? {
+  [index, ..] = route else return self
+  (try @items().get(index)).at(route[1..])
+}

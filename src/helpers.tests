@@ -1,0 +1,7 @@
+import ./notation
+import ./tree { Tree }
+
+pub fn tree_of(source: Str) -> Tree {
+  var reader = notation.Reader.new(source)
+  reader.tree()
+}

@@ -1,0 +1,141 @@
+// The left side of a rule. A pattern is written as a tree, in which some symbols are holes:
+//
+//   ?name      any one node           _      the same, to be left unspoken
+//   ?name...   the rest of a list     _...   the same, to be left unspoken
+import unicode
+import ./notation { Mistake }
+import ./tree { Leaf, Tree }
+
+type Shape =
+  | hole(name: Text?)
+  | leaf(Leaf)
+  | list(items: List<Shape>, is_open: Bool)  // an open list may have more items after these
+
+// Where a name stands in a pattern. For the rest of a list, the route leads to its first item.
+pub data Variable { name: Text, route: List<Int>, is_rest: Bool }
+
+// Two holes with the same name, which have to hold the same code.
+type Repeat { first: List<Int>, again: List<Int> }
+
+pub type Pattern {
+  shape: Shape,
+  repeats: List<Repeat> = [],
+  pub readonly variables: List<Variable> = [],
+}
+
+pub fn Pattern.new(written: Tree) -> Pattern {
+  var pattern = Pattern { shape: :hole(none) }, route = List<Int>()
+  pattern.shape = pattern.compile(written, edit route)
+
+  // Its phrase would speak the node by the same rule again, without end.
+  if pattern.shape is :hole(some(name)) {
+    fail mistake(written, "the variable {name} can't be a whole pattern")
+  }
+
+  pattern
+}
+
+pub fn Pattern.matches(self, tree: Tree) -> Bool {
+  @shape.fits(tree) and @repeats.all(repeat => repeat.holds_in(tree))
+}
+
+// Returns the nodes that the variable stands for, in a tree that its pattern matches.
+pub fn Variable.nodes_in(self, tree: Tree) -> [Tree] {
+  from tree
+
+  last = @route.size - 1
+  parent = tree.at(@route[..last]) else panic("the pattern matches the tree")
+  rest = parent.items()[@route[last]..]
+  if @is_rest { rest } else { rest[..1] }
+}
+
+fn Shape.fits(self, tree: Tree) -> Bool {
+  match self {
+    :hole(_) => true
+    :leaf(leaf) => tree.form is :leaf(found) and found == leaf
+    :list(shapes, is_open) => {
+      :list(items) = tree.form else return false
+      if items.size < shapes.size or (items.size > shapes.size and not is_open) { return false }
+      for at, shape in shapes {
+        if not shape.fits(items[at]) { return false }
+      }
+
+      true
+    }
+  }
+}
+
+fn Repeat.holds_in(self, tree: Tree) -> Bool {
+  tree.at(@first) is some(a) and tree.at(@again) is some(b) and a.is_same_code(b)
+}
+
+fn mistake(written: Tree, message: Str) -> Mistake { Mistake { line: written.line, message } }
+
+// Returns the shape of the part at `route`, and declares the variables in it.
+fn Pattern.compile(edit self, written: Tree, edit route: List<Int>) -> Shape {
+  match written.form {
+    :leaf(:string(text)) => :leaf(:string(text))
+    :leaf(:symbol(symbol)) => {
+      if rest_hole(written) is not none {
+        fail mistake(written, "three dots can only follow the last item of a list")
+      }
+
+      @compile_symbol(written, symbol, route, is_rest: false)
+    }
+    :list(items) => {
+      var shapes = List<Shape>()
+      for at, item in items {
+        route.push(at)
+        if at == items.size - 1 and rest_hole(item) is some(hole) {
+          if @compile_symbol(item, hole, route, is_rest: true) is not :hole(_) {
+            fail mistake(item, "three dots have to be joined to a variable or an underscore")
+          }
+        } else {
+          shapes.push(@compile(item, edit route))
+        }
+
+        _ = route.pop()
+      }
+
+      is_open = shapes.size < items.size
+      :list(shapes, is_open)
+    }
+  }
+}
+
+// Returns what comes before the dots of a symbol such as `?args...`.
+fn rest_hole(written: Tree) -> Str? {
+  :leaf(:symbol(symbol)) = written.form else return none
+  if symbol.starts_with("\\") { none } else { symbol.strip_suffix("...") }
+}
+
+fn Pattern.compile_symbol(
+  edit self,
+  written: Tree,
+  symbol: Str,
+  route: [Int],
+  is_rest: Bool,
+) -> Shape {
+  if symbol == "_" { return :hole(none) }
+  if symbol.size > 1 and symbol.strip_prefix("\\") is some(exact) { return :leaf(:symbol(exact)) }
+  name = variable_name(symbol) else return :leaf(:symbol(symbol))
+
+  if @variables.first_where(variable => variable.name == name) is some(earlier) {
+    if is_rest or earlier.is_rest {
+      fail mistake(written, "the variable {name} is the rest of a list, so it can't be repeated")
+    }
+
+    @repeats.push(Repeat { first: earlier.route, again: route })
+  } else {
+    @variables.push(Variable { name, route, is_rest })
+  }
+
+  :hole(name)
+}
+
+// A name begins with a letter, which leaves operators such as `??` to stand for themselves.
+fn variable_name(symbol: Str) -> Str? {
+  name = try symbol.strip_prefix("?")
+  (first, _) = try name.bytes.decode_char(0)
+  if unicode.is_letter(first) { name } else { none }
+}
