@@ -39,6 +39,16 @@ pub fn Pattern.matches(self, tree: Tree) -> Bool {
   @shape.fits(tree) and @repeats.all(repeat => repeat.holds_in(tree))
 }
 
+// This is what "more specific" means: `other` matches every tree that this does, and more.
+pub fn Pattern.is_narrower_than(self, other: Pattern) -> Bool {
+  other.covers(self) and not @covers(other)
+}
+
+// Returns whether this matches every tree that `other` does.
+fn Pattern.covers(self, other: Pattern) -> Bool {
+  @shape.covers(other.shape) and @repeats.all(repeat => repeat.is_forced_by(other.shape))
+}
+
 // Returns the nodes that the variable stands for, in a tree that its pattern matches.
 pub fn Variable.nodes_in(self, tree: Tree) -> [Tree] {
   from tree
@@ -67,6 +77,43 @@ fn Shape.fits(self, tree: Tree) -> Bool {
 
 fn Repeat.holds_in(self, tree: Tree) -> Bool {
   tree.at(@first) is some(a) and tree.at(@again) is some(b) and a.is_same_code(b)
+}
+
+fn Shape.covers(self, other: Shape) -> Bool {
+  match self {
+    :hole(_) => true
+    :leaf(leaf) => other is :leaf(found) and found == leaf
+    :list(shapes, is_open) => {
+      :list(others, is_other_open) = other else return false
+      may_be_longer = is_other_open or others.size > shapes.size
+      if others.size < shapes.size or (may_be_longer and not is_open) { return false }
+      for at, shape in shapes {
+        if not shape.covers(others[at]) { return false }
+      }
+
+      true
+    }
+  }
+}
+
+// Returns whether the repeat holds in every tree that's matched by the pattern with this shape.
+fn Repeat.is_forced_by(self, shape: Shape) -> Bool {
+  shape.at(@first) is some(a) and shape.at(@again) is some(b) and a == b and a.is_fixed()
+}
+
+// Returns whether only one tree fits, once it's known what the variables stand for.
+fn Shape.is_fixed(self) -> Bool {
+  match self {
+    :hole(name) => name is not none
+    :leaf(_) => true
+    :list(shapes, is_open) => not is_open and shapes.all(shape => shape.is_fixed())
+  }
+}
+
+fn Shape.at(self, route: [Int]) -> read Shape? {
+  [index, ..] = route else return self
+  :list(shapes, _) = self else return none
+  (try shapes.get(index)).at(route[1..])
 }
 
 fn mistake(written: Tree, message: Str) -> Mistake { Mistake { line: written.line, message } }

@@ -37,3 +37,42 @@ test "a pattern that makes no sense is refused" {
   source = each("?x", "?x...", "(f ?a... b)", "(f ...)", "(f a...)", "(f ?a ?a...)", "((?a...) ?a)")
   expect pattern_of(source) fails Mistake { line: 1, .. }
 }
+
+fn is_narrower(a: Str, b: Str) -> Bool { pattern_of(a).is_narrower_than(pattern_of(b)) }
+
+expect is_narrower("(+ ?a 1)", "(+ ?a ?b)") and is_narrower("(+ ?a ?a)", "(+ ?a ?b)")
+expect is_narrower("(+ 1 1)", "(+ ?a ?a)") and is_narrower("(f ?a)", "(f ?a ?more...)")
+expect not is_narrower("(+ ?a 1)", "(+ 1 ?b)") and not is_narrower("(f ?a)", "(f _)")
+
+// Returns every list of up to two of the items, with each of the endings.
+fn small_lists(items: [Str], endings: [Str]) -> List<Text> {
+  var lists = List<Text>()
+  for ending in endings {
+    lists.push("({ending})")
+    for a in items {
+      lists.push("({a} {ending})")
+      for b in items { lists.push("({a} {b} {ending})") }
+    }
+  }
+
+  lists
+}
+
+test "among small patterns, narrower means exactly that fewer trees match" {
+  parts = ["a", "_", "?x", "?y", "()", "(a)", "(?x)", "(_)", "(_...)", "(?x _...)"]
+  patterns = (small_lists(parts, ["", "_..."]) + ["_", "a"]).map(source => pattern_of(source))
+  nodes = ["a", "b", "()", "(a)", "(b)", "(a a)", "(a b)", "(b a)", "(b b)"]
+  trees = (small_lists(nodes, ["", "b"]) + ["a", "b"]).map(source => tree_of(source))
+  matched = patterns.map(pattern => trees.map(tree => pattern.matches(tree)))
+  for i, a in patterns {
+    for j, b in patterns {
+      var only_a = false, only_b = false
+      for at in 0..trees.size {
+        if matched[i][at] and not matched[j][at] { only_a = true }
+        if matched[j][at] and not matched[i][at] { only_b = true }
+      }
+
+      expect a.is_narrower_than(b) == (only_b and not only_a)
+    }
+  }
+}
