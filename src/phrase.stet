@@ -1,0 +1,130 @@
+// The right side of a rule: words, pauses, and slots in braces for the pattern's variables.
+import scan
+import unicode
+import ./pattern { Variable }
+import ./pronounce
+import ./speech { Pause, Token }
+
+pub type Item = token(Token) | slot(Slot) | count(Count)
+
+// Speaks the nodes that a variable stands for.
+pub data Slot {
+  variable: Variable,
+  join: List<Token> = [:pause(:comma)],
+  last_join: List<Token>? = none,  // takes the place of `join` before the last node
+}
+
+// Says how many nodes a variable stands for, as in "2 parameters".
+pub data Count { variable: Variable, singular: List<Token>, plural: List<Token> }
+
+pub data BadPhrase { message: Text }
+
+pub fn parse(text: Str, variables: [Variable]) -> List<Item> {
+  // A rule can only drop a part on purpose, by matching it with an underscore.
+  claim if succeeds {
+    every variable in variables { result.any(item => item.mentions(variable)) }
+  }
+
+  if text.is_blank() {
+    fail bad("the phrase is missing. To say nothing, write empty braces")
+  }
+
+  var input = scan.new(text), items = List<Item>()
+  loop {
+    for token in tokens(input.eat_chars_while(c => c is not '{' | '}')) {
+      items.push(:token(token))
+    }
+
+    if input.is_at_end() { break }
+    if not input.eat("\{") { fail bad("a closing brace has no opening one") }
+    if not input.eat_token("}") { items.push(parse_braces(edit input, variables)) }
+  }
+
+  for variable in variables {
+    if not items.any(item => item.mentions(variable)) {
+      fail bad(
+        "the variable {variable.name} is never spoken. To drop it, match it with an underscore"
+      )
+    }
+
+    // Each level of a tree could then double the length of its reading.
+    if items.count(item => item is :slot(_) and item.mentions(variable)) > 1 {
+      fail bad("the variable {variable.name} is spoken twice")
+    }
+  }
+
+  items
+}
+
+fn Item.mentions(self, variable: Variable) -> Bool {
+  match self {
+    :token(_) => false
+    :slot(slot) => slot.variable.name == variable.name
+    :count(count) => count.variable.name == variable.name
+  }
+}
+
+fn bad(message: Str) -> BadPhrase { BadPhrase { message } }
+
+// A mark at the end of a word is a pause. Any other sign is pronounced, as it is in code.
+fn tokens(text: Str) -> List<Token> {
+  var tokens = List<Token>()
+  for written in unicode.words(text) {
+    (word, marks) = unicode.split_suffix_where(written, c => pause_for(c) is not none)
+    for said in pronounce.words(word) { tokens.push(:word(said)) }
+    for pause in marks.char_list().filter_map(pause_for) { tokens.push(:pause(pause)) }
+  }
+
+  tokens
+}
+
+fn pause_for(mark: Char) -> Pause? { Pause.all.first_where(pause => pause.mark == mark) }
+
+// Reads what follows an opening brace, up to and including the closing one.
+fn parse_braces(edit input: scan.Scanner, variables: [Variable]) -> Item {
+  name = next_name(edit input).trim_prefix("?")
+  variable = variables.first_where(variable => variable.name == name)
+    else fail bad("the pattern has no variable {name}")
+
+  var slot = Slot { variable }, options = List<Text>()
+  while not input.eat_token("}") {
+    option = next_name(edit input)
+    if options.has(option) { fail bad("{option} is given twice for {name}") }
+    if option is "join" | "last" | "count" and not variable.is_rest {
+      fail bad("{option} is for the rest of a list, and {name} is one node")
+    }
+
+    match option {
+      "join" => slot.join = quoted(edit input, option)
+      "last" => slot.last_join = quoted(edit input, option)
+      "count" => {
+        singular = quoted(edit input, option)
+        plural = quoted(edit input, "the singular, for the plural")
+        if not options.is_empty() or not input.eat_token("}") {
+          fail bad("count needs a pair of braces to itself")
+        }
+
+        return :count(Count { variable, singular, plural })
+      }
+      else => fail bad("{option} isn't a way to speak a variable")
+    }
+
+    options.push(option)
+  }
+
+  :slot(slot)
+}
+
+fn next_name(edit input: scan.Scanner) -> Str {
+  _ = input.skip_to_token()
+  name = input.eat_chars_while(c => not c.is_space() and c is not '{' | '}' | '"')
+  if name.is_empty() { fail bad("expected a name or a closing brace") }
+  name
+}
+
+fn quoted(edit input: scan.Scanner, after: Str) -> List<Token> {
+  if not input.eat_token("\"") { fail bad("expected words in quotes after {after}") }
+  text = input.eat_until('"')
+  if not input.eat("\"") { fail bad("a quote is never closed") }
+  tokens(text)
+}
