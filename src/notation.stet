@@ -40,6 +40,8 @@ pub fn Reader.tree(edit self) -> Tree {
   }
 }
 
+pub fn Reader.rest_of_line(edit self) -> Str { @input.eat_until('\n') }
+
 fn Reader.line(self) -> Int { @lines.line_at(@input.offset()) }
 
 fn Reader.mistake(self, message: Str) -> Mistake { Mistake { line: @line(), message } }

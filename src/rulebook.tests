@@ -1,0 +1,9 @@
+test "a pattern can span lines, and a semicolon in a phrase is a pause" {
+  book = parse("; a comment\r\n\r\n(if ; the test\n  _) => if; then\r\nnil => nothing")
+  expect book.rules.map(rule => (rule.line, rule.phrase.size)) == [(3, 3), (5, 1)]
+}
+
+test "a mistake is reported with its line" {
+  rule = each("(f _) say f", "(f _)\n=> f", "(f ?x) => f", "(f => f", "?x => x")
+  expect parse("a => b\n{rule}") fails Mistake { line: 2, .. }
+}
