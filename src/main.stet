@@ -2,13 +2,14 @@
 import cli
 import io
 import ./notation { Mistake }
-import ./reading
+import ./reading { Narrator }
+import ./rulebook { Rulebook }
 import ./speech
 import ./tree { Tree }
 
 // Turns syntax trees into speakable text, by your own rules.
 type Command =
-  | speak(trees: cli.FileOrDash)  // speak each tree, on a line of its own
+  | speak(rules: cli.File, trees: cli.FileOrDash)  // speak each tree, on a line of its own
 
 Command is cli.Cli
 
@@ -33,14 +34,32 @@ fn load_trees(file: cli.FileOrDash) -> List<Tree> {
   notation.read_trees(source) catch mistake { fail mistake_in(name_of(file), mistake) }
 }
 
+fn load_rules(file: cli.File) -> Rulebook {
+  source = read_text(file.path(), file.text())
+  rulebook.parse(source) catch mistake { fail mistake_in(file.text(), mistake) }
+}
+
+fn speak(rules: cli.File, file: cli.FileOrDash) -> u8 {
+  book = load_rules(rules)
+  var narrator = Narrator.new(book)
+  for tree in load_trees(file) { Console.print(speech.render(narrator.read_tree(tree))) }
+  warn_of_ties(narrator, name_of(file))
+  0
+}
+
+fn warn_of_ties(narrator: Narrator, file: Str) {
+  for rule_lines, line in narrator.ties {
+    tied = rule_lines.map(number => "{number}").join(" and ")
+    io.print_error(
+      "warning: {file}, line {line}: the rules on lines {tied} tie. The first is used."
+    )
+  }
+}
+
 fn run(command: Command) -> u8 {
   match command {
-    :speak(trees) => for tree in load_trees(trees) {
-      Console.print(speech.render(reading.read_tree(tree)))
-    }
+    :speak(rules, trees) => speak(rules, trees)
   }
-
-  0
 }
 
 fn main() -> u8 {

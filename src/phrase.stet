@@ -14,6 +14,11 @@ pub data Slot {
   last_join: List<Token>? = none,  // takes the place of `join` before the last node
 }
 
+pub fn Slot.join_before(self, at: Int, node_count: Int) -> [Token] {
+  if at == 0 { return [] }
+  if at == node_count - 1 and @last_join is some(last) { last } else { @join }
+}
+
 // Says how many nodes a variable stands for, as in "2 parameters".
 pub data Count { variable: Variable, singular: List<Token>, plural: List<Token> }
 

@@ -1,4 +1,5 @@
 // Decides how one node is phrased: its own words, and where its parts are spoken among them.
+import ./phrase { Item }
 import ./pronounce
 import ./speech { Token }
 import ./tree { Tree }
@@ -7,6 +8,32 @@ import ./tree { Tree }
 pub data Child { tree: read Tree }
 
 pub type Step = token(Token) | child(Child)
+
+// Fills in the phrase of a rule that matches the tree.
+pub fn rule_steps(items: [Item], tree: Tree) -> List<Step> {
+  from tree
+
+  var steps = List<Step>()
+  for item in items {
+    match item {
+      :token(token) => steps.push(:token(token))
+      :count(count) => {
+        size = count.variable.nodes_in(tree).size
+        steps.push(word("{size}"))
+        add_tokens(edit steps, if size == 1 { count.singular } else { count.plural })
+      }
+      :slot(slot) => {
+        nodes = slot.variable.nodes_in(tree)
+        for at, node in nodes {
+          add_tokens(edit steps, slot.join_before(at, nodes.size))
+          steps.push(:child(Child { tree: node }))
+        }
+      }
+    }
+  }
+
+  steps
+}
 
 // Speaks every item of a list, and where the list ends, as in "max of a and b, end max".
 pub fn plain_steps(tree: Tree) -> List<Step> {
@@ -23,6 +50,10 @@ pub fn plain_steps(tree: Tree) -> List<Step> {
   }
 
   steps + [:token(:pause(:comma)), word("end")] + name + [:token(:pause(:comma))]
+}
+
+fn add_tokens(edit steps: List<Step>, tokens: [Token]) {
+  for token in tokens { steps.push(:token(token)) }
 }
 
 fn word(take text: Text) -> Step { :token(:word(text)) }

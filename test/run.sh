@@ -19,11 +19,12 @@ expect_text() {
 }
 
 echo '(not x)' > trees
-echo 'not of x, end not.' > expected
-expect_exit 0 "$PROGRAM" speak trees
+echo '(not ?a) => not {a}' > rules
+echo 'not x.' > expected
+expect_exit 0 "$PROGRAM" speak rules trees
 diff expected out
 
-expect_exit 2 "$PROGRAM" speak missing
+expect_exit 2 "$PROGRAM" speak rules missing
 expect_text err 'no such file or folder'
 
 expect_exit 0 "$PROGRAM" --help
