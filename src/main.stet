@@ -3,15 +3,21 @@ import cli
 import io
 import ./notation { Mistake }
 import ./reading { Narrator }
+import ./rule { default_mode }
 import ./rulebook { Rulebook }
 import ./speech
 import ./tree { Tree }
 
 // Turns syntax trees into speakable text, by your own rules.
 type Command =
-  | speak(rules: cli.File, trees: cli.FileOrDash)  // speak each tree, on a line of its own
+  | speak(rules: cli.File, trees: cli.FileOrDash, Options)  // speak each tree, on a line of its own
+
+data Options {
+  mode: Text = default_mode,  // the mode that each tree starts in
+}
 
 Command is cli.Cli
+Options is cli.Cli { mode as "-m --mode MODE" }
 
 // Stops the run with exit code 2.
 type Refusal { message: Text }
@@ -34,15 +40,23 @@ fn load_trees(file: cli.FileOrDash) -> List<Tree> {
   notation.read_trees(source) catch mistake { fail mistake_in(name_of(file), mistake) }
 }
 
-fn load_rules(file: cli.File) -> Rulebook {
+fn load_rules(file: cli.File, mode: Str) -> Rulebook {
   source = read_text(file.path(), file.text())
-  rulebook.parse(source) catch mistake { fail mistake_in(file.text(), mistake) }
+  book = rulebook.parse(source) catch mistake { fail mistake_in(file.text(), mistake) }
+  if not book.modes.has(mode) {
+    fail Refusal { message: "{file.text()} has no mode {mode}. It has {book.modes.join(", ")}" }
+  }
+
+  book
 }
 
-fn speak(rules: cli.File, file: cli.FileOrDash) -> u8 {
-  book = load_rules(rules)
+fn speak(rules: cli.File, file: cli.FileOrDash, options: Options) -> u8 {
+  book = load_rules(rules, options.mode)
   var narrator = Narrator.new(book)
-  for tree in load_trees(file) { Console.print(speech.render(narrator.read_tree(tree))) }
+  for tree in load_trees(file) {
+    Console.print(speech.render(narrator.read_tree(tree, options.mode)))
+  }
+
   warn_of_ties(narrator, name_of(file))
   0
 }
@@ -58,7 +72,7 @@ fn warn_of_ties(narrator: Narrator, file: Str) {
 
 fn run(command: Command) -> u8 {
   match command {
-    :speak(rules, trees) => speak(rules, trees)
+    :speak(rules, trees, options) => speak(rules, trees, options)
   }
 }
 

@@ -51,6 +51,15 @@ test "a mistake in the rules is refused" with scenarios {
   })
 }
 
+test "the command line chooses the first mode" with scenarios {
+  with_tool(() => {
+    write_file("rules", "mode overview\n(def _...) => a function")
+    expect run_command("speak rules - -m overview", input: "(def f)").stdout == "a function.\n"
+    expect run_command("speak rules - -m brief")
+      == refusal("rules has no mode brief. It has default, overview")
+  })
+}
+
 test "a reader that goes away ends the tool with 141" with scenarios {
   with_tool(() => {
     write_file("trees", "(a b)")

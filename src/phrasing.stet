@@ -5,12 +5,12 @@ import ./speech { Token }
 import ./tree { Tree }
 
 // A subtree that a phrase speaks.
-pub data Child { tree: read Tree }
+pub data Child { tree: read Tree, mode: Text }
 
 pub type Step = token(Token) | child(Child)
 
 // Fills in the phrase of a rule that matches the tree.
-pub fn rule_steps(items: [Item], tree: Tree) -> List<Step> {
+pub fn rule_steps(items: [Item], tree: Tree, mode: Str) -> List<Step> {
   from tree
 
   var steps = List<Step>()
@@ -26,7 +26,7 @@ pub fn rule_steps(items: [Item], tree: Tree) -> List<Step> {
         nodes = slot.variable.nodes_in(tree)
         for at, node in nodes {
           add_tokens(edit steps, slot.join_before(at, nodes.size))
-          steps.push(:child(Child { tree: node }))
+          steps.push(:child(Child { tree: node, mode: slot.mode else mode }))
         }
       }
     }
@@ -36,7 +36,9 @@ pub fn rule_steps(items: [Item], tree: Tree) -> List<Step> {
 }
 
 // Speaks every item of a list, and where the list ends, as in "max of a and b, end max".
-pub fn plain_steps(tree: Tree) -> List<Step> {
+pub fn plain_steps(tree: Tree, mode: Str) -> List<Step> {
+  from tree
+
   if tree.form is :leaf(leaf) { return word_steps(pronounce.leaf_words(leaf)) }
 
   name = word_steps(pronounce.words(tree.kind() else "group"))
@@ -46,7 +48,7 @@ pub fn plain_steps(tree: Tree) -> List<Step> {
   var steps = copy name
   for at, part in parts {
     steps.push(word(if at == 0 { "of" } else { "and" }))
-    steps.push(:child(Child { tree: part }))
+    steps.push(:child(Child { tree: part, mode }))
   }
 
   steps + [:token(:pause(:comma)), word("end")] + name + [:token(:pause(:comma))]

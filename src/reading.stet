@@ -15,26 +15,26 @@ pub type Narrator {
 
 pub fn Narrator.new(book: Rulebook) -> Narrator { Narrator { book } }
 
-pub fn Narrator.read_tree(edit self, tree: Tree) -> List<Token> {
+pub fn Narrator.read_tree(edit self, tree: Tree, mode: Str) -> List<Token> {
   var tokens = List<Token>()
-  for step in @steps(tree) {
+  for step in @steps(tree, mode) {
     match step {
       :token(token) => tokens.push(token)
-      :child(child) => tokens.append(@read_tree(child.tree))
+      :child(child) => tokens.append(@read_tree(child.tree, child.mode))
     }
   }
 
   tokens
 }
 
-fn Narrator.steps(edit self, tree: Tree) -> List<Step> {
+fn Narrator.steps(edit self, tree: Tree, mode: Str) -> List<Step> {
   from tree
 
-  best = best_rules(@book.rules, tree)
-  winner = best.first() else return phrasing.plain_steps(tree)
+  best = best_rules(@book.rules, mode, tree)
+  winner = best.first() else return phrasing.plain_steps(tree, mode)
   if best.size > 1 {
     _ = @ties.get_or_insert(best.map(at => @book.rules[at].line), tree.line)
   }
 
-  phrasing.rule_steps(@book.rules[winner].phrase, tree)
+  phrasing.rule_steps(@book.rules[winner].phrase, tree, mode)
 }

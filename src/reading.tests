@@ -5,7 +5,7 @@ import ./speech
 fn said(rules: Str, tree: Str) -> Text {
   book = rulebook.parse(rules)
   var narrator = Narrator.new(book)
-  speech.render(narrator.read_tree(tree_of(tree)))
+  speech.render(narrator.read_tree(tree_of(tree), "default"))
 }
 
 test "a rule can reorder its parts, and reach into them" {
@@ -27,3 +27,15 @@ test "the rest of a list is joined and counted" {
 
 expect said("nil => nothing at all", "nil") == "nothing at all."
 expect said(`(comment _) => {}`, "(comment hello)") == ""
+
+test "a mode lasts for a subtree, until a rule switches it again" {
+  rules = [
+    `(if ?test ?then) => if {test in condition}, {then}`,
+    `(call ?x) => call {x in default}`,
+    `(name ?n) => {n}`,
+    "mode condition ; a comment",
+    `(name ?n) => {n} is true`,
+  ].join("\n")
+  expect said(rules, "(if (both (name a) (call (name b))) (name c))")
+    == "if both of a is true and call b, end both, c."
+}

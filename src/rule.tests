@@ -2,9 +2,9 @@ import ./helpers { tree_of }
 import ./rulebook
 
 // Returns the winning rules as they were written.
-fn best(lines: [Str], tree: Str) -> List<Text> {
+fn best(lines: [Str], tree: Str, mode: Str = default_mode) -> List<Text> {
   book = rulebook.parse(lines.join("\n"))
-  best_rules(book.rules, tree_of(tree)).map(at => copy lines[book.rules[at].line - 1])
+  best_rules(book.rules, mode, tree_of(tree)).map(at => copy lines[book.rules[at].line - 1])
 }
 
 test "the most specific rule wins, wherever it's written" {
@@ -26,3 +26,11 @@ test "rules tie when neither is narrower, until a third covers their overlap" {
 }
 
 expect best(["(f _) => one", `(f ?x) => {x}`], "(f a)").size == 2
+
+test "a mode's own rule wins, unless a default rule has a narrower pattern" {
+  lines = ["(f _ _) => any", "(f 0 _) => left", "(f 1 1) => ones", "mode m", "(f _ 1) => own"]
+  expect best(lines, each("(f 2 1)", "(f 0 1)"), "m") == ["(f _ 1) => own"]
+  expect best(lines, "(f 1 1)", "m") == ["(f 1 1) => ones"]
+  expect best(lines, "(f 2 2)", "m") == ["(f _ _) => any"]
+  expect best(lines, "(f 2 1)") == ["(f _ _) => any"]
+}

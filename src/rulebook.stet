@@ -1,33 +1,64 @@
-// Reads a file of rules. Each is a pattern, an arrow, and a phrase that runs to the end of the
-// line.
+// Reads a file of rules. A rule is a pattern, an arrow, and a phrase that runs to the end of the
+// line. Any other line is a setting, such as `mode overview`.
 import ./notation { Mistake }
 import ./pattern { Pattern }
 import ./phrase
-import ./rule { Rule }
+import ./rule { Rule, default_mode }
 import ./tree { Tree }
 
-pub type Rulebook { pub readonly rules: List<Rule> = [] }
-
-pub fn parse(source: Str) -> Rulebook {
-  var reader = notation.Reader.new(source), book = Rulebook {}
-  while reader.has_more() {
-    start = reader.tree()
-    text = reader.rest_of_line().trim().strip_prefix("=>") else fail missing_arrow(start)
-    book.rules.push(parse_rule(start, text))
-  }
-
-  book
+pub type Rulebook {
+  pub readonly rules: List<Rule> = [],
+  pub readonly modes: List<Text> = [default_mode],
 }
 
-fn parse_rule(written: Tree, text: Str) -> Rule {
+// `mode` is the one that the rules which come next belong to.
+type Parser { book: Rulebook = Rulebook {}, mode: Text = default_mode }
+
+pub fn parse(source: Str) -> Rulebook {
+  var reader = notation.Reader.new(source), parser = Parser {}
+  while reader.has_more() {
+    start = reader.tree()
+    rest = reader.rest_of_line().trim()
+    if rest.strip_prefix("=>") is some(text) {
+      parser.add_rule(start, text)
+    } else {
+      parser.apply_setting(start, rest.cut(';').0.words().list())
+    }
+  }
+
+  for rule in parser.book.rules { parser.book.check_modes(rule) }
+  parser.book
+}
+
+fn Parser.add_rule(edit self, written: Tree, text: Str) {
   pattern = Pattern.new(written)
   items = phrase.parse(text, pattern.variables) catch e {
     fail Mistake { line: written.line, message: e.message }
   }
 
-  Rule { line: written.line, pattern, phrase: items }
+  @book.rules.push(Rule { line: written.line, mode: @mode, pattern, phrase: items })
 }
 
-fn missing_arrow(start: Tree) -> Mistake {
-  Mistake { line: start.line, message: "expected an arrow, equals greater than, after the pattern" }
+fn Parser.apply_setting(edit self, start: Tree, values: [Str]) {
+  line = start.line
+  match start.form {
+    :leaf(:symbol("mode")) => {
+      [name] = values else fail Mistake { line, message: "a mode needs a name of one word" }
+      @mode = name
+      _ = @book.modes.push_unique(name)
+    }
+    else => fail Mistake {
+      line,
+      message: "expected an arrow, equals greater than, after the pattern",
+    }
+  }
+}
+
+// A misspelled mode would otherwise quietly use the default rules.
+fn Rulebook.check_modes(self, rule: Rule) {
+  for item in rule.phrase {
+    if item is :slot(slot) and slot.mode is some(mode) and not @modes.has(mode) {
+      fail Mistake { line: rule.line, message: "there is no mode {mode}" }
+    }
+  }
 }

@@ -7,3 +7,12 @@ test "a mistake is reported with its line" {
   rule = each("(f _) say f", "(f _)\n=> f", "(f ?x) => f", "(f => f", "?x => x")
   expect parse("a => b\n{rule}") fails Mistake { line: 2, .. }
 }
+
+test "a mode's rules can come in several sections" {
+  book = parse("a => a\nmode m\nmode => b\nmode default\nc => c\nmode m\nd => d")
+  expect book.modes == ["default", "m"]
+  expect book.rules.map(rule => copy rule.mode) == ["default", "m", "default", "m"]
+}
+
+expect parse("mode") fails Mistake { line: 1, message: "a mode needs a name of one word" }
+expect parse(`(f ?x) => {x in m}`) fails Mistake { line: 1, message: "there is no mode m" }
