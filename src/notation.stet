@@ -1,6 +1,7 @@
 // Reads trees that are written as nested lists, either with round brackets, as in `(call f 1)`, or
 // as JSON arrays, as in `["call", "f", 1]`.
 import scan
+import ./place
 import ./tree { Form, Leaf, Tree, is_numeric }
 
 // Trees are walked by recursion, and this many levels fit on the stack.
@@ -27,6 +28,7 @@ pub fn read_trees(source: Str) -> List<Tree> {
     trees.push(reader.tree())
   }
 
+  place.number(edit trees)
   trees
 }
 

@@ -6,7 +6,11 @@ pub type Leaf =
 
 pub type Form = leaf(Leaf) | list(List<Tree>)
 
-pub data Tree { form: Form, line: Int }
+pub data Tree {
+  form: Form,
+  line: Int,
+  number: Int = 0,  // its place number, once the whole file has been read
+}
 
 // A leaf has no items.
 pub fn Tree.items(self) -> [Tree] {

@@ -1,0 +1,39 @@
+// Place numbers. They depend on the trees alone, so a number means the same node whatever the
+// rules, the mode and the budget are.
+import ./tree { Tree }
+
+// The nodes that are summarized most get the shortest numbers: first the trees themselves, then the
+// lists inside them a level at a time, and last the leaves.
+pub fn number(edit trees: List<Tree>) {
+  var list_counts: List<Int> = [trees.size]
+  for tree in trees { count_lists(tree, 1, edit list_counts) }
+
+  var next = NextNumbers { by_level: [], leaf: 1 }
+  for count in list_counts {
+    next.by_level.push(next.leaf)
+    next.leaf += count
+  }
+
+  for edit tree in trees { next.assign(edit tree, 0) }
+}
+
+// Counts the lists inside `parent`, whose items are at `level`.
+fn count_lists(parent: Tree, level: Int, edit counts: List<Int>) {
+  for item in parent.items() {
+    if item.form is :leaf(_) { continue }
+    if counts.size == level { counts.push(0) }
+    counts[level] += 1
+    count_lists(item, level + 1, edit counts)
+  }
+}
+
+type NextNumbers { by_level: List<Int>, leaf: Int }
+
+fn NextNumbers.assign(edit self, edit tree: Tree, level: Int) {
+  edit next = if level > 0 and tree.form is :leaf(_) { @leaf } else { @by_level[level] }
+  tree.number = next
+  next += 1
+  if edit tree.form is :list(items) {
+    for edit item in items { @assign(edit item, level + 1) }
+  }
+}
