@@ -2,6 +2,15 @@
 // rules, the mode and the budget are.
 import ./tree { Tree }
 
+// Place 7 is the node with that number. Place 7.12 is its reading after the first 12 parts.
+pub data Place { node: Int, skipped: Int = 0 }
+
+pub Place is Shown {
+  fn text(self) -> Text {
+    if @skipped == 0 { "{@node}" } else { "{@node}.{@skipped}" }
+  }
+}
+
 // The nodes that are summarized most get the shortest numbers: first the trees themselves, then the
 // lists inside them a level at a time, and last the leaves.
 pub fn number(edit trees: List<Tree>) {

@@ -10,6 +10,8 @@ pub table Pause | mark: Char {
 
 pub type Token = word(Text) | pause(Pause)
 
+pub fn word_count(tokens: [Token]) -> Size { tokens.count(token => token is :word(_)) }
+
 // Returns one sentence or more, on one line. Where pauses meet, as they do when several phrases end
 // together, only the longest is kept. Pause lists them from the shortest.
 pub fn render(tokens: [Token]) -> Text {

@@ -1,0 +1,124 @@
+// A reading whose deeper parts can be left as summaries, and how it's fitted to a word budget.
+import ./place { Place }
+import ./speech { Token, word_count }
+
+// A summary takes this many words besides its label, as in "place 7".
+const place_words = 2
+
+// "More place 7.12" takes this many.
+const more_words = 3
+
+// With any fewer, a reading might have room for nothing but "more".
+pub type Budget = Int where it >= 5, "has to be at least 5 words"
+
+// A passage that's still in a list of parts when it's spoken is heard as a summary.
+pub type Part = token(Token) | passage(Frozen<Passage>)
+
+pub data Passage { place: Place, label: List<Token>, parts: List<Part> }
+
+// Returns how many words it takes to speak the parts, with each passage as a summary.
+pub fn length(parts: [Part]) -> Int { parts.sum(part => part.length()) }
+
+pub fn Part.length(self) -> Int {
+  match self {
+    :token(:word(_)) => 1
+    :token(:pause(_)) => 0
+    :passage(passage) => word_count(passage.label) + place_words
+  }
+}
+
+pub fn spoken(parts: [Part]) -> List<Token> {
+  var tokens = List<Token>()
+  for part in parts {
+    match part {
+      :token(token) => tokens.push(token)
+      :passage(passage) => {
+        tokens.extend(passage.label)
+        tokens.extend([:word("place"), :word(passage.place.text()), :pause(:comma)])
+      }
+    }
+  }
+
+  tokens
+}
+
+pub fn open_all(parts: [Part]) -> List<Part> {
+  var opened = List<Part>()
+  add_opened(edit opened, parts)
+  opened
+}
+
+fn add_opened(edit opened: List<Part>, parts: [Part]) {
+  for part in parts {
+    if part is :passage(passage) {
+      add_opened(edit opened, passage.parts)
+    } else {
+      opened.push(part)
+    }
+  }
+}
+
+// Opens as many passages as the budget allows, the shallowest first. The parts are those of
+// `place`.
+pub fn fit(parts: [Part], place: Place, budget: Budget) -> List<Part> {
+  if length(parts) > budget { return first_page(parts, place, budget) }
+
+  var shown = copy parts
+  loop { shown = open_level(shown, budget) else return shown }
+}
+
+// Opens each passage that there's room for, by one level. Returns none if there wasn't any.
+fn open_level(parts: [Part], budget: Budget) -> List<Part>? {
+  var opened = List<Part>(), spare = budget - length(parts), has_opened = false
+  for part in parts {
+    if part is :passage(passage) and length(passage.parts) - part.length() <= spare {
+      spare -= length(passage.parts) - part.length()
+      opened.extend(passage.parts)
+      has_opened = true
+    } else {
+      opened.push(part)
+    }
+  }
+
+  if has_opened { opened } else { none }
+}
+
+// Even as summaries the parts are too long, so the last of them go behind one more summary.
+fn first_page(parts: [Part], place: Place, budget: Budget) -> List<Part> {
+  room = budget - more_words
+  short = parts.map(part => part.shortened(room))
+  if length(short) <= budget { return short }
+
+  end = page_end(short, room)
+  rest = Passage {
+    place: Place { node: place.node, skipped: place.skipped + end },
+    label: [:pause(:comma), :word("more")],
+    parts: short[end..],
+  }
+
+  var page = copy short[..end]
+  page.push(:passage(Frozen.of(rest)))
+  page
+}
+
+// A summary that wouldn't fit on any page goes without its label.
+fn Part.shortened(self, room: Int) -> Part {
+  if self is :passage(passage) and @length() > room {
+    :passage(Frozen.of(Passage { ..passage.value, label: [] }))
+  } else {
+    self
+  }
+}
+
+// Returns how many parts go on the page. It ends at a pause or a summary if that fills half of it,
+// so as not to stop in the middle of a phrase.
+fn page_end(parts: [Part], room: Int) -> Size {
+  var end = 0, used = 0, last_break: Size? = none
+  while end < parts.size and used + parts[end].length() <= room {
+    used += parts[end].length()
+    if parts[end] is not :token(:word(_)) and used >= room - used { last_break = end + 1 }
+    end += 1
+  }
+
+  last_break else end
+}
