@@ -2,6 +2,8 @@
 import cli
 import io
 import ./notation { Mistake }
+import ./outline { Budget, Part }
+import ./place { Place }
 import ./reading { Narrator }
 import ./rule { default_mode }
 import ./rulebook { Rulebook }
@@ -14,10 +16,15 @@ type Command =
 
 data Options {
   mode: Text = default_mode,  // the mode that each tree starts in
-}
+  budget: Budget?,  // the most words to speak for each tree, in place of the rules' budget
+  full: Bool,  // speak everything, with no summaries
+} where not full or budget is none, "--full and --budget can't be used together"
 
 Command is cli.Cli
-Options is cli.Cli { mode as "-m --mode MODE" }
+
+Options is cli.Cli {
+  mode as "-m --mode MODE", budget as "-b --budget WORDS", full as "-f --full"
+}
 
 // Stops the run with exit code 2.
 type Refusal { message: Text }
@@ -54,11 +61,27 @@ fn speak(rules: cli.File, file: cli.FileOrDash, options: Options) -> u8 {
   book = load_rules(rules, options.mode)
   var narrator = Narrator.new(book)
   for tree in load_trees(file) {
-    Console.print(speech.render(narrator.read_tree(tree, options.mode)))
+    print_reading(
+      narrator.read_tree(tree, options.mode),
+      Place { node: tree.number },
+      book,
+      options,
+    )
   }
 
   warn_of_ties(narrator, name_of(file))
   0
+}
+
+fn print_reading(parts: [Part], place: Place, book: Rulebook, options: Options) {
+  budget = options.budget else book.budget(options.mode)
+  shown = if not options.full and budget is some(words) {
+    outline.fit(parts, place, words)
+  } else {
+    outline.open_all(parts)
+  }
+
+  Console.print(speech.render(outline.spoken(shown)))
 }
 
 fn warn_of_ties(narrator: Narrator, file: Str) {

@@ -60,6 +60,18 @@ test "the command line chooses the first mode" with scenarios {
   })
 }
 
+test "the budget comes from the rules, unless the command line overrides it" with scenarios {
+  with_tool(() => {
+    write_file("rules", "budget 9\n" + `(wrap ?x) => {x}`)
+    write_file("trees", "(f a (wrap (g b c)))")
+    expect run_command("speak rules trees").stdout == "f of a and g place 3, end f.\n"
+    expect run_command("speak rules trees -b 8").stdout == "f of a and, more place 1.4.\n"
+    expect run_command("speak rules trees {each("--full", "-b 13")}").stdout
+      == "f of a and g of b and c, end g, end f.\n"
+    expect run_command("speak rules trees {each("-b 4", "-b 9 --full")}").exit_code == 2
+  })
+}
+
 test "a reader that goes away ends the tool with 141" with scenarios {
   with_tool(() => {
     write_file("trees", "(a b)")

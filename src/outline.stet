@@ -16,6 +16,14 @@ pub type Part = token(Token) | passage(Frozen<Passage>)
 
 pub data Passage { place: Place, label: List<Token>, parts: List<Part> }
 
+// A passage that's no longer than its summary is always spoken. So opening a passage never saves
+// words, and `fit` reaches the whole reading whenever the budget has room for it.
+pub fn Passage.into_parts(take self) -> List<Part> {
+  if length(@parts) <= @summary_length() { @parts } else { [:passage(Frozen.of(self))] }
+}
+
+fn Passage.summary_length(self) -> Int { word_count(@label) + place_words }
+
 // Returns how many words it takes to speak the parts, with each passage as a summary.
 pub fn length(parts: [Part]) -> Int { parts.sum(part => part.length()) }
 
@@ -23,7 +31,7 @@ pub fn Part.length(self) -> Int {
   match self {
     :token(:word(_)) => 1
     :token(:pause(_)) => 0
-    :passage(passage) => word_count(passage.label) + place_words
+    :passage(passage) => passage.value.summary_length()
   }
 }
 

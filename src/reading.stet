@@ -1,5 +1,8 @@
 // Reads a whole tree, by phrasing each of its nodes.
-import ./phrasing { Step }
+import ./outline { Part, Passage }
+import ./phrasing { Child, Step }
+import ./place { Place }
+import ./pronounce
 import ./rule { best_rules }
 import ./rulebook { Rulebook }
 import ./speech { Token }
@@ -15,16 +18,39 @@ pub type Narrator {
 
 pub fn Narrator.new(book: Rulebook) -> Narrator { Narrator { book } }
 
-pub fn Narrator.read_tree(edit self, tree: Tree, mode: Str) -> List<Token> {
-  var tokens = List<Token>()
+// Returns the node's own words, with a passage for each subtree that's worth summarizing.
+pub fn Narrator.read_tree(edit self, tree: Tree, mode: Str) -> List<Part> {
+  var parts = List<Part>()
   for step in @steps(tree, mode) {
     match step {
-      :token(token) => tokens.push(token)
-      :child(child) => tokens.append(@read_tree(child.tree, child.mode))
+      :token(token) => parts.push(:token(token))
+      :child(child) => parts.append(@read_child(child))
     }
   }
 
-  tokens
+  parts
+}
+
+fn Narrator.read_child(edit self, child: Child) -> List<Part> {
+  parts = @read_tree(child.tree, child.mode)
+
+  // A wrapper that adds no words of its own is summarized as what it wraps.
+  if parts is [:passage(_)] { return parts }
+  Passage {
+    place: Place { node: child.tree.number },
+    label: plain_label(child.tree),
+    parts,
+  }.into_parts()
+}
+
+fn plain_label(tree: Tree) -> List<Token> {
+  name = match tree.form {
+    :leaf(:symbol(_)) => "name"
+    :leaf(:string(_)) => "string"
+    :list(_) => tree.kind() else "group"
+  }
+
+  pronounce.words(name).map(word => Token.word(word))
 }
 
 fn Narrator.steps(edit self, tree: Tree, mode: Str) -> List<Step> {

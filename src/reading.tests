@@ -5,7 +5,7 @@ import ./speech
 fn said(rules: Str, tree: Str) -> Text {
   book = rulebook.parse(rules)
   var narrator = Narrator.new(book)
-  speech.render(narrator.read_tree(tree_of(tree), "default"))
+  speech.render(outline.spoken(outline.open_all(narrator.read_tree(tree_of(tree), "default"))))
 }
 
 test "a rule can reorder its parts, and reach into them" {

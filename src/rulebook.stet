@@ -1,6 +1,7 @@
 // Reads a file of rules. A rule is a pattern, an arrow, and a phrase that runs to the end of the
 // line. Any other line is a setting, such as `mode overview`.
 import ./notation { Mistake }
+import ./outline { Budget }
 import ./pattern { Pattern }
 import ./phrase
 import ./rule { Rule, default_mode }
@@ -9,6 +10,12 @@ import ./tree { Tree }
 pub type Rulebook {
   pub readonly rules: List<Rule> = [],
   pub readonly modes: List<Text> = [default_mode],
+  budgets: Map<Text, Budget> = Map(),
+}
+
+// Returns the budget for a tree that starts in this mode.
+pub fn Rulebook.budget(self, mode: Str) -> Budget? {
+  @budgets.get(mode) else @budgets.get(default_mode)
 }
 
 // `mode` is the one that the rules which come next belong to.
@@ -47,11 +54,24 @@ fn Parser.apply_setting(edit self, start: Tree, values: [Str]) {
       @mode = name
       _ = @book.modes.push_unique(name)
     }
+    :leaf(:symbol("budget")) => {
+      if @book.budgets.has(@mode) {
+        fail Mistake { line, message: "mode {@mode} already has a budget" }
+      }
+
+      @book.budgets[@mode] = parse_budget(values)
+        else fail Mistake { line, message: "a budget is a number of words, at least 5" }
+    }
     else => fail Mistake {
       line,
       message: "expected an arrow, equals greater than, after the pattern",
     }
   }
+}
+
+fn parse_budget(values: [Str]) -> Budget? {
+  [digits] = values else return none
+  Budget.of(try digits.to_int())
 }
 
 // A misspelled mode would otherwise quietly use the default rules.

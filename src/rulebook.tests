@@ -16,3 +16,10 @@ test "a mode's rules can come in several sections" {
 
 expect parse("mode") fails Mistake { line: 1, message: "a mode needs a name of one word" }
 expect parse(`(f ?x) => {x in m}`) fails Mistake { line: 1, message: "there is no mode m" }
+
+test "a mode with no budget has the default mode's" {
+  book = parse("budget 40\nmode brief\nbudget 10\nmode other")
+  expect book.budget("brief") == 10 and book.budget("other") == 40
+  expect parse("").budget("default") is none
+  expect parse(each("budget", "budget 4", "budget ten", "budget 9\nbudget 9")) fails Mistake { .. }
+}
