@@ -13,6 +13,8 @@ import ./tree { Tree }
 // Turns syntax trees into speakable text, by your own rules.
 type Command =
   | speak(rules: cli.File, trees: cli.FileOrDash, Options)  // speak each tree, on a line of its own
+  // speak what a numbered place stands for
+  | expand(rules: cli.File, trees: cli.FileOrDash, place: Place, Options)
 
 data Options {
   mode: Text = default_mode,  // the mode that each tree starts in
@@ -73,6 +75,16 @@ fn speak(rules: cli.File, file: cli.FileOrDash, options: Options) -> u8 {
   0
 }
 
+fn expand(rules: cli.File, file: cli.FileOrDash, place: Place, options: Options) -> u8 {
+  book = load_rules(rules, options.mode)
+  var narrator = Narrator.new(book)
+  parts = narrator.read_place(load_trees(file), options.mode, place)
+    else fail Refusal { message: "{name_of(file)} has no place {place}" }
+  print_reading(parts, place, book, options)
+  warn_of_ties(narrator, name_of(file))
+  0
+}
+
 fn print_reading(parts: [Part], place: Place, book: Rulebook, options: Options) {
   budget = options.budget else book.budget(options.mode)
   shown = if not options.full and budget is some(words) {
@@ -96,6 +108,7 @@ fn warn_of_ties(narrator: Narrator, file: Str) {
 fn run(command: Command) -> u8 {
   match command {
     :speak(rules, trees, options) => speak(rules, trees, options)
+    :expand(rules, trees, place, options) => expand(rules, trees, place, options)
   }
 }
 

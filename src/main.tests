@@ -72,6 +72,23 @@ test "the budget comes from the rules, unless the command line overrides it" wit
   })
 }
 
+test "a place is expanded in the mode that it had, at any budget" with scenarios {
+  with_tool(() => {
+    write_file(
+      "rules",
+      [`(if ?x) => if {x in test}`, "mode test", `(v ?x) => {x} is true`].join("\n"),
+    )
+    write_file("trees", "(v z) (if (all (v a) (v b)))")
+    expect run_command("speak rules trees -b 5").stdout == "v of z, end v.\nif all place 3.\n"
+    expect run_command("expand rules trees 3")
+      == CommandResult { stdout: "all of a is true and b is true, end all.\n" }
+    expect run_command("expand rules trees 3 -b 8").stdout == "all of a is true, more place 3.5.\n"
+    expect run_command("expand rules trees 3.5").stdout == "and b is true, end all.\n"
+    place = each("0", "99", "3.99")
+    expect run_command("expand rules trees {place}") == refusal("trees has no place {place}")
+  })
+}
+
 test "a reader that goes away ends the tool with 141" with scenarios {
   with_tool(() => {
     write_file("trees", "(a b)")

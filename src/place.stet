@@ -11,6 +11,29 @@ pub Place is Shown {
   }
 }
 
+pub Place is FromText {
+  misfit = "must be a place number, such as 7 or 7.12"
+
+  fn read(text: Str) -> Place? {
+    (node, skipped) = text.cut('.')
+    Place { node: try parse_number(node), skipped: try parse_number(skipped else "0") }
+  }
+}
+
+fn parse_number(digits: Str) -> Int? { Int.of(try digits.to_u64()) }
+
+// Returns the nodes that lead from one of the trees down to the one with this number, inclusive.
+pub fn path_to(trees: [Tree], node: Int) -> List<read Tree>? {
+  for tree in trees {
+    if tree.number == node { return [tree] }
+    var path = path_to(tree.items(), node) else continue
+    path.insert(0, tree)
+    return path
+  }
+
+  none
+}
+
 // The nodes that are summarized most get the shortest numbers: first the trees themselves, then the
 // lists inside them a level at a time, and last the leaves.
 pub fn number(edit trees: List<Tree>) {

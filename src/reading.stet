@@ -31,6 +31,27 @@ pub fn Narrator.read_tree(edit self, tree: Tree, mode: Str) -> List<Part> {
   parts
 }
 
+// Returns what a place stands for, when each of the trees starts in `mode`.
+pub fn Narrator.read_place(edit self, trees: [Tree], mode: Str, wanted: Place) -> List<Part>? {
+  path = try place.path_to(trees, wanted.node)
+  var parts = @read_tree(path[path.size - 1], @mode_at_end(path, mode))
+  if wanted.skipped > 0 and wanted.skipped >= parts.size { return none }
+  parts.split_off(wanted.skipped)
+}
+
+// Returns the mode that the rules along a path give to its last node. If they don't speak that
+// node, it gets the mode of the nearest one above it that they do.
+fn Narrator.mode_at_end(edit self, path: [read Tree], first_mode: Str) -> Text {
+  on_path = Set.of(path.map(tree => tree.number))
+  var current = Child { tree: path[0], mode: first_mode }
+  loop {
+    steps = @steps(current.tree, current.mode)
+    next = steps.first_where(step => step is :child(child) and on_path.has(child.tree.number))
+    some(:child(below)) = next else return current.mode
+    current = below
+  }
+}
+
 fn Narrator.read_child(edit self, child: Child) -> List<Part> {
   parts = @read_tree(child.tree, child.mode)
 
