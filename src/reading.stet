@@ -3,10 +3,13 @@ import ./outline { Part, Passage }
 import ./phrasing { Child, Step }
 import ./place { Place }
 import ./pronounce
-import ./rule { best_rules }
+import ./rule { Rule, best_rules }
 import ./rulebook { Rulebook }
-import ./speech { Token }
+import ./speech { Token, word_count }
 import ./tree { Tree }
+
+// A label can quote a part of its node, which may be of any size. Past this, it's no summary.
+const max_label_words = 12
 
 pub type Narrator {
   book: read Rulebook,
@@ -54,14 +57,39 @@ fn Narrator.mode_at_end(edit self, path: [read Tree], first_mode: Str) -> Text {
 
 fn Narrator.read_child(edit self, child: Child) -> List<Part> {
   parts = @read_tree(child.tree, child.mode)
+  label = @own_label(child)
 
   // A wrapper that adds no words of its own is summarized as what it wraps.
-  if parts is [:passage(_)] { return parts }
+  if label is none and parts is [:passage(_)] { return parts }
   Passage {
     place: Place { node: child.tree.number },
-    label: plain_label(child.tree),
+    label: label else plain_label(child.tree),
     parts,
   }.into_parts()
+}
+
+// Returns none if no rule gives the node a label, or if that label is too long.
+fn Narrator.own_label(edit self, child: Child) -> List<Token>? {
+  steps = try @apply_best(@book.summaries, child.tree, child.mode)
+  var label = List<Token>()
+  if @add_to_label(edit label, steps) { label } else { none }
+}
+
+// Returns false as soon as the label is too long.
+fn Narrator.add_to_label(edit self, edit label: List<Token>, steps: [Step]) -> Bool {
+  for step in steps {
+    match step {
+      :token(token) => {
+        label.push(token)
+        if word_count(label) > max_label_words { return false }
+      }
+      :child(child) => {
+        if not @add_to_label(edit label, @steps(child.tree, child.mode)) { return false }
+      }
+    }
+  }
+
+  true
 }
 
 fn plain_label(tree: Tree) -> List<Token> {
@@ -77,11 +105,18 @@ fn plain_label(tree: Tree) -> List<Token> {
 fn Narrator.steps(edit self, tree: Tree, mode: Str) -> List<Step> {
   from tree
 
-  best = best_rules(@book.rules, mode, tree)
-  winner = best.first() else return phrasing.plain_steps(tree, mode)
+  @apply_best(@book.rules, tree, mode) else phrasing.plain_steps(tree, mode)
+}
+
+// Phrases the node by the best of the rules, and records any tie. Returns none if no rule matches.
+fn Narrator.apply_best(edit self, rules: [Rule], tree: Tree, mode: Str) -> List<Step>? {
+  from tree
+
+  best = best_rules(rules, mode, tree)
+  winner = try best.first()
   if best.size > 1 {
-    _ = @ties.get_or_insert(best.map(at => @book.rules[at].line), tree.line)
+    _ = @ties.get_or_insert(best.map(at => rules[at].line), tree.line)
   }
 
-  phrasing.rule_steps(@book.rules[winner].phrase, tree, mode)
+  phrasing.rule_steps(rules[winner].phrase, tree, mode)
 }

@@ -1,11 +1,12 @@
-import ./helpers { tree_of }
+import ./notation
 import ./rulebook
 import ./speech
 
-fn said(rules: Str, tree: Str) -> Text {
+fn said(rules: Str, tree: Str, budget: outline.Budget = 1000) -> Text {
   book = rulebook.parse(rules)
   var narrator = Narrator.new(book)
-  speech.render(outline.spoken(outline.open_all(narrator.read_tree(tree_of(tree), "default"))))
+  parts = narrator.read_tree(notation.read_trees(tree)[0], "default")
+  speech.render(outline.spoken(outline.fit(parts, Place { node: 1 }, budget)))
 }
 
 test "a rule can reorder its parts, and reach into them" {
@@ -38,4 +39,17 @@ test "a mode lasts for a subtree, until a rule switches it again" {
   ].join("\n")
   expect said(rules, "(if (both (name a) (call (name b))) (name c))")
     == "if both of a is true and call b, end both, c."
+}
+
+test "a summary rule words the label, unless that comes out too long" {
+  rules = [`(do ?x) => do {x}`, "summaries", `(call ?f _...) => a call to {f}`].join("\n")
+  expect said(rules, "(do (call print a b c d))", 8) == "do a call to print place 2."
+  expect said(rules, "(do (call (pick a b c d e) x))", 9) == "do call place 2."
+}
+
+test "a tie between summary rules is recorded too" {
+  book = rulebook.parse("summaries\n(g a _) => left\n(g _ b) => right")
+  var narrator = Narrator.new(book)
+  _ = narrator.read_tree(notation.read_trees("(f\n(g a b))")[0], "default")
+  expect narrator.ties.keys() == [[2, 3]] and narrator.ties.values() == [2]
 }

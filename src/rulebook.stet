@@ -9,6 +9,7 @@ import ./tree { Tree }
 
 pub type Rulebook {
   pub readonly rules: List<Rule> = [],
+  pub readonly summaries: List<Rule> = [],  // these word the labels of summaries, in every mode
   pub readonly modes: List<Text> = [default_mode],
   budgets: Map<Text, Budget> = Map(),
 }
@@ -18,8 +19,12 @@ pub fn Rulebook.budget(self, mode: Str) -> Budget? {
   @budgets.get(mode) else @budgets.get(default_mode)
 }
 
-// `mode` is the one that the rules which come next belong to.
-type Parser { book: Rulebook = Rulebook {}, mode: Text = default_mode }
+// `mode` and `is_in_summaries` say which section of the file is being read.
+type Parser {
+  book: Rulebook = Rulebook {},
+  mode: Text = default_mode,
+  is_in_summaries: Bool = false,
+}
 
 pub fn parse(source: Str) -> Rulebook {
   var reader = notation.Reader.new(source), parser = Parser {}
@@ -34,6 +39,7 @@ pub fn parse(source: Str) -> Rulebook {
   }
 
   for rule in parser.book.rules { parser.book.check_modes(rule) }
+  for rule in parser.book.summaries { parser.book.check_modes(rule) }
   parser.book
 }
 
@@ -43,7 +49,8 @@ fn Parser.add_rule(edit self, written: Tree, text: Str) {
     fail Mistake { line: written.line, message: e.message }
   }
 
-  @book.rules.push(Rule { line: written.line, mode: @mode, pattern, phrase: items })
+  edit section = if @is_in_summaries { @book.summaries } else { @book.rules }
+  section.push(Rule { line: written.line, mode: @mode, pattern, phrase: items })
 }
 
 fn Parser.apply_setting(edit self, start: Tree, values: [Str]) {
@@ -52,7 +59,12 @@ fn Parser.apply_setting(edit self, start: Tree, values: [Str]) {
     :leaf(:symbol("mode")) => {
       [name] = values else fail Mistake { line, message: "a mode needs a name of one word" }
       @mode = name
+      @is_in_summaries = false
       _ = @book.modes.push_unique(name)
+    }
+    :leaf(:symbol("summaries")) if values.is_empty() => {
+      @mode = default_mode
+      @is_in_summaries = true
     }
     :leaf(:symbol("budget")) => {
       if @book.budgets.has(@mode) {
