@@ -2,7 +2,7 @@
 import cli
 import io
 import ./notation { Mistake }
-import ./outline { Budget, Part }
+import ./outline { Budget, Detail, Part }
 import ./place { Place }
 import ./reading { Narrator }
 import ./rule { default_mode }
@@ -26,6 +26,11 @@ Command is cli.Cli
 
 Options is cli.Cli {
   mode as "-m --mode MODE", budget as "-b --budget WORDS", full as "-f --full"
+}
+
+fn Options.detail(self, book: Rulebook) -> Detail {
+  if @full { return :everything }
+  if (@budget else book.budget(@mode)) is some(words) { :within(words) } else { :all_but_folded }
 }
 
 // Stops the run with exit code 2.
@@ -63,12 +68,8 @@ fn speak(rules: cli.File, file: cli.FileOrDash, options: Options) -> u8 {
   book = load_rules(rules, options.mode)
   var narrator = Narrator.new(book)
   for tree in load_trees(file) {
-    print_reading(
-      narrator.read_tree(tree, options.mode),
-      Place { node: tree.number },
-      book,
-      options,
-    )
+    parts = narrator.read_tree(tree, options.mode)
+    print_reading(parts, Place { node: tree.number }, options.detail(book))
   }
 
   warn_of_ties(narrator, name_of(file))
@@ -80,20 +81,13 @@ fn expand(rules: cli.File, file: cli.FileOrDash, place: Place, options: Options)
   var narrator = Narrator.new(book)
   parts = narrator.read_place(load_trees(file), options.mode, place)
     else fail Refusal { message: "{name_of(file)} has no place {place}" }
-  print_reading(parts, place, book, options)
+  print_reading(parts, place, options.detail(book))
   warn_of_ties(narrator, name_of(file))
   0
 }
 
-fn print_reading(parts: [Part], place: Place, book: Rulebook, options: Options) {
-  budget = options.budget else book.budget(options.mode)
-  shown = if not options.full and budget is some(words) {
-    outline.fit(parts, place, words)
-  } else {
-    outline.open_all(parts)
-  }
-
-  Console.print(speech.render(outline.spoken(shown)))
+fn print_reading(parts: [Part], place: Place, detail: Detail) {
+  Console.print(speech.render(outline.spoken(outline.show(parts, place, detail))))
 }
 
 fn warn_of_ties(narrator: Narrator, file: Str) {

@@ -89,6 +89,18 @@ test "a place is expanded in the mode that it had, at any budget" with scenarios
   })
 }
 
+test "a folded part stays a summary, unless it's as short as one" with scenarios {
+  with_tool(() => {
+    write_file("rules", `(def ?body...) => function: {body folded}` + "\n" + `(wrap ?x) => {x}`)
+    write_file("trees", "(def pass (wrap (g b c)))")
+    expect run_command("speak rules trees {each("", "-b 99")}").stdout
+      == "function: pass, g place 3.\n"
+    expect run_command("speak rules trees --full").stdout
+      == "function: pass, g of b and c, end g.\n"
+    expect run_command("expand rules trees 3").stdout == "g of b and c, end g.\n"
+  })
+}
+
 test "a reader that goes away ends the tool with 141" with scenarios {
   with_tool(() => {
     write_file("trees", "(a b)")

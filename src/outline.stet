@@ -14,7 +14,28 @@ pub type Budget = Int where it >= 5, "has to be at least 5 words"
 // A passage that's still in a list of parts when it's spoken is heard as a summary.
 pub type Part = token(Token) | passage(Frozen<Passage>)
 
-pub data Passage { place: Place, label: List<Token>, parts: List<Part> }
+pub data Passage {
+  place: Place,
+  label: List<Token>,
+  parts: List<Part>,
+  is_folded: Bool = false,  // it stays a summary however much room there is
+}
+
+pub type Detail = everything | all_but_folded | within(Budget)
+
+// Returns the parts of `place`, opened as far as `detail` says.
+pub fn show(parts: [Part], place: Place, detail: Detail) -> List<Part> {
+  match detail {
+    :everything => open_all(parts, keeps_folds: false)
+    :all_but_folded => open_all(parts, keeps_folds: true)
+    :within(budget) => fit(parts, place, budget)
+  }
+}
+
+pub fn Part.folded(self) -> Part {
+  :passage(passage) = self else return self
+  :passage(Frozen.of(Passage { ..passage.value, is_folded: true }))
+}
 
 // A passage that's no longer than its summary is always spoken. So opening a passage never saves
 // words, and `fit` reaches the whole reading whenever the budget has room for it.
@@ -50,16 +71,16 @@ pub fn spoken(parts: [Part]) -> List<Token> {
   tokens
 }
 
-pub fn open_all(parts: [Part]) -> List<Part> {
+fn open_all(parts: [Part], keeps_folds: Bool) -> List<Part> {
   var opened = List<Part>()
-  add_opened(edit opened, parts)
+  add_opened(edit opened, parts, keeps_folds)
   opened
 }
 
-fn add_opened(edit opened: List<Part>, parts: [Part]) {
+fn add_opened(edit opened: List<Part>, parts: [Part], keeps_folds: Bool) {
   for part in parts {
-    if part is :passage(passage) {
-      add_opened(edit opened, passage.parts)
+    if part is :passage(passage) and not (keeps_folds and passage.is_folded) {
+      add_opened(edit opened, passage.parts, keeps_folds)
     } else {
       opened.push(part)
     }
@@ -68,7 +89,7 @@ fn add_opened(edit opened: List<Part>, parts: [Part]) {
 
 // Opens as many passages as the budget allows, the shallowest first. The parts are those of
 // `place`.
-pub fn fit(parts: [Part], place: Place, budget: Budget) -> List<Part> {
+fn fit(parts: [Part], place: Place, budget: Budget) -> List<Part> {
   if length(parts) > budget { return first_page(parts, place, budget) }
 
   var shown = copy parts
@@ -79,7 +100,9 @@ pub fn fit(parts: [Part], place: Place, budget: Budget) -> List<Part> {
 fn open_level(parts: [Part], budget: Budget) -> List<Part>? {
   var opened = List<Part>(), spare = budget - length(parts), has_opened = false
   for part in parts {
-    if part is :passage(passage) and length(passage.parts) - part.length() <= spare {
+    if part is :passage(passage)
+        and not passage.is_folded
+        and length(passage.parts) - part.length() <= spare {
       spare -= length(passage.parts) - part.length()
       opened.extend(passage.parts)
       has_opened = true

@@ -5,7 +5,7 @@ import ./speech { Token }
 import ./tree { Tree }
 
 // A subtree that a phrase speaks.
-pub data Child { tree: read Tree, mode: Text }
+pub data Child { tree: read Tree, mode: Text, is_folded: Bool = false }
 
 pub type Step = token(Token) | child(Child)
 
@@ -26,7 +26,11 @@ pub fn rule_steps(items: [Item], tree: Tree, mode: Str) -> List<Step> {
         nodes = slot.variable.nodes_in(tree)
         for at, node in nodes {
           add_tokens(edit steps, slot.join_before(at, nodes.size))
-          steps.push(:child(Child { tree: node, mode: slot.mode else mode }))
+          steps.push(:child(Child {
+            tree: node,
+            mode: slot.mode else mode,
+            is_folded: slot.is_folded,
+          }))
         }
       }
     }

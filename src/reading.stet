@@ -27,7 +27,9 @@ pub fn Narrator.read_tree(edit self, tree: Tree, mode: Str) -> List<Part> {
   for step in @steps(tree, mode) {
     match step {
       :token(token) => parts.push(:token(token))
-      :child(child) => parts.append(@read_child(child))
+      :child(child) => for part in @read_child(child) {
+        parts.push(if child.is_folded { part.folded() } else { part })
+      }
     }
   }
 

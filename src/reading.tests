@@ -6,7 +6,7 @@ fn said(rules: Str, tree: Str, budget: outline.Budget = 1000) -> Text {
   book = rulebook.parse(rules)
   var narrator = Narrator.new(book)
   parts = narrator.read_tree(notation.read_trees(tree)[0], "default")
-  speech.render(outline.spoken(outline.fit(parts, Place { node: 1 }, budget)))
+  speech.render(outline.spoken(outline.show(parts, Place { node: 1 }, :within(budget))))
 }
 
 test "a rule can reorder its parts, and reach into them" {
