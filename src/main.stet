@@ -2,17 +2,17 @@
 import cli
 import io
 import ./notation { Mistake }
-import ./outline { Budget, Detail, Part }
+import ./outline { Budget, Detail }
 import ./place { Place }
-import ./reading { Narrator }
+import ./report { Report, Warning }
 import ./rule { default_mode }
 import ./rulebook { Rulebook }
-import ./speech
 import ./tree { Tree }
 
 // Turns syntax trees into speakable text, by your own rules.
 type Command =
-  | speak(rules: cli.File, trees: cli.FileOrDash, Options)  // speak each tree, on a line of its own
+  // speak each tree, on a line of its own
+  | speak(rules: cli.File, trees: cli.FileOrDash, Options)
   // speak what a numbered place stands for
   | expand(rules: cli.File, trees: cli.FileOrDash, place: Place, Options)
 
@@ -64,39 +64,27 @@ fn load_rules(file: cli.File, mode: Str) -> Rulebook {
   book
 }
 
-fn speak(rules: cli.File, file: cli.FileOrDash, options: Options) -> u8 {
+fn speak(rules: cli.File, trees: cli.FileOrDash, options: Options) -> u8 {
   book = load_rules(rules, options.mode)
-  var narrator = Narrator.new(book)
-  for tree in load_trees(file) {
-    parts = narrator.read_tree(tree, options.mode)
-    print_reading(parts, Place { node: tree.number }, options.detail(book))
-  }
-
-  warn_of_ties(narrator, name_of(file))
+  print(report.speak(book, load_trees(trees), options.mode, options.detail(book)), trees)
   0
 }
 
-fn expand(rules: cli.File, file: cli.FileOrDash, place: Place, options: Options) -> u8 {
+fn expand(rules: cli.File, trees: cli.FileOrDash, place: Place, options: Options) -> u8 {
   book = load_rules(rules, options.mode)
-  var narrator = Narrator.new(book)
-  parts = narrator.read_place(load_trees(file), options.mode, place)
-    else fail Refusal { message: "{name_of(file)} has no place {place}" }
-  print_reading(parts, place, options.detail(book))
-  warn_of_ties(narrator, name_of(file))
+  expanded = report.expand(book, load_trees(trees), options.mode, options.detail(book), place)
+    else fail Refusal { message: "{name_of(trees)} has no place {place}" }
+  print(expanded, trees)
   0
 }
 
-fn print_reading(parts: [Part], place: Place, detail: Detail) {
-  Console.print(speech.render(outline.spoken(outline.show(parts, place, detail))))
+fn print(said: Report, trees: cli.FileOrDash) {
+  for line in said.lines { Console.print(line) }
+  for warning in said.warnings { io.print_error(warning_text(warning, trees)) }
 }
 
-fn warn_of_ties(narrator: Narrator, file: Str) {
-  for rule_lines, line in narrator.ties {
-    tied = rule_lines.map(number => "{number}").join(" and ")
-    io.print_error(
-      "warning: {file}, line {line}: the rules on lines {tied} tie. The first is used."
-    )
-  }
+fn warning_text(warning: Warning, trees: cli.FileOrDash) -> Text {
+  "warning: {name_of(trees)}, line {warning.line}: {warning.message}"
 }
 
 fn run(command: Command) -> u8 {

@@ -101,6 +101,17 @@ test "a folded part stays a summary, unless it's as short as one" with scenarios
   })
 }
 
+test "different trees that sound the same get a warning, and equal ones don't" with scenarios {
+  with_tool(() => {
+    write_file("rules", "homophones 2 to\n" + `(+ ?a ?b) => {a} plus {b}`)
+    write_file("trees", "(+ a (+ b 2))\n(+ a (+ b 2))\n\n(+ (+ A b) to)")
+    expect run_command("speak rules trees") == CommandResult {
+      stdout: "a plus b plus 2.\na plus b plus 2.\nA plus b plus to.\n",
+      stderr: "warning: trees, line 4: tree 3 sounds the same as tree 1, on line 1.\n",
+    }
+  })
+}
+
 test "a reader that goes away ends the tool with 141" with scenarios {
   with_tool(() => {
     write_file("trees", "(a b)")

@@ -4,13 +4,16 @@ import ./notation { Mistake }
 import ./outline { Budget }
 import ./pattern { Pattern }
 import ./phrase
+import ./pronounce
 import ./rule { Rule, default_mode }
+import ./sound { Homophones }
 import ./tree { Tree }
 
 pub type Rulebook {
   pub readonly rules: List<Rule> = [],
   pub readonly summaries: List<Rule> = [],  // these word the labels of summaries, in every mode
   pub readonly modes: List<Text> = [default_mode],
+  pub readonly homophones: Homophones = Homophones.new(),
   budgets: Map<Text, Budget> = Map(),
 }
 
@@ -65,6 +68,16 @@ fn Parser.apply_setting(edit self, start: Tree, values: [Str]) {
     :leaf(:symbol("summaries")) if values.is_empty() => {
       @mode = default_mode
       @is_in_summaries = true
+    }
+    :leaf(:symbol("homophones")) => {
+      if values.size < 2 or values.any(word => pronounce.words(word) != [copy word]) {
+        fail Mistake {
+          line,
+          message: "homophones are two or more plain words, with spaces between",
+        }
+      }
+
+      for word in values[1..] { @book.homophones.add(values[0], word) }
     }
     :leaf(:symbol("budget")) => {
       if @book.budgets.has(@mode) {

@@ -23,3 +23,5 @@ test "a mode with no budget has the default mode's" {
   expect parse("").budget("default") is none
   expect parse(each("budget", "budget 4", "budget ten", "budget 9\nbudget 9")) fails Mistake { .. }
 }
+
+expect parse(each("homophones to", "homophones to, too")) fails Mistake { line: 1, .. }

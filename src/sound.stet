@@ -1,0 +1,62 @@
+// Finds different trees that sound the same.
+import unicode
+import ./speech { Token }
+import ./tree { Tree }
+
+// Maps each word to the one that stands for its group of homophones.
+pub type Homophones { groups: Map<Text, Text> = Map() }
+
+pub fn Homophones.new() -> Homophones { Homophones {} }
+
+// Merges the groups of two words.
+pub fn Homophones.add(edit self, a: Str, b: Str) {
+  kept = @group_of(a)
+  merged = @group_of(b)
+  for _, edit group in @groups {
+    if group == merged { group = kept }
+  }
+
+  @groups[merged] = kept
+}
+
+// Capitals and apostrophes can't be heard.
+fn Homophones.group_of(self, word: Str) -> Text {
+  heard =
+    (if word.is_ascii() { word.lower_ascii() } else { unicode.name_key(word) }).replace("'", "")
+  @groups.get(heard) else heard
+}
+
+// Returns a text that's the same for readings that sound the same. Pauses are left out, since
+// they're easy to miss in fast speech.
+pub fn Homophones.sound_of(self, tokens: [Token]) -> Text {
+  var sound = ""
+  for token in tokens {
+    :word(word) = token else continue
+
+    // "x1" sounds like "x 1".
+    var start = 0
+    for end in 1..=word.size {
+      if end < word.size and word[end].is_digit() == word[start].is_digit() { continue }
+      sound.add("{@group_of(word[start..end])} ")
+      start = end
+    }
+  }
+
+  sound
+}
+
+// The positions of two trees that differ, but sound the same.
+pub data Clash { first: Int, other: Int }
+
+// Compares each tree with the first that has its sound. `sounds` has an entry for each tree.
+pub fn clashes(trees: [Tree], sounds: [Text]) -> List<Clash> {
+  require trees.size == sounds.size
+
+  var first_by_sound = Map<Text, Int>(), found = List<Clash>()
+  for other, sound in sounds {
+    first = first_by_sound.get_or_insert(sound, other)
+    if not trees[first].is_same_code(trees[other]) { found.push(Clash { first, other }) }
+  }
+
+  found
+}
