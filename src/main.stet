@@ -15,6 +15,8 @@ type Command =
   | speak(rules: cli.File, trees: cli.FileOrDash, Options)
   // speak what a numbered place stands for
   | expand(rules: cli.File, trees: cli.FileOrDash, place: Place, Options)
+  // list ties and trees that sound the same, and exit with 1 if there are any
+  | check(rules: cli.File, trees: cli.FileOrDash, CheckOptions)
 
 data Options {
   mode: Text = default_mode,  // the mode that each tree starts in
@@ -22,7 +24,12 @@ data Options {
   full: Bool,  // speak everything, with no summaries
 } where not full or budget is none, "--full and --budget can't be used together"
 
+data CheckOptions {
+  mode: Text = default_mode,  // the mode that each tree starts in
+}
+
 Command is cli.Cli
+CheckOptions is cli.Cli { mode as "-m --mode MODE" }
 
 Options is cli.Cli {
   mode as "-m --mode MODE", budget as "-b --budget WORDS", full as "-f --full"
@@ -78,6 +85,17 @@ fn expand(rules: cli.File, trees: cli.FileOrDash, place: Place, options: Options
   0
 }
 
+fn check(rules: cli.File, trees: cli.FileOrDash, options: CheckOptions) -> u8 {
+  book = load_rules(rules, options.mode)
+  samples = load_trees(trees)
+  warnings = report.speak(book, samples, options.mode, :everything).warnings
+  Console.print(
+    "{warnings.size.with_noun("warning", "warnings")} for {samples.size.with_noun("tree", "trees")}."
+  )
+  for warning in warnings { Console.print(warning_text(warning, trees)) }
+  if warnings.is_empty() { 0 } else { 1 }
+}
+
 fn print(said: Report, trees: cli.FileOrDash) {
   for line in said.lines { Console.print(line) }
   for warning in said.warnings { io.print_error(warning_text(warning, trees)) }
@@ -91,6 +109,7 @@ fn run(command: Command) -> u8 {
   match command {
     :speak(rules, trees, options) => speak(rules, trees, options)
     :expand(rules, trees, place, options) => expand(rules, trees, place, options)
+    :check(rules, trees, options) => check(rules, trees, options)
   }
 }
 

@@ -112,6 +112,23 @@ test "different trees that sound the same get a warning, and equal ones don't" w
   })
 }
 
+test "check lists the warnings, and says in its exit code whether there are any" with scenarios {
+  with_tool(() => {
+    write_file("rules", "mode brief\n(f a _) => call\n(f _ b) => call")
+    write_file("trees", "(f a b)\n(f a c)")
+    expect run_command("check rules trees") == CommandResult { stdout: "0 warnings for 2 trees.\n" }
+    expect run_command("check rules trees --mode brief") == CommandResult {
+      exit_code: 1,
+      stdout: """
+        2 warnings for 2 trees.
+        warning: trees, line 1: the rules on lines 2 and 3 tie. The first is used.
+        warning: trees, line 2: tree 2 sounds the same as tree 1, on line 1.
+
+        """,
+    }
+  })
+}
+
 test "a reader that goes away ends the tool with 141" with scenarios {
   with_tool(() => {
     write_file("trees", "(a b)")
