@@ -1,0 +1,123 @@
+// Follows the printed place numbers, as a listener would, and compares all that's heard with a
+// model. The model makes up a tree and works out its words by hand, with none of the program's
+// code.
+import random
+import ./notation
+
+const rules = [
+  `(if ?test ?then) => {then in default}, if {test in condition}`,
+  `(name ?n) => {n}`,
+  `(wrap ?x) => {x}`,
+  `(block ?steps...) => {steps count "step" "steps"}: {steps join ", then" last "and last"}`,
+  `(def (body ?x)) => function {x folded}`,
+  `(comment _) => {}`,
+  "mode condition",
+  `(name ?n) => {n} is true`,
+  "summaries",
+  `(if ?test _) => a choice on {test}`,
+]
+
+data Sample { source: Text, words: Text }
+
+fn sample(edit rng: random.Rng, depth: Int, is_condition: Bool) -> Sample {
+  id = "v{rng.below(1000)}"
+  match rng.below(if depth == 0 { 3 } else { 10 }) {
+    0 => Sample { source: "(name {id})", words: if is_condition { "{id} is true" } else { id } }
+    1 => Sample { source: "\"{id} a b c d e\"", words: "quote {id} a b c d e unquote" }
+    2 => Sample { source: "(comment {id})", words: "" }
+    3 => {
+      inner = sample(edit rng, depth - 1, is_condition)
+      Sample { source: "(wrap {inner.source})", words: inner.words }
+    }
+    4 => {
+      inner = sample(edit rng, depth - 1, is_condition)
+      Sample { source: "(def (body {inner.source}))", words: "function {inner.words}" }
+    }
+    5 | 6 => {
+      condition = sample(edit rng, depth - 1, true)
+      body = sample(edit rng, depth - 1, false)
+      Sample {
+        source: "(if {condition.source} {body.source})",
+        words: "{body.words} if {condition.words}",
+      }
+    }
+    7 | 8 => {
+      size = rng.below(6)
+      var source = "(block", words = if size == 1 { "1 step" } else { "{size} steps" }
+      for at in 0..size {
+        step = sample(edit rng, depth - 1, is_condition)
+        if at > 0 {
+          words.add(if at == size - 1 { " and last" } else { " then" })
+        }
+
+        words.add(" {step.words}")
+        source.add(" {step.source}")
+      }
+
+      Sample { source: source + ")", words }
+    }
+    else => {
+      a = sample(edit rng, depth - 1, is_condition)
+      b = sample(edit rng, depth - 1, is_condition)
+      Sample {
+        source: "({id} {a.source} {b.source})",
+        words: "{id} of {a.words} and {b.words} end {id}",
+      }
+    }
+  }
+}
+
+fn words_in(line: Str) -> List<Text> {
+  line.words().map(word => copy word.trim_chars(ascii_set(",.:")))
+}
+
+type Listener { book: Rulebook, trees: List<Tree>, budget: outline.Budget }
+
+// Returns the words that are heard at a place, with each summary replaced by its expansion.
+fn Listener.hear(self, place: Place) -> List<Text> {
+  printed = expand(@book, @trees, "default", :within(@budget), place) else panic("no place {place}")
+  words = words_in(printed.lines[0])
+  if words.size > @budget { panic("over the budget: {printed.lines[0]}") }
+
+  // A label's words look like any others, so the outline has to say where each summary begins.
+  var narrator = Narrator.new(@book), heard = List<Text>(), at = 0
+  parts = narrator.read_place(@trees, "default", place) else panic("no place {place}")
+  for part in outline.show(parts, place, :within(@budget)) {
+    said = words[at..at + part.length()]
+    at += said.size
+    if said.size < 2 {
+      heard.extend(said)
+    } else {
+      heard.append(@hear(Place.read(said[said.size - 1]) else panic("not a summary: {said}")))
+    }
+  }
+
+  heard + words[at..]
+}
+
+type SmallBudget = Int where 5 <= it <= 60
+
+test "expanding every place gives the whole reading, a budget at a time" (
+  seed: u32,
+  budget: SmallBudget,
+) {
+  var rng = random.new(seed)
+  samples = [sample(edit rng, 2, false), sample(edit rng, 5, false)]
+  trees = notation.read_trees(samples.map(each_one => copy each_one.source).join("\n"))
+  listener = Listener { book: rulebook.parse(rules.join("\n")), trees, budget }
+  spoken = speak(listener.book, trees, "default", :within(budget)).lines
+  in_full = speak(listener.book, trees, "default", :everything).lines
+  for at, made in samples {
+    place = Place { node: at + 1 }
+    expected = words_in(made.words)
+    expect words_in(in_full[at]) == expected
+    expect (try expand(listener.book, trees, "default", :within(budget), place)).lines
+      == [copy spoken[at]]
+    expect listener.hear(place) == expected
+
+    // Nothing is summarized without a reason.
+    if expected.size <= budget and not made.source.contains("(def") {
+      expect spoken[at] == in_full[at]
+    }
+  }
+}
