@@ -137,3 +137,25 @@ test "a reader that goes away ends the tool with 141" with scenarios {
     expect process.wait_for_exit(1m) == 141
   })
 }
+
+const code_rules: [u8] = embed "../examples/code.rules"
+const cart_trees: [u8] = embed "../examples/cart.trees"
+const sample_trees: [u8] = embed "../examples/samples.trees"
+
+test "the examples" with scenarios {
+  with_tool(() => {
+    write_file("rules", code_rules)
+    write_file("cart", cart_trees)
+    write_file("samples", sample_trees)
+    expect run_command("speak rules cart --mode overview") == CommandResult {
+      stdout: "function cart total, 2 inputs: set total to 0, loop over items place 4, "
+        + "choice place 5, return total.\n",
+    }
+
+    expect run_command("expand rules cart 4 --budget 15").stdout
+      == "for each item in items: increase total by product place 20. end loop.\n"
+    expect run_command("expand rules cart 20").stdout == "item dot price times item dot count.\n"
+    expect run_command("check rules samples").stdout
+      == "1 warning for 3 trees.\nwarning: samples, line 3: tree 2 sounds the same as tree 1, on line 2.\n"
+  })
+}
