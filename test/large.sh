@@ -1,0 +1,38 @@
+#!/bin/sh
+# Runs the deepest trees that are allowed, and very wide and very many ones, through each command.
+set -eu
+
+repeat() { awk -v count="$1" -v text="$2" 'BEGIN { while (count-- > 0) printf "%s", text }'; }
+
+expect_words() {
+  words=$(wc -w < out)
+  [ "$words" -eq "$1" ] || { echo "expected $1 words, but got $words"; exit 1; }
+}
+
+cat > rules <<'END'
+(not ?x) => not {x}
+(do ?steps...) => {steps}
+END
+
+{ repeat 4000 '(not '; printf x; repeat 4000 ')'; } > deep
+{ repeat 4000 '["not",'; printf '"x"'; repeat 4000 ']'; } >> deep
+"$PROGRAM" speak rules deep > out
+expect_words 8002
+"$PROGRAM" speak rules deep --budget 3000 > out
+expect_words 6000
+"$PROGRAM" expand rules deep 8000 > out
+echo 'not x.' | diff - out
+"$PROGRAM" check rules deep > out
+echo '0 warnings for 2 trees.' | diff - out
+
+{ printf '(do '; repeat 200000 '(f a b)'; printf ')'; } > wide
+"$PROGRAM" speak rules wide > out
+expect_words 1400000
+"$PROGRAM" speak rules wide --budget 9 > out
+echo 'f place 2, f place 3, more place 1.4.' | diff - out
+"$PROGRAM" expand rules wide 1.399998 > out
+echo 'f of a and b, end f.' | diff - out
+
+awk 'BEGIN { for (n = 0; n < 200000; n++) print "(not " n ")" }' > many
+"$PROGRAM" check rules many > out
+grep -q '^0 warnings' out
