@@ -23,8 +23,35 @@ pub data Passage {
 
 pub type Detail = everything | all_but_folded | within(Budget)
 
+// What would be heard if every passage were opened, all the way down.
+spec fn content(parts: [Part]) -> [Token] { parts.flat_map(part => part_content(part)) }
+
+spec fn part_content(part: Part) -> [Token] {
+  match part {
+    :token(token) => [token]
+    :passage(passage) => passage.parts.flat_map(inner => part_content(inner))
+  }
+}
+
+// `spoken` claims that this is how many words it returns.
+spec fn words_heard(parts: [Part]) -> Int { parts.sum(part => part_words(part)) }
+
+spec fn part_words(part: Part) -> Int {
+  match part {
+    :token(token) => if token is :word(_) { 1 } else { 0 }
+    :passage(passage) => passage.label.count(token => token is :word(_)) + 2
+  }
+}
+
 // Returns the parts of `place`, opened as far as `detail` says.
 pub fn show(parts: [Part], place: Place, detail: Detail) -> List<Part> {
+  // Summarizing never loses, adds or reorders a word.
+  claim content(result) == content(parts)
+  claim if detail is :within(budget) { words_heard(result) <= budget }
+  claim if detail is :everything {
+    every part in result { part is :token(_) }
+  }
+
   match detail {
     :everything => open_all(parts, keeps_folds: false)
     :all_but_folded => open_all(parts, keeps_folds: true)
@@ -46,7 +73,11 @@ pub fn Passage.into_parts(take self) -> List<Part> {
 fn Passage.summary_length(self) -> Int { word_count(@label) + place_words }
 
 // Returns how many words it takes to speak the parts, with each passage as a summary.
-pub fn length(parts: [Part]) -> Int { parts.sum(part => part.length()) }
+pub fn length(parts: [Part]) -> Int {
+  claim result == words_heard(parts)
+
+  parts.sum(part => part.length())
+}
 
 pub fn Part.length(self) -> Int {
   match self {
@@ -57,6 +88,8 @@ pub fn Part.length(self) -> Int {
 }
 
 pub fn spoken(parts: [Part]) -> List<Token> {
+  claim word_count(result) == words_heard(parts)
+
   var tokens = List<Token>()
   for part in parts {
     match part {
@@ -78,6 +111,11 @@ fn open_all(parts: [Part], keeps_folds: Bool) -> List<Part> {
 }
 
 fn add_opened(edit opened: List<Part>, parts: [Part], keeps_folds: Bool) {
+  claim content(opened) == content(old opened) + content(parts)
+  claim if not keeps_folds and (old opened).all(part => part is :token(_)) {
+    opened.all(part => part is :token(_))
+  }
+
   for part in parts {
     if part is :passage(passage) and not (keeps_folds and passage.is_folded) {
       add_opened(edit opened, passage.parts, keeps_folds)
@@ -90,16 +128,32 @@ fn add_opened(edit opened: List<Part>, parts: [Part], keeps_folds: Bool) {
 // Opens as many passages as the budget allows, the shallowest first. The parts are those of
 // `place`.
 fn fit(parts: [Part], place: Place, budget: Budget) -> List<Part> {
+  claim content(result) == content(parts)
+  claim words_heard(result) <= budget
+
   if length(parts) > budget { return first_page(parts, place, budget) }
 
   var shown = copy parts
-  loop { shown = open_level(shown, budget) else return shown }
+  loop {
+    invariant content(shown) == content(parts) and words_heard(shown) <= budget
+
+    shown = open_level(shown, budget) else return shown
+  }
 }
 
 // Opens each passage that there's room for, by one level. Returns none if there wasn't any.
 fn open_level(parts: [Part], budget: Budget) -> List<Part>? {
+  proved require words_heard(parts) <= budget
+
+  claim if result is some(opened) {
+    content(opened) == content(parts) and words_heard(opened) <= budget
+  }
+
   var opened = List<Part>(), spare = budget - length(parts), has_opened = false
-  for part in parts {
+  for at, part in parts {
+    invariant content(opened) == content(parts[..at])
+    invariant spare >= 0 and words_heard(opened) + words_heard(parts[at..]) + spare == budget
+
     if part is :passage(passage)
         and not passage.is_folded
         and length(passage.parts) - part.length() <= spare {
@@ -116,8 +170,12 @@ fn open_level(parts: [Part], budget: Budget) -> List<Part>? {
 
 // Even as summaries the parts are too long, so the last of them go behind one more summary.
 fn first_page(parts: [Part], place: Place, budget: Budget) -> List<Part> {
+  claim content(result) == content(parts)
+  claim words_heard(result) <= budget
+
   room = budget - more_words
   short = parts.map(part => part.shortened(room))
+  prove content(short) == content(parts)
   if length(short) <= budget { return short }
 
   end = page_end(short, room)
@@ -134,6 +192,8 @@ fn first_page(parts: [Part], place: Place, budget: Budget) -> List<Part> {
 
 // A summary that wouldn't fit on any page goes without its label.
 fn Part.shortened(self, room: Int) -> Part {
+  claim part_content(result) == part_content(self)
+
   if self is :passage(passage) and @length() > room {
     :passage(Frozen.of(Passage { ..passage.value, label: [] }))
   } else {
@@ -144,8 +204,15 @@ fn Part.shortened(self, room: Int) -> Part {
 // Returns how many parts go on the page. It ends at a pause or a summary if that fills half of it,
 // so as not to stop in the middle of a phrase.
 fn page_end(parts: [Part], room: Int) -> Size {
+  proved require room >= 0
+
+  claim result <= parts.size and words_heard(parts[..result]) <= room
+
   var end = 0, used = 0, last_break: Size? = none
   while end < parts.size and used + parts[end].length() <= room {
+    invariant 0 <= end <= parts.size and used == words_heard(parts[..end]) and used <= room
+    invariant if last_break is some(at) { at <= end and words_heard(parts[..at]) <= room }
+
     used += parts[end].length()
     if parts[end] is not :token(:word(_)) and used >= room - used { last_break = end + 1 }
     end += 1

@@ -52,11 +52,22 @@ pub data Clash { first: Int, other: Int }
 pub fn clashes(trees: [Tree], sounds: [Text]) -> List<Clash> {
   require trees.size == sounds.size
 
+  claim every clash in result { clash.is_real(trees, sounds) }
+
   var first_by_sound = Map<Text, Int>(), found = List<Clash>()
   for other, sound in sounds {
+    invariant every heard, at in first_by_sound { 0 <= at < other and sounds[at] == heard }
+    invariant every clash in found { clash.is_real(trees, sounds) }
+
     first = first_by_sound.get_or_insert(sound, other)
     if not trees[first].is_same_code(trees[other]) { found.push(Clash { first, other }) }
   }
 
   found
+}
+
+spec fn Clash.is_real(self, trees: [Tree], sounds: [Text]) -> Bool {
+  0 <= @first <= @other < min(trees.size, sounds.size)
+    and sounds[@first] == sounds[@other]
+    and not trees[@first].is_same_code(trees[@other])
 }
