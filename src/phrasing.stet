@@ -43,6 +43,9 @@ pub fn rule_steps(items: [Item], tree: Tree, mode: Str) -> List<Step> {
 pub fn plain_steps(tree: Tree, mode: Str) -> List<Step> {
   from tree
 
+  // Each item is spoken once and in order, apart from the kind, which is spoken as the name.
+  claim children(result) == if tree.kind() is none { tree.items() } else { tree.items()[1..] }
+
   if tree.form is :leaf(leaf) { return word_steps(pronounce.leaf_words(leaf)) }
 
   name = word_steps(pronounce.words(tree.kind() else "group"))
@@ -51,11 +54,17 @@ pub fn plain_steps(tree: Tree, mode: Str) -> List<Step> {
 
   var steps = copy name
   for at, part in parts {
+    invariant children(steps) == parts[..at]
+
     steps.push(word(if at == 0 { "of" } else { "and" }))
     steps.push(:child(Child { tree: part, mode }))
   }
 
   steps + [:token(:pause(:comma)), word("end")] + name + [:token(:pause(:comma))]
+}
+
+spec fn children(steps: [Step]) -> [Tree] {
+  steps.flat_map(step => if step is :child(child) { [child.tree] } else { [] })
 }
 
 fn add_tokens(edit steps: List<Step>, tokens: [Token]) {
@@ -64,4 +73,8 @@ fn add_tokens(edit steps: List<Step>, tokens: [Token]) {
 
 fn word(take text: Text) -> Step { :token(:word(text)) }
 
-fn word_steps(take words: List<Text>) -> List<Step> { words.map(text => word(text)) }
+fn word_steps(take words: List<Text>) -> List<Step> {
+  claim children(result).is_empty()
+
+  words.map(text => word(text))
+}

@@ -54,10 +54,18 @@ pub fn clashes(trees: [Tree], sounds: [Text]) -> List<Clash> {
 
   claim every clash in result { clash.is_real(trees, sounds) }
 
+  // A tree that isn't reported is the same code as the first that has its sound.
+  claim every at in 0..trees.size { is_accounted_for(at, result, trees, sounds) }
+
   var first_by_sound = Map<Text, Int>(), found = List<Clash>()
   for other, sound in sounds {
     invariant every heard, at in first_by_sound { 0 <= at < other and sounds[at] == heard }
     invariant every clash in found { clash.is_real(trees, sounds) }
+    invariant every at in 0..other {
+      first_by_sound.get(sounds[at]) is some(earliest) and earliest <= at
+    }
+
+    invariant every at in 0..other { is_accounted_for(at, found, trees, sounds) }
 
     first = first_by_sound.get_or_insert(sound, other)
     if not trees[first].is_same_code(trees[other]) { found.push(Clash { first, other }) }
@@ -70,4 +78,13 @@ spec fn Clash.is_real(self, trees: [Tree], sounds: [Text]) -> Bool {
   0 <= @first <= @other < min(trees.size, sounds.size)
     and sounds[@first] == sounds[@other]
     and not trees[@first].is_same_code(trees[@other])
+}
+
+spec fn is_accounted_for(at: Int, found: [Clash], trees: [Tree], sounds: [Text]) -> Bool {
+  if not 0 <= at < min(trees.size, sounds.size) { return false }
+  every first in 0..at {
+    if sounds[first] == sounds[at] and every before in 0..first { sounds[before] != sounds[at] } {
+      trees[first].is_same_code(trees[at]) or any clash in found { clash.other == at }
+    }
+  }
 }
