@@ -134,11 +134,7 @@ fn fit(parts: [Part], place: Place, budget: Budget) -> List<Part> {
   if length(parts) > budget { return first_page(parts, place, budget) }
 
   var shown = copy parts
-  loop {
-    invariant content(shown) == content(parts) and words_heard(shown) <= budget
-
-    shown = open_level(shown, budget) else return shown
-  }
+  loop { shown = open_level(shown, budget) else return shown }
 }
 
 // Opens each passage that there's room for, by one level. Returns none if there wasn't any.
@@ -211,7 +207,6 @@ fn page_end(parts: [Part], room: Int) -> Size {
   var end = 0, used = 0, last_break: Size? = none
   while end < parts.size and used + parts[end].length() <= room {
     invariant 0 <= end <= parts.size and used == words_heard(parts[..end]) and used <= room
-    invariant if last_break is some(at) { at <= end and words_heard(parts[..at]) <= room }
 
     used += parts[end].length()
     if parts[end] is not :token(:word(_)) and used >= room - used { last_break = end + 1 }

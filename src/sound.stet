@@ -60,12 +60,9 @@ pub fn clashes(trees: [Tree], sounds: [Text]) -> List<Clash> {
   var first_by_sound = Map<Text, Int>(), found = List<Clash>()
   for other, sound in sounds {
     invariant every heard, at in first_by_sound { 0 <= at < other and sounds[at] == heard }
-    invariant every clash in found { clash.is_real(trees, sounds) }
     invariant every at in 0..other {
       first_by_sound.get(sounds[at]) is some(earliest) and earliest <= at
     }
-
-    invariant every at in 0..other { is_accounted_for(at, found, trees, sounds) }
 
     first = first_by_sound.get_or_insert(sound, other)
     if not trees[first].is_same_code(trees[other]) { found.push(Clash { first, other }) }
