@@ -16,3 +16,20 @@
 5. Expanding a place speaks exactly what its summary stood for. If I expand every place, I hear the
    whole reading, once and in order.
 6. If two different sample trees sound the same, I'm warned.
+
+## Other rules
+- With no budget in the mode, the default mode or the command line, only folded parts are summarized.
+- Parts are opened a level at a time, from left to right, and one that doesn't fit is passed over.
+- A part that's no longer than its summary is always spoken, even if it's folded.
+- A summary's label is its node's kind, unless a summary rule gives one of at most 12 words. A label
+  that leaves no room in the budget for "more" and its place is left out when space is short.
+- A node that only wraps another, and has no summary rule, is summarized as the one that it wraps.
+- Any node's number can be expanded, even if the rules drop that node. The trees themselves are
+  places 1, 2 and so on. A node is read in the mode that the rules above it would give it.
+- Signs are spoken by name, and unknown ones by their Unicode number. An underscore or a hyphen
+  between letters, or a capital after a small letter, is just a break between words.
+- Where pauses meet, only the longest is printed.
+- A tie is only found on a tree that meets it, and each set of tied rules is reported once.
+- Sounds are compared between whole trees in one file, read in full. Capitals, apostrophes and
+  pauses don't count as differences.
+- A mistake in either file stops the run before anything is spoken.
