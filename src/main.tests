@@ -44,6 +44,18 @@ test "a tie is reported once, and the first of its rules speaks" with scenarios 
   })
 }
 
+test "expand reports a tie inside the place, or above it, and not beside it" with scenarios {
+  with_tool(() => {
+    write_file("rules", "(+ 0 _) => left\n(+ _ 0) => right")
+    write_file("trees", "(f\n(g (+ 0 0))\n(h))")
+    tie = "warning: trees, line 2: the rules on lines 1 and 2 tie. The first is used.\n"
+    expect run_command("expand rules trees 2")
+      == CommandResult { stdout: "g of left, end g.\n", stderr: tie }
+    expect run_command("expand rules trees 8") == CommandResult { stdout: "0.\n", stderr: tie }
+    expect run_command("expand rules trees 3") == CommandResult { stdout: "h of nothing.\n" }
+  })
+}
+
 test "a mistake in the rules is refused" with scenarios {
   with_tool(() => {
     write_file("rules", `(f _) => {x}`)

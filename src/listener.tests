@@ -1,0 +1,135 @@
+// Follows the printed place numbers through drawn rules and trees, and compares all that's heard
+// with the model. It knows only what's printed, and picks a new budget for each place.
+import random
+import ./model { Model, nodes_of, tie }
+import ./outline { Budget, Detail }
+import ./place { Place }
+import ./report { Report }
+import ./rulebook { Rulebook }
+import ./samples { Sample }
+
+type Listener { sample: Sample, book: Rulebook, model: Model, rng: random.Rng }
+
+fn Listener.new(seed: u32) -> Listener {
+  var rng = random.new(seed)
+  sample = samples.draw(edit rng)
+  Listener {
+    sample,
+    book: rulebook.parse(sample.rules_source),
+    model: Model.new(sample.rules, sample.summaries, sample.trees, sample.mode),
+    rng,
+  }
+}
+
+fn words_in(line: Str) -> List<Text> {
+  line.words().map(word => copy word.trim_chars(ascii_set(",.")))
+}
+
+fn Listener.draw_detail(edit self) -> Detail {
+  match @rng.below(6) {
+    0 => :all_but_folded
+    1 | 2 => :within(5 + @rng.below(3))
+    else => :within(5 + @rng.below(40))
+  }
+}
+
+fn Listener.speak(self, detail: Detail) -> Report {
+  report.speak(@book, @sample.trees, @sample.mode, detail)
+}
+
+fn Listener.expand(self, place: Place, detail: Detail) -> Report {
+  report.expand(@book, @sample.trees, @sample.mode, detail, place) else panic("no place {place}")
+}
+
+// Returns whether the place gives these words, once every summary in it has been expanded.
+fn Listener.hears_at(edit self, place: Place, expected: [Text]) -> Bool {
+  detail = @draw_detail()
+  @hears_in(@expand(place, detail).lines[0], detail, expected)
+}
+
+fn Listener.hears_in(edit self, line: Str, detail: Detail, expected: [Text]) -> Bool {
+  printed = words_in(line)
+  budget: Budget? = if detail is :within(words) { words } else { none }
+  if budget is some(words) and printed.size > words { return false }
+  @hears(printed, budget, expected)
+}
+
+fn Listener.hears(edit self, printed: [Text], budget: Budget?, expected: [Text]) -> Bool {
+  at = printed.find_where(word => word == "place") else return printed == expected
+  place = Place.read(printed[at + 1]) else return false
+  before = printed[..at]
+  after = printed[at + 2..]
+  if place.skipped > 0 {
+    return after.is_empty()
+      and own_words(before, ["more"], expected) is some(size)
+      and @hears_at(place, expected[size..])
+  }
+
+  // A label may be left out, but only if the summary would leave no room for "more" and its place.
+  inner = @model.words(place.node)
+  var labels: List<List<Text>> = [@model.label(place.node)]
+  if budget is some(words) and labels[0].size + 5 > words { labels.push([]) }
+  for label in labels {
+    size = own_words(before, label, expected) else continue
+    if expected[size..].first_items(inner.size) == inner
+        and @hears_at(place, inner)
+        and @hears(after, budget, expected[size + inner.size..]) {
+      return true
+    }
+  }
+
+  false
+}
+
+// If `printed` is the first of the expected words and then the label, returns how many those are.
+fn own_words(printed: [Text], label: [Text], expected: [Text]) -> Size? {
+  size = try Size.of(printed.size - label.size)
+  if printed[size..] == label and printed[..size] == expected.first_items(size) {
+    size
+  } else {
+    none
+  }
+}
+
+test "expanding every printed place gives the model's reading, whatever the budgets" (seed: u32) {
+  var listener = Listener.new(seed)
+  detail = listener.draw_detail()
+  in_full = listener.speak(:everything).lines
+  for at, line in listener.speak(detail).lines {
+    expected = listener.model.words(at + 1)
+    expect words_in(in_full[at]) == expected
+    expect listener.hears_in(line, detail, expected)
+  }
+}
+
+// Returns each tie that's reported, as the lines of its rules and the line of its node.
+fn ties_in(said: Report) -> List<(List<Int>, Int)> {
+  said.warnings
+    .filter(warning => warning.message.ends_with(" tie. The first is used."))
+    .map(warning => (warning.message.words().filter_map(word => word.to_int()), warning.line))
+}
+
+fn Listener.is_real_tie(self, rule_lines: [Int], line: Int) -> Bool {
+  nodes_of(@sample.trees).any(
+    node => node.line == line
+      and ["default", "first", "second"].any(
+        mode => tie(@sample.rules, node, mode) == rule_lines
+          or tie(@sample.summaries, node, mode) == rule_lines
+      )
+  )
+}
+
+test "speak and expand report each tie that they meet once, and no false one" (seed: u32) {
+  var listener = Listener.new(seed)
+  detail = listener.draw_detail()
+  model = listener.model
+  runs = [
+    (listener.speak(detail), model.ties(1) + model.ties(2)),
+    (listener.expand(Place { node: 2 }, detail), model.ties(2)),
+  ]
+  for (said, expected) in runs {
+    reported = ties_in(said)
+    for lines in expected { expect reported.count(found => found.0 == lines) == 1 }
+    for (lines, line) in reported { expect listener.is_real_tie(lines, line) }
+  }
+}

@@ -1,0 +1,226 @@
+// A slow, plain model of the rule language, written from README.md. It takes trees from the
+// program's reader, and shares no other code with it. It leaves out pauses and budgets.
+import ./tree { Tree }
+
+pub data Slot { name: Text, mode: Text?, is_folded: Bool, is_joined: Bool }
+pub type Piece = word(Text) | slot(Slot) | count(Text)
+pub data ModelRule { line: Int, mode: Text, pattern: Tree, phrase: List<Piece> }
+
+pub fn nodes_of(trees: [Tree]) -> List<Tree> {
+  var nodes = List<Tree>()
+  for tree in trees {
+    nodes.push(tree)
+    if tree.form is :list(items) { nodes.append(nodes_of(items)) }
+  }
+
+  nodes
+}
+
+pub fn written(tree: Tree) -> Text {
+  match tree.form {
+    :leaf(:symbol(name)) => name
+    :leaf(:string(text)) => "\"{text}\""
+    :list(items) => "({items.map(item => written(item)).join(" ")})"
+  }
+}
+
+type Bindings = Map<Text, List<Tree>>
+
+fn bindings(pattern: Tree, tree: Tree) -> Bindings? {
+  var found = Bindings()
+  if bind(pattern, tree, edit found) { found } else { none }
+}
+
+fn bind(pattern: Tree, tree: Tree, edit found: Bindings) -> Bool {
+  text = written(pattern)
+  if text == "_" { return true }
+  if text.strip_prefix("?") is some(name) {
+    return written(found.get_or_insert(name, [tree])[0]) == written(tree)
+  }
+
+  :list(parts) = pattern.form else return text == written(tree)
+  :list(items) = tree.form else return false
+  for at, part in parts {
+    if written(part).strip_suffix("...") is some(rest) {
+      if rest != "_" { found[rest[1..]] = items[at..] }
+      return true
+    }
+
+    if at == items.size or not bind(part, items[at], edit found) { return false }
+  }
+
+  items.size == parts.size
+}
+
+// Returns a tree that the pattern matches by no accident. Each variable is a symbol of its own, and
+// the rest of each list has `extra` more of those.
+fn instance(pattern: Tree, name: Str, extra: Int) -> Tree {
+  :list(parts) = pattern.form else {
+    return if written(pattern) == "_" {
+      Tree { form: :leaf(:symbol(name)), line: 0 }
+    } else {
+      pattern
+    }
+  }
+
+  var items = List<Tree>()
+  for at, part in parts {
+    if written(part).ends_with("...") {
+      for n in 0..extra {
+        items.push(Tree { form: :leaf(:symbol("{name}+{n}")), line: 0 })
+      }
+    } else {
+      items.push(instance(part, "{name}/{at}", extra))
+    }
+  }
+
+  Tree { form: :list(items), line: 0 }
+}
+
+fn includes(wide: Tree, narrow: Tree) -> Bool {
+  [0, 1].all(extra => bindings(wide, instance(narrow, "#", extra)) is not none)
+}
+
+fn best(rules: [ModelRule], tree: Tree, mode: Str) -> List<ModelRule> {
+  matching = rules.filter(
+    rule => (rule.mode == mode or rule.mode == "default")
+      and bindings(rule.pattern, tree) is not none
+  )
+  unbeaten = matching.filter(
+    rule => not matching.any(
+      rival => includes(rule.pattern, rival.pattern) and not includes(rival.pattern, rule.pattern)
+    )
+  )
+  if unbeaten.any(rule => rule.mode == mode) {
+    unbeaten.filter(rule => rule.mode == mode)
+  } else {
+    unbeaten
+  }
+}
+
+// Returns the lines of the rules that tie on a node, if any do.
+pub fn tie(rules: [ModelRule], tree: Tree, mode: Str) -> List<Int>? {
+  lines = best(rules, tree, mode).map(rule => rule.line)
+  if lines.size > 1 { lines } else { none }
+}
+
+type Said = word(Text) | node(tree: Tree, mode: Text)
+
+fn said(text: Str) -> List<Said> { text.words().map(word => Said.word(word)) }
+
+fn by_rule(rules: [ModelRule], tree: Tree, mode: Str) -> List<Said>? {
+  winners = best(rules, tree, mode)
+  rule = try winners.first()
+  found = try bindings(rule.pattern, tree)
+  var all = List<Said>()
+  for piece in rule.phrase {
+    match piece {
+      :word(word) => all.push(:word(word))
+      :count(name) => all += said(found[name].size.with_noun("item", "items"))
+      :slot(slot) => for at, node in found[slot.name] {
+        if slot.is_joined and at > 0 {
+          all += said(if at + 1 == found[slot.name].size { "and last" } else { "then" })
+        }
+
+        all.push(:node(node, slot.mode else mode))
+      }
+    }
+  }
+
+  all
+}
+
+// The samples have no other kinds.
+fn kind(tree: Tree) -> Text? {
+  :list(items) = tree.form else return none
+  first = written(try items.first())
+  if first is "a" | "b" | "f" | "g" { first } else { none }
+}
+
+fn plainly(tree: Tree, mode: Str) -> List<Said> {
+  match tree.form {
+    :leaf(:symbol(name)) => said(name)
+    :leaf(:string(text)) => said("quote {text} unquote")
+    :list(items) => {
+      name = kind(tree) else "group"
+      parts = items[(if kind(tree) is none { 0 } else { 1 })..]
+      if parts.is_empty() { return said("{name} of nothing") }
+
+      var all = said("{name} of")
+      for at, part in parts {
+        if at > 0 { all.push(:word("and")) }
+        all.push(:node(part, mode))
+      }
+
+      all + said("end {name}")
+    }
+  }
+}
+
+pub type Model {
+  rules: List<ModelRule>,
+  summaries: List<ModelRule>,
+  nodes: Map<Int, Tree>,
+  modes: Map<Int, Text> = Map(),  // by place number, for each node that's spoken
+}
+
+pub fn Model.new(rules: [ModelRule], summaries: [ModelRule], trees: [Tree], mode: Str) -> Model {
+  nodes = Map.of(nodes_of(trees), node => (node.number, node))
+  var model = Model { rules, summaries, nodes }
+  for tree in trees { model.set_mode(tree, mode) }
+  model
+}
+
+fn Model.set_mode(edit self, tree: Tree, mode: Str) {
+  @modes[tree.number] = mode
+  for piece in @phrase(tree, mode) {
+    if piece is :node(node, its_mode) { @set_mode(node, its_mode) }
+  }
+}
+
+fn Model.phrase(self, tree: Tree, mode: Str) -> List<Said> {
+  by_rule(@rules, tree, mode) else plainly(tree, mode)
+}
+
+fn Model.in_full(self, phrase: [Said]) -> List<Text> {
+  var words = List<Text>()
+  for piece in phrase {
+    match piece {
+      :word(word) => words.push(word)
+      :node(node, mode) => words += @in_full(@phrase(node, mode))
+    }
+  }
+
+  words
+}
+
+// Returns the whole reading of a place.
+pub fn Model.words(self, place: Int) -> List<Text> {
+  @in_full(@phrase(@nodes[place], @modes[place]))
+}
+
+pub fn Model.label(self, place: Int) -> List<Text> {
+  node = @nodes[place]
+  if by_rule(@summaries, node, @modes[place]) is some(phrase) and @in_full(phrase).size <= 12 {
+    return @in_full(phrase)
+  }
+
+  match node.form {
+    :leaf(:symbol(_)) => ["name"]
+    :leaf(:string(_)) => ["string"]
+    :list(_) => [kind(node) else "group"]
+  }
+}
+
+// Returns the ties that decide the words at a place, or the labels of the summaries in it.
+pub fn Model.ties(self, place: Int) -> List<List<Int>> {
+  var ties = List<List<Int>>()
+  if tie(@rules, @nodes[place], @modes[place]) is some(lines) { ties.push(lines) }
+  for piece in @phrase(@nodes[place], @modes[place]) {
+    :node(node, _) = piece else continue
+    if tie(@summaries, node, @modes[node.number]) is some(lines) { ties.push(lines) }
+    ties += @ties(node.number)
+  }
+
+  ties
+}
