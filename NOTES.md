@@ -7,6 +7,9 @@
   never leaves her without a reading.
 - **What if one node is too wide for the budget,** even with all of its parts summarized? The
   reading stops early, and ends with a place that stands for the rest of that node.
+- **What mode do a list's parts have, if she expands a list that a rule only reaches into,** such as
+  the body in `(def (body ?x)) => {x in test}`? The mode that the outer rule gives them, even if
+  the list's own rule names another. Otherwise a place number would have two meanings.
 
 ## Rules that must always hold
 1. The most specific rule that matches is the one I hear, wherever it is in my file.
@@ -25,7 +28,8 @@
   that leaves no room in the budget for "more" and its place is left out when space is short.
 - A node that only wraps another, and has no summary rule, is summarized as the one that it wraps.
 - Any node's number can be expanded, even if the rules drop that node. The trees themselves are
-  places 1, 2 and so on. A node is read in the mode that the rules above it would give it.
+  places 1, 2 and so on. A node is read in the mode that the rules above it would give it, even
+  inside a dropped node. If none of them speaks it, it has its parent's mode.
 - Signs are spoken by name, and unknown ones by their Unicode number. An underscore or a hyphen
   between letters, or a capital after a small letter, is just a break between words.
 - Where pauses meet, only the longest is printed.

@@ -102,6 +102,13 @@ test "expanding every printed place gives the model's reading, whatever the budg
   }
 }
 
+test "any node can be expanded, even one that the rules drop or reach into" (seed: u32) {
+  var listener = Listener.new(seed)
+  for node in listener.rng.sample(nodes_of(listener.sample.trees), 20) {
+    expect listener.hears_at(Place { node: node.number }, listener.model.words(node.number))
+  }
+}
+
 // Returns each tie that's reported, as the lines of its rules and the line of its node.
 fn ties_in(said: Report) -> List<(List<Int>, Int)> {
   said.warnings

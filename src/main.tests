@@ -101,6 +101,32 @@ test "a place is expanded in the mode that it had, at any budget" with scenarios
   })
 }
 
+test "a summary keeps its meaning inside a node that the rules don't speak" with scenarios {
+  with_tool(() => {
+    rules = [
+      `(comment _) => {}`,
+      `(twice ?x ?x) => twice {x}`,
+      `(def (body ?x)) => function {x in test}`,
+      `(if ?x) => if {x in test}`,
+      `(body ?x) => body {x in default}`,
+      "mode test",
+      `(v ?x) => {x} is true`,
+    ]
+    write_file("rules", rules.join("\n"))
+    inner = "(all (v a) (v b))"
+    (tree, outer, word, place) = each(
+      ("(comment (if {inner}))", 2, "if", 3),
+      ("(twice (if {inner}) (if {inner}))", 3, "if", 5),
+      ("(def (body {inner}))", 2, "body", 3),
+    )
+    write_file("trees", tree)
+    words = "all of a is true and b is true, end all."
+    expect run_command("expand rules trees {outer} -b 5").stdout == "{word} all place {place}.\n"
+    expect run_command("expand rules trees {place}").stdout == "{words}\n"
+    expect run_command("expand rules trees {outer} --full").stdout == "{word} {words}\n"
+  })
+}
+
 test "a folded part stays a summary, unless it's as short as one" with scenarios {
   with_tool(() => {
     write_file("rules", `(def ?body...) => function: {body folded}` + "\n" + `(wrap ?x) => {x}`)

@@ -161,17 +161,26 @@ pub type Model {
   rules: List<ModelRule>,
   summaries: List<ModelRule>,
   nodes: Map<Int, Tree>,
-  modes: Map<Int, Text> = Map(),  // by place number, for each node that's spoken
+  modes: Map<Int, Text> = Map(),  // by place number
 }
 
 pub fn Model.new(rules: [ModelRule], summaries: [ModelRule], trees: [Tree], mode: Str) -> Model {
   nodes = Map.of(nodes_of(trees), node => (node.number, node))
   var model = Model { rules, summaries, nodes }
-  for tree in trees { model.set_mode(tree, mode) }
+  for tree in trees { model.set_all_modes(tree, mode) }
   model
 }
 
+// A node that nothing above it speaks has its parent's mode.
+fn Model.set_all_modes(edit self, tree: Tree, parent_mode: Str) {
+  @set_mode(tree, parent_mode)
+  if tree.form is :list(items) {
+    for item in items { @set_all_modes(item, @modes[tree.number]) }
+  }
+}
+
 fn Model.set_mode(edit self, tree: Tree, mode: Str) {
+  if @modes.has(tree.number) { return }
   @modes[tree.number] = mode
   for piece in @phrase(tree, mode) {
     if piece is :node(node, its_mode) { @set_mode(node, its_mode) }
@@ -196,7 +205,10 @@ fn Model.in_full(self, phrase: [Said]) -> List<Text> {
 
 // Returns the whole reading of a place.
 pub fn Model.words(self, place: Int) -> List<Text> {
-  @in_full(@phrase(@nodes[place], @modes[place]))
+  @phrase(@nodes[place], @modes[place]).flat_map(piece => match piece {
+    :word(word) => [word]
+    :node(node, _) => @words(node.number)
+  })
 }
 
 pub fn Model.label(self, place: Int) -> List<Text> {

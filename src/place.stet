@@ -34,6 +34,12 @@ pub fn path_to(trees: [Tree], node: Int) -> List<read Tree>? {
   none
 }
 
+// Adds the numbers of a node and of all the nodes inside it.
+pub fn add_numbers(edit numbers: Set<Int>, tree: Tree) {
+  numbers.add(tree.number)
+  for item in tree.items() { add_numbers(edit numbers, item) }
+}
+
 // The nodes that are summarized most get the shortest numbers: first the trees themselves, then the
 // lists inside them a level at a time, and last the leaves.
 pub fn number(edit trees: List<Tree>) {

@@ -14,6 +14,10 @@ const max_label_words = 12
 pub type Narrator {
   book: read Rulebook,
 
+  // The mode of each node by its number, whatever the phrase that speaks it says. It's only filled
+  // to expand a node that the rules don't speak.
+  pinned: Map<Int, Text> = Map(),
+
   // The lines of each set of rules that has tied, with the line of the first node that they tied
   // on.
   pub readonly ties: Map<List<Int>, Int> = Map(),
@@ -27,7 +31,10 @@ pub fn Narrator.read_tree(edit self, tree: Tree, mode: Str) -> List<Part> {
   for step in @steps(tree, mode) {
     match step {
       :token(token) => parts.push(:token(token))
-      :child(child) => for part in @read_child(child) {
+      :child(child) => for part in @read_child(
+        child.tree,
+        @pinned.get(child.tree.number) else child.mode,
+      ) {
         parts.push(if child.is_folded { part.folded() } else { part })
       }
     }
@@ -39,40 +46,68 @@ pub fn Narrator.read_tree(edit self, tree: Tree, mode: Str) -> List<Part> {
 // Returns what a place stands for, when each of the trees starts in `mode`.
 pub fn Narrator.read_place(edit self, trees: [Tree], mode: Str, wanted: Place) -> List<Part>? {
   path = try place.path_to(trees, wanted.node)
-  var parts = @read_tree(path[path.size - 1], @mode_at_end(path, mode))
+  mode_there = @spoken_mode(path, mode) else @pin_modes(path, mode)
+  var parts = @read_tree(path[path.size - 1], mode_there)
   if wanted.skipped > 0 and wanted.skipped >= parts.size { return none }
   parts.split_off(wanted.skipped)
 }
 
-// Returns the mode that the rules along a path give to its last node. If they don't speak that
-// node, it gets the mode of the nearest one above it that they do.
-fn Narrator.mode_at_end(edit self, path: [read Tree], first_mode: Str) -> Text {
+// Returns the mode that the rules along a path speak its last node in, or none if they don't.
+fn Narrator.spoken_mode(edit self, path: [read Tree], first_mode: Str) -> Text? {
   on_path = Set.of(path.map(tree => tree.number))
   var current = Child { tree: path[0], mode: first_mode }
-  loop {
+  while current.tree.number != path[path.size - 1].number {
     steps = @steps(current.tree, current.mode)
     next = steps.first_where(step => step is :child(child) and on_path.has(child.tree.number))
-    some(:child(below)) = next else return current.mode
+    some(:child(below)) = next else return none
     current = below
+  }
+
+  current.mode
+}
+
+// A place number doesn't say where it was heard, so a node can have only one mode. But if a rule
+// reaches into a list, then both that rule and the list's own give modes to what's inside it. The
+// outer one wins. Returns the mode of the path's last node.
+fn Narrator.pin_modes(edit self, path: [read Tree], first_mode: Str) -> Text {
+  var needed = Set.of(path.map(tree => tree.number))
+  place.add_numbers(edit needed, path[path.size - 1])
+
+  // A node that nothing above it speaks has its parent's mode.
+  var mode = copy first_mode
+  for tree in path {
+    @pin(tree, mode, needed)
+    mode = @pinned[tree.number]
+  }
+
+  mode
+}
+
+// Pins the modes of a node and of all that it speaks, apart from those that already have one.
+fn Narrator.pin(edit self, tree: Tree, mode: Str, needed: Set<Int>) {
+  if @pinned.has(tree.number) or not needed.has(tree.number) { return }
+  @pinned[tree.number] = mode
+  for step in @steps(tree, mode) {
+    if step is :child(child) { @pin(child.tree, child.mode, needed) }
   }
 }
 
-fn Narrator.read_child(edit self, child: Child) -> List<Part> {
-  parts = @read_tree(child.tree, child.mode)
-  label = @own_label(child)
+fn Narrator.read_child(edit self, tree: Tree, mode: Str) -> List<Part> {
+  parts = @read_tree(tree, mode)
+  label = @own_label(tree, mode)
 
   // A wrapper that adds no words of its own is summarized as what it wraps.
   if label is none and parts is [:passage(_)] { return parts }
   Passage {
-    place: Place { node: child.tree.number },
-    label: label else plain_label(child.tree),
+    place: Place { node: tree.number },
+    label: label else plain_label(tree),
     parts,
   }.into_parts()
 }
 
 // Returns none if no rule gives the node a label, or if that label is too long.
-fn Narrator.own_label(edit self, child: Child) -> List<Token>? {
-  steps = try @apply_best(@book.summaries, child.tree, child.mode)
+fn Narrator.own_label(edit self, tree: Tree, mode: Str) -> List<Token>? {
+  steps = try @apply_best(@book.summaries, tree, mode)
   var label = List<Token>()
   if @add_to_label(edit label, steps) { label } else { none }
 }

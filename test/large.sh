@@ -12,6 +12,7 @@ expect_words() {
 cat > rules <<'END'
 (not ?x) => not {x}
 (do ?steps...) => {steps}
+(skip _) => {}
 END
 
 { repeat 4000 '(not '; printf x; repeat 4000 ')'; } > deep
@@ -24,6 +25,12 @@ expect_words 6000
 echo 'not x.' | diff - out
 "$PROGRAM" check rules deep > out
 echo '0 warnings for 2 trees.' | diff - out
+
+{ printf '(skip '; repeat 3999 '(not '; printf x; repeat 4000 ')'; } > dropped
+"$PROGRAM" expand rules dropped 2 > out
+expect_words 4000
+"$PROGRAM" expand rules dropped 4000 > out
+echo 'not x.' | diff - out
 
 { printf '(do '; repeat 200000 '(f a b)'; printf ')'; } > wide
 "$PROGRAM" speak rules wide > out
