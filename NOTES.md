@@ -31,7 +31,8 @@
   places 1, 2 and so on. A node is read in the mode that the rules above it would give it, even
   inside a dropped node. If none of them speaks it, it has its parent's mode.
 - Signs are spoken by name, and unknown ones by their Unicode number. An underscore or a hyphen
-  between letters, or a capital after a small letter, is just a break between words.
+  between letters, or a capital after a small letter, is just a break between words. An accent that
+  follows no letter or digit is a sign.
 - Where pauses meet, only the longest is printed.
 - A tie is only found on a tree that meets it, and each set of tied rules is reported once.
 - Sounds are compared between whole trees in one file, read in full. Capitals, apostrophes and

@@ -18,7 +18,10 @@ pub fn words(text: Str) -> List<Text> {
     before = chars.get(at - 1) else ' '
     after = chars.get(at + 1) else ' '
     is_inside_name = is_letter(before) and is_letter(after)
-    if is_letter(c) or unicode.is_digit(c) or (c == '\'' and is_inside_name) {
+
+    // An accent with nothing to sit on would be silent, so it's spoken as a sign.
+    is_stray = is_accent(c) and (spaced.is_empty() or spaced.ends_with(" "))
+    if (is_letter(c) and not is_stray) or unicode.is_digit(c) or (c == '\'' and is_inside_name) {
       if unicode.is_lower(before) and unicode.is_upper(c) { spaced.push(' ') }
       spaced.push_char(c)
     } else if (c is '_' | '-' and is_inside_name) or (c == ' ' and before != ' ' and after != ' ') {
@@ -34,8 +37,11 @@ pub fn words(text: Str) -> List<Text> {
 // An accent counts as a letter, and an invisible filler doesn't.
 fn is_letter(c: Char) -> Bool {
   if Int(c) < 128 { return c is 'a'..='z' | 'A'..='Z' }
-  is_mark = unicode.category(c) is :nonspacing_mark | :spacing_mark
-  (unicode.is_letter(c) or is_mark) and not unicode.is_default_ignorable(c)
+  (unicode.is_letter(c) or is_accent(c)) and not unicode.is_default_ignorable(c)
+}
+
+fn is_accent(c: Char) -> Bool {
+  Int(c) >= 128 and unicode.category(c) is :nonspacing_mark | :spacing_mark
 }
 
 table sign_name(c: Char) -> Str? {

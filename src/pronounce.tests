@@ -8,6 +8,8 @@ expect said("n-1") == "n minus 1" and said("don't") == "don't"
 expect said(" a, b  c\n") == "space a comma b space space c newline"
 expect said("größe") == "größe" and said("e\u{301}") == "e\u{301}"
 expect said("a\u{200b}b\u{3164}\u{1b}") == "a unicode 200b b unicode 3164 unicode 001b"
+expect said("\u{301}") == "unicode 0301" and said("=\u{338}") == "equals unicode 0338"
+expect said("e\u{323}\u{302}") == "e\u{323}\u{302}" and said("हिंदी") == "हिंदी"
 expect leaf_words(:string("")) == ["empty", "string"]
 expect leaf_words(:string("hi")) == ["quote", "hi", "unquote"]
 
@@ -24,4 +26,19 @@ test "each ASCII character has a sound of its own" {
   var sounds = Set<Text>()
   for code in 0..128 { sounds.add(said("{Char(u8(code))}")) }
   expect sounds.size == 128 and not sounds.has("")
+}
+
+test "every character by itself is spoken in words that have a letter or a digit and no space" {
+  for code in 0..=0x10ffff {
+    c = Char.of(u32(code)) else continue
+    if unicode.category(c) is :unassigned | :private_use { continue }
+    spoken = words("{c}")
+    expect not spoken.is_empty()
+    for word in spoken {
+      expect word.chars.any(
+        part => not is_accent(part) and (unicode.is_letter(part) or unicode.is_digit(part))
+      )
+      expect not word.chars.any(part => part.is_space())
+    }
+  }
 }
