@@ -13,11 +13,14 @@ pub data Warning { line: Int, message: Text }
 pub data Report { lines: List<Text>, warnings: List<Warning> }
 
 pub fn speak(book: Rulebook, trees: [Tree], mode: Str, detail: Detail) -> Report {
+  claim result.lines.size == trees.size
+  claim every line in result.lines { is_within(line, detail) }
+
   var narrator = Narrator.new(book), lines = List<Text>(), sounds = List<Text>()
   for tree in trees {
     parts = narrator.read_tree(tree, mode)
     place = Place { node: tree.number }
-    lines.push(speech.render(tokens(parts, place, detail)))
+    lines.push(line_of(parts, place, detail))
 
     // Whole readings are compared, since place numbers would make any two summaries differ.
     sounds.push(book.homophones.sound_of(tokens(parts, place, :everything)))
@@ -30,9 +33,23 @@ pub fn speak(book: Rulebook, trees: [Tree], mode: Str, detail: Detail) -> Report
 
 // Returns none if there's no such place.
 pub fn expand(book: Rulebook, trees: [Tree], mode: Str, detail: Detail, place: Place) -> Report? {
+  claim if result is some(said) { said.lines.size == 1 and is_within(said.lines[0], detail) }
+
   var narrator = Narrator.new(book)
   parts = try narrator.read_place(trees, mode, place)
-  Report { lines: [speech.render(tokens(parts, place, detail))], warnings: tie_warnings(narrator) }
+  Report { lines: [line_of(parts, place, detail)], warnings: tie_warnings(narrator) }
+}
+
+// The text is one line, with no more words between its spaces than the budget.
+spec fn is_within(line: Str, detail: Detail) -> Bool {
+  not line.bytes.has('\n')
+    and if detail is :within(budget) { line.bytes.word_list().size <= budget } else { true }
+}
+
+fn line_of(parts: [Part], place: Place, detail: Detail) -> Text {
+  claim is_within(result, detail)
+
+  speech.render(tokens(parts, place, detail))
 }
 
 fn tokens(parts: [Part], place: Place, detail: Detail) -> List<Token> {
