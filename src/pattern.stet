@@ -53,6 +53,8 @@ fn Pattern.covers(self, other: Pattern) -> Bool {
 pub fn Variable.nodes_in(self, tree: Tree) -> [Tree] {
   from tree
 
+  claim result == tree.nodes_at(@route, @is_rest)
+
   last = @route.size - 1
   parent = tree.at(@route[..last]) else panic("the pattern matches the tree")
   rest = parent.items()[@route[last]..]
@@ -134,7 +136,7 @@ fn Pattern.compile(edit self, written: Tree, edit route: List<Int>) -> Shape {
       for at, item in items {
         route.push(at)
         if at == items.size - 1 and rest_hole(item) is some(hole) {
-          if @compile_symbol(item, hole, route, is_rest: true) is not :hole(_) {
+          if hole.is_empty() or @compile_symbol(item, hole, route, is_rest: true) is not :hole(_) {
             fail mistake(item, "three dots have to be joined to a variable or an underscore")
           }
         } else {

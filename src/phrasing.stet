@@ -13,8 +13,13 @@ pub type Step = token(Token) | child(Child)
 pub fn rule_steps(items: [Item], tree: Tree, mode: Str) -> List<Step> {
   from tree
 
+  // Every node of each slot is spoken, once and in order.
+  claim children(result) == items.flat_map(item => slot_nodes(item, tree))
+
   var steps = List<Step>()
-  for item in items {
+  for done, item in items {
+    invariant children(steps) == items[..done].flat_map(earlier => slot_nodes(earlier, tree))
+
     match item {
       :token(token) => steps.push(:token(token))
       :count(count) => {
@@ -24,7 +29,10 @@ pub fn rule_steps(items: [Item], tree: Tree, mode: Str) -> List<Step> {
       }
       :slot(slot) => {
         nodes = slot.variable.nodes_in(tree)
+        spec before = children(steps)
         for at, node in nodes {
+          invariant children(steps) == before + nodes[..at]
+
           add_tokens(edit steps, slot.join_before(at, nodes.size))
           steps.push(:child(Child {
             tree: node,
@@ -46,6 +54,9 @@ pub fn plain_steps(tree: Tree, mode: Str) -> List<Step> {
   // Each item is spoken once and in order, apart from the kind, which is spoken as the name.
   claim children(result) == if tree.kind() is none { tree.items() } else { tree.items()[1..] }
 
+  // Even a leaf or an empty list makes a sound.
+  claim result.first() is some(:token(:word(_)))
+
   if tree.form is :leaf(leaf) { return word_steps(pronounce.leaf_words(leaf)) }
 
   name = word_steps(pronounce.words(tree.kind() else "group"))
@@ -55,6 +66,7 @@ pub fn plain_steps(tree: Tree, mode: Str) -> List<Step> {
   var steps = copy name
   for at, part in parts {
     invariant children(steps) == parts[..at]
+    invariant steps.first() is some(:token(:word(_)))
 
     steps.push(word(if at == 0 { "of" } else { "and" }))
     steps.push(:child(Child { tree: part, mode }))
@@ -67,7 +79,14 @@ spec fn children(steps: [Step]) -> [Tree] {
   steps.flat_map(step => if step is :child(child) { [child.tree] } else { [] })
 }
 
+spec fn slot_nodes(item: Item, tree: Tree) -> [Tree] {
+  :slot(slot) = item else return []
+  tree.nodes_at(slot.variable.route, slot.variable.is_rest)
+}
+
 fn add_tokens(edit steps: List<Step>, tokens: [Token]) {
+  claim children(steps) == children(old steps)
+
   for token in tokens { steps.push(:token(token)) }
 }
 

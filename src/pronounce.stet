@@ -4,6 +4,8 @@ import unicode
 import ./tree { Leaf }
 
 pub fn leaf_words(leaf: Leaf) -> List<Text> {
+  claim not result.is_empty()
+
   match leaf {
     :symbol(name) => words(name)
     :string("") => ["empty", "string"]
@@ -12,9 +14,17 @@ pub fn leaf_words(leaf: Leaf) -> List<Text> {
 }
 
 pub fn words(text: Str) -> List<Text> {
+  claim result.is_empty() == text.is_empty()
+
   chars = text.char_list()
   var spaced = ""
   for at, c in chars {
+    invariant if at == 0 {
+      spaced.is_empty()
+    } else {
+      any byte in spaced.bytes { byte > ' ' }
+    }
+
     before = chars.get(at - 1) else ' '
     after = chars.get(at + 1) else ' '
     is_inside_name = is_letter(before) and is_letter(after)

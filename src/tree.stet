@@ -1,8 +1,10 @@
 // Syntax trees, as the rules see them.
 
+pub type Symbol = Text where not it.is_empty()
+
 pub type Leaf =
-  | symbol(Text)  // a name, a number or an operator
-  | string(Text)  // text that was written in quotes
+  | symbol(Symbol)  // a name, a number or an operator
+  | string(Text)    // text that was written in quotes
 
 pub type Form = leaf(Leaf) | list(List<Tree>)
 
@@ -46,6 +48,23 @@ pub fn Tree.is_same_code(self, other: Tree) -> Bool {
 
 // Follows a route, which says which item to take at each level.
 pub fn Tree.at(self, route: [Int]) -> read Tree? {
+  claim result == @follow(route)
+
   [index, ..] = route else return self
   (try @items().get(index)).at(route[1..])
+}
+
+spec fn Tree.follow(self, route: [Int]) -> Tree? {
+  decreases route.size
+
+  index = route.first() else return self
+  (try @items().get(index)).follow(route[1..])
+}
+
+// The node at the end of a route, and if `is_rest`, the items after it in its list.
+pub spec fn Tree.nodes_at(self, route: [Int], is_rest: Bool) -> [Tree] {
+  index = route.last() else return []
+  parent = @follow(route[..route.size - 1]) else return []
+  item = parent.items().get(index) else return []
+  if is_rest { parent.items()[index..] } else { [item] }
 }
