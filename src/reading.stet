@@ -11,45 +11,69 @@ import ./tree { Tree }
 // A label can quote a part of its node, which may be of any size. Past this, it's no summary.
 const max_label_words = 12
 
-pub type Narrator {
+// The lines of each set of rules that has tied, with the line of the first node that they tied on.
+pub type Ties = Map<List<Int>, Int>
+
+pub data Reading { parts: List<Part>, ties: Ties }
+
+pub fn add_ties(edit ties: Ties, later: Ties) {
+  for rule_lines, line in later { _ = ties.get_or_insert(rule_lines, line) }
+}
+
+// Each tree gets a narrator of its own, so its parts can't depend on what was read before it.
+pub fn read_tree(book: Rulebook, tree: Tree, mode: Str) -> Reading {
+  var narrator = Narrator { book }
+  parts = narrator.read_tree(tree, mode)
+  Reading { parts, ties: narrator.ties }
+}
+
+// Returns what a place stands for, when each of the trees starts in `mode`.
+pub fn read_place(book: Rulebook, trees: [Tree], mode: Str, wanted: Place) -> Reading? {
+  var whole = try read_node(book, trees, mode, wanted.node)
+  if wanted.skipped > 0 and wanted.skipped >= whole.parts.size { return none }
+  Reading { parts: whole.parts.split_off(wanted.skipped), ties: take whole.ties }
+}
+
+// The ties include those above the node, since they may decide its mode.
+fn read_node(book: Rulebook, trees: [Tree], first_mode: Str, number: Int) -> Reading? {
+  path = try place.path_to(trees, number)
+  node = path[path.size - 1]
+  var narrator = Narrator { book }
+  mode = narrator.spoken_mode(path, first_mode) else {
+    parts = narrator.read_tree(node, narrator.pin_modes(path, first_mode))
+    return Reading { parts, ties: narrator.ties }
+  }
+
+  inner = read_tree(book, node, mode)
+  add_ties(edit narrator.ties, inner.ties)
+  Reading { parts: take inner.parts, ties: narrator.ties }
+}
+
+type Narrator {
   book: read Rulebook,
+  ties: Ties = Map(),
 
   // The mode of each node by its number, whatever the phrase that speaks it says. It's only filled
   // to expand a node that the rules don't speak.
   pinned: Map<Int, Text> = Map(),
-
-  // The lines of each set of rules that has tied, with the line of the first node that they tied
-  // on.
-  pub readonly ties: Map<List<Int>, Int> = Map(),
 }
 
-pub fn Narrator.new(book: Rulebook) -> Narrator { Narrator { book } }
-
 // Returns the node's own words, with a passage for each subtree that's worth summarizing.
-pub fn Narrator.read_tree(edit self, tree: Tree, mode: Str) -> List<Part> {
+fn Narrator.read_tree(edit self, tree: Tree, mode: Str) -> List<Part> {
   var parts = List<Part>()
   for step in @steps(tree, mode) {
     match step {
       :token(token) => parts.push(:token(token))
-      :child(child) => for part in @read_child(
-        child.tree,
-        @pinned.get(child.tree.number) else child.mode,
-      ) {
-        parts.push(if child.is_folded { part.folded() } else { part })
+      :child(child) => {
+        its_mode = @pinned.get(child.tree.number) else child.mode
+        for part in @read_child(child.tree, its_mode) {
+          parts.push(if child.is_folded { part.folded() } else { part })
+        }
       }
     }
   }
 
   parts
-}
-
-// Returns what a place stands for, when each of the trees starts in `mode`.
-pub fn Narrator.read_place(edit self, trees: [Tree], mode: Str, wanted: Place) -> List<Part>? {
-  path = try place.path_to(trees, wanted.node)
-  mode_there = @spoken_mode(path, mode) else @pin_modes(path, mode)
-  var parts = @read_tree(path[path.size - 1], mode_there)
-  if wanted.skipped > 0 and wanted.skipped >= parts.size { return none }
-  parts.split_off(wanted.skipped)
 }
 
 // Returns the mode that the rules along a path speak its last node in, or none if they don't.

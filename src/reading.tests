@@ -4,8 +4,7 @@ import ./speech
 
 fn said(rules: Str, tree: Str, budget: outline.Budget = 1000) -> Text {
   book = rulebook.parse(rules)
-  var narrator = Narrator.new(book)
-  parts = narrator.read_tree(notation.read_trees(tree)[0], "default")
+  parts = read_tree(book, notation.read_trees(tree)[0], "default").parts
   speech.render(outline.spoken(outline.show(parts, Place { node: 1 }, :within(budget))))
 }
 
@@ -49,7 +48,6 @@ test "a summary rule words the label, unless that comes out too long" {
 
 test "a tie between summary rules is recorded too" {
   book = rulebook.parse("summaries\n(g a _) => left\n(g _ b) => right")
-  var narrator = Narrator.new(book)
-  _ = narrator.read_tree(notation.read_trees("(f\n(g a b))")[0], "default")
-  expect narrator.ties.keys() == [[2, 3]] and narrator.ties.values() == [2]
+  ties = read_tree(book, notation.read_trees("(f\n(g a b))")[0], "default").ties
+  expect ties.keys() == [[2, 3]] and ties.values() == [2]
 }

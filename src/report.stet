@@ -1,7 +1,7 @@
 // What each command has to say: lines of speech, and warnings about the rules.
 import ./outline { Detail, Part }
 import ./place { Place }
-import ./reading { Narrator }
+import ./reading { Ties }
 import ./rulebook { Rulebook }
 import ./sound
 import ./speech { Token }
@@ -16,28 +16,28 @@ pub fn speak(book: Rulebook, trees: [Tree], mode: Str, detail: Detail) -> Report
   claim result.lines.size == trees.size
   claim every line in result.lines { is_within(line, detail) }
 
-  var narrator = Narrator.new(book), lines = List<Text>(), sounds = List<Text>()
+  var ties = Ties(), lines = List<Text>(), sounds = List<Text>()
   for tree in trees {
-    parts = narrator.read_tree(tree, mode)
+    whole = reading.read_tree(book, tree, mode)
+    reading.add_ties(edit ties, whole.ties)
     place = Place { node: tree.number }
-    lines.push(line_of(parts, place, detail))
+    lines.push(line_of(whole.parts, place, detail))
 
     // Whole readings are compared, since place numbers would make any two summaries differ.
-    sounds.push(book.homophones.sound_of(tokens(parts, place, :everything)))
+    sounds.push(book.homophones.sound_of(tokens(whole.parts, place, :everything)))
   }
 
   clashes =
     sound.clashes(trees, sounds).map(clash => clash_warning(trees[clash.first], trees[clash.other]))
-  Report { lines, warnings: tie_warnings(narrator) + clashes }
+  Report { lines, warnings: tie_warnings(ties) + clashes }
 }
 
 // Returns none if there's no such place.
 pub fn expand(book: Rulebook, trees: [Tree], mode: Str, detail: Detail, place: Place) -> Report? {
   claim if result is some(said) { said.lines.size == 1 and is_within(said.lines[0], detail) }
 
-  var narrator = Narrator.new(book)
-  parts = try narrator.read_place(trees, mode, place)
-  Report { lines: [line_of(parts, place, detail)], warnings: tie_warnings(narrator) }
+  found = try reading.read_place(book, trees, mode, place)
+  Report { lines: [line_of(found.parts, place, detail)], warnings: tie_warnings(found.ties) }
 }
 
 // The text is one line, with no more words between its spaces than the budget.
@@ -56,8 +56,8 @@ fn tokens(parts: [Part], place: Place, detail: Detail) -> List<Token> {
   outline.spoken(outline.show(parts, place, detail))
 }
 
-fn tie_warnings(narrator: Narrator) -> List<Warning> {
-  narrator.ties.map((rule_lines, line) => {
+fn tie_warnings(ties: Ties) -> List<Warning> {
+  ties.map((rule_lines, line) => {
     tied = rule_lines.map(number => "{number}").join(" and ")
     Warning { line, message: "the rules on lines {tied} tie. The first is used." }
   })

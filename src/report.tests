@@ -80,9 +80,9 @@ fn Listener.hear(self, place: Place) -> List<Text> {
   if words.size > @budget { panic("over the budget: {printed.lines[0]}") }
 
   // A label's words look like any others, so the outline has to say where each summary begins.
-  var narrator = Narrator.new(@book), heard = List<Text>(), at = 0
-  parts = narrator.read_place(@trees, "default", place) else panic("no place {place}")
-  for part in outline.show(parts, place, :within(@budget)) {
+  var heard = List<Text>(), at = 0
+  found = reading.read_place(@book, @trees, "default", place) else panic("no place {place}")
+  for part in outline.show(found.parts, place, :within(@budget)) {
     said = words[at..at + part.length()]
     at += said.size
     if said.size < 2 {
