@@ -24,7 +24,7 @@ pub data Passage {
 pub type Detail = everything | all_but_folded | within(Budget)
 
 // What would be heard if every passage were opened, all the way down.
-spec fn content(parts: [Part]) -> [Token] { parts.flat_map(part => part_content(part)) }
+pub spec fn content(parts: [Part]) -> [Token] { parts.flat_map(part => part_content(part)) }
 
 spec fn part_content(part: Part) -> [Token] {
   match part {
@@ -60,6 +60,8 @@ pub fn show(parts: [Part], place: Place, detail: Detail) -> List<Part> {
 }
 
 pub fn Part.folded(self) -> Part {
+  claim part_content(result) == part_content(self)
+
   :passage(passage) = self else return self
   :passage(Frozen.of(Passage { ..passage.value, is_folded: true }))
 }
@@ -67,6 +69,8 @@ pub fn Part.folded(self) -> Part {
 // A passage that's no longer than its summary is always spoken. So opening a passage never saves
 // words, and `fit` reaches the whole reading whenever the budget has room for it.
 pub fn Passage.into_parts(take self) -> List<Part> {
+  claim content(result) == content((old self).parts)
+
   if length(@parts) <= @summary_length() { @parts } else { [:passage(Frozen.of(self))] }
 }
 
@@ -89,6 +93,7 @@ pub fn Part.length(self) -> Int {
 
 pub fn spoken(parts: [Part]) -> List<Token> {
   claim word_count(result) == words_heard(parts)
+  claim if every part in parts { part is :token(_) } { result == content(parts) }
 
   var tokens = List<Token>()
   for part in parts {

@@ -75,11 +75,11 @@ pub fn plain_steps(tree: Tree, mode: Str) -> List<Step> {
   steps + [:token(:pause(:comma)), word("end")] + name + [:token(:pause(:comma))]
 }
 
-spec fn children(steps: [Step]) -> [Tree] {
+pub spec fn children(steps: [Step]) -> [Tree] {
   steps.flat_map(step => if step is :child(child) { [child.tree] } else { [] })
 }
 
-spec fn slot_nodes(item: Item, tree: Tree) -> [Tree] {
+pub spec fn slot_nodes(item: Item, tree: Tree) -> [Tree] {
   :slot(slot) = item else return []
   tree.nodes_at(slot.variable.route, slot.variable.is_rest)
 }

@@ -1,9 +1,9 @@
 // Reads a whole tree, by phrasing each of its nodes.
-import ./outline { Part, Passage }
-import ./phrasing { Child, Step }
+import ./outline { Part, Passage, content }
+import ./phrasing { Child, Step, plain_steps, rule_steps }
 import ./place { Place }
 import ./pronounce
-import ./rule { Rule, best_rules }
+import ./rule { Rule, best_rules, winners }
 import ./rulebook { Rulebook }
 import ./speech { Token, word_count }
 import ./tree { Tree }
@@ -16,12 +16,56 @@ pub type Ties = Map<List<Int>, Int>
 
 pub data Reading { parts: List<Part>, ties: Ties }
 
+// How a node is phrased: by the first of the rules that win, or plainly if there are none.
+spec fn steps_of(book: Rulebook, tree: Tree, mode: Str) -> [Step] {
+  opaque
+
+  claim are_inside(result, tree)
+
+  proof tree.items_are_smaller()
+
+  if winners(book.rules, mode, tree).first() is some(winner) {
+    phrase = book.rules[winner].phrase
+    if not (rule_steps(phrase, tree, mode) returns _) { return [] }
+    rule_steps(phrase, tree, mode)
+  } else {
+    if not (plain_steps(tree, mode) returns _) { return [] }
+    plain_steps(tree, mode)
+  }
+}
+
+// The node's own words and pauses, with the whole reading of each part in its place.
+pub spec fn whole_reading(book: Rulebook, tree: Tree, mode: Str) -> [Token] {
+  decreases (tree.node_count(), 1, 0)
+
+  steps_reading(book, tree, steps_of(book, tree, mode))
+}
+
+spec fn steps_reading(book: Rulebook, tree: Tree, steps: [Step]) -> [Token] {
+  require are_inside(steps, tree)
+  decreases (tree.node_count(), 0, steps.size)
+
+  last = steps.last() else return []
+  steps_reading(book, tree, steps[..steps.size - 1]) + match last {
+    :token(token) => [token]
+    :child(child) => whole_reading(book, child.tree, child.mode)
+  }
+}
+
+spec fn are_inside(steps: [Step], tree: Tree) -> Bool {
+  every step in steps {
+    if step is :child(child) { child.tree.node_count() < tree.node_count() }
+  }
+}
+
 pub fn add_ties(edit ties: Ties, later: Ties) {
   for rule_lines, line in later { _ = ties.get_or_insert(rule_lines, line) }
 }
 
 // Each tree gets a narrator of its own, so its parts can't depend on what was read before it.
 pub fn read_tree(book: Rulebook, tree: Tree, mode: Str) -> Reading {
+  claim content(result.parts) == whole_reading(book, tree, mode)
+
   var narrator = Narrator { book }
   parts = narrator.read_tree(tree, mode)
   Reading { parts, ties: narrator.ties }
@@ -60,13 +104,22 @@ type Narrator {
 
 // Returns the node's own words, with a passage for each subtree that's worth summarizing.
 fn Narrator.read_tree(edit self, tree: Tree, mode: Str) -> List<Part> {
+  claim if @pinned.is_empty() { content(result) == whole_reading(@book, tree, mode) }
+
   var parts = List<Part>()
-  for step in @steps(tree, mode) {
+  steps = @steps(tree, mode)
+  for at, step in steps {
+    invariant if @pinned.is_empty() { content(parts) == steps_reading(@book, tree, steps[..at]) }
+
     match step {
       :token(token) => parts.push(:token(token))
       :child(child) => {
         its_mode = @pinned.get(child.tree.number) else child.mode
-        for part in @read_child(child.tree, its_mode) {
+        inner = @read_child(child.tree, its_mode)
+        spec before = content(parts)
+        for done, part in inner {
+          invariant content(parts) == before + content(inner[..done])
+
           parts.push(if child.is_folded { part.folded() } else { part })
         }
       }
@@ -117,6 +170,8 @@ fn Narrator.pin(edit self, tree: Tree, mode: Str, needed: Set<Int>) {
 }
 
 fn Narrator.read_child(edit self, tree: Tree, mode: Str) -> List<Part> {
+  claim if @pinned.is_empty() { content(result) == whole_reading(@book, tree, mode) }
+
   parts = @read_tree(tree, mode)
   label = @own_label(tree, mode)
 
@@ -166,7 +221,9 @@ fn plain_label(tree: Tree) -> List<Token> {
 fn Narrator.steps(edit self, tree: Tree, mode: Str) -> List<Step> {
   from tree
 
-  @apply_best(@book.rules, tree, mode) else phrasing.plain_steps(tree, mode)
+  claim result == steps_of(@book, tree, mode)
+
+  @apply_best(@book.rules, tree, mode) else plain_steps(tree, mode)
 }
 
 // Phrases the node by the best of the rules, and records any tie. Returns none if no rule matches.
@@ -179,5 +236,5 @@ fn Narrator.apply_best(edit self, rules: [Rule], tree: Tree, mode: Str) -> List<
     _ = @ties.get_or_insert(best.map(at => rules[at].line), tree.line)
   }
 
-  phrasing.rule_steps(rules[winner].phrase, tree, mode)
+  rule_steps(rules[winner].phrase, tree, mode)
 }

@@ -15,9 +15,21 @@ pub data Report { lines: List<Text>, warnings: List<Warning> }
 pub fn speak(book: Rulebook, trees: [Tree], mode: Str, detail: Detail) -> Report {
   claim result.lines.size == trees.size
   claim every line in result.lines { is_within(line, detail) }
+  claim if detail is :everything {
+    every at, tree in trees {
+      speech.says(result.lines[at].bytes, reading.whole_reading(book, tree, mode))
+    }
+  }
 
   var ties = Ties(), lines = List<Text>(), sounds = List<Text>()
-  for tree in trees {
+  for done, tree in trees {
+    invariant lines.size == done
+    invariant if detail is :everything {
+      every at in 0..done {
+        speech.says(lines[at].bytes, reading.whole_reading(book, trees[at], mode))
+      }
+    }
+
     whole = reading.read_tree(book, tree, mode)
     reading.add_ties(edit ties, whole.ties)
     place = Place { node: tree.number }
@@ -48,6 +60,7 @@ spec fn is_within(line: Str, detail: Detail) -> Bool {
 
 fn line_of(parts: [Part], place: Place, detail: Detail) -> Text {
   claim is_within(result, detail)
+  claim if detail is :everything { speech.says(result.bytes, outline.content(parts)) }
 
   speech.render(tokens(parts, place, detail))
 }

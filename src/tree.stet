@@ -56,6 +56,9 @@ pub fn Tree.at(self, route: [Int]) -> read Tree? {
 
 spec fn Tree.follow(self, route: [Int]) -> Tree? {
   decreases route.size
+  claim if result is some(node) { node.node_count() <= @node_count() }
+
+  proof @items_are_smaller()
 
   index = route.first() else return self
   (try @items().get(index)).follow(route[1..])
@@ -63,8 +66,24 @@ spec fn Tree.follow(self, route: [Int]) -> Tree? {
 
 // The node at the end of a route, and if `is_rest`, the items after it in its list.
 pub spec fn Tree.nodes_at(self, route: [Int], is_rest: Bool) -> [Tree] {
+  claim every node in result { node.node_count() < @node_count() }
+
   index = route.last() else return []
   parent = @follow(route[..route.size - 1]) else return []
+  proof parent.items_are_smaller()
   item = parent.items().get(index) else return []
   if is_rest { parent.items()[index..] } else { [item] }
+}
+
+pub spec fn Tree.node_count(self) -> Int {
+  claim result >= 1
+
+  match @form {
+    :leaf(_) => 1
+    :list(items) => 1 + items.sum(item => item.node_count())
+  }
+}
+
+pub proof fn Tree.items_are_smaller(self) {
+  claim every item in @items() { item.node_count() < @node_count() }
 }
