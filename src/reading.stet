@@ -58,13 +58,41 @@ spec fn are_inside(steps: [Step], tree: Tree) -> Bool {
   }
 }
 
+// Returns whether the rules on these lines tie on the node or on one that it speaks, or on the
+// label of one that it speaks.
+pub spec fn meets_tie(book: Rulebook, tree: Tree, mode: Str, rule_lines: [Int]) -> Bool {
+  decreases tree.node_count()
+
+  is_tie(book.rules, tree, mode, rule_lines) or any step in steps_of(book, tree, mode) {
+    step is :child(child)
+      and (is_tie(book.summaries, child.tree, child.mode, rule_lines)
+        or meets_tie(book, child.tree, child.mode, rule_lines))
+  }
+}
+
+spec fn is_tie(rules: [Rule], tree: Tree, mode: Str, rule_lines: [Int]) -> Bool {
+  best = winners(rules, mode, tree)
+  best.size > 1 and rule_lines == best.map(at => rules[at].line)
+}
+
+spec fn has_all(ties: Ties, earlier: Ties) -> Bool {
+  every rule_lines: List<Int> {
+    if earlier.has(rule_lines) { ties.has(rule_lines) }
+  }
+}
+
 pub fn add_ties(edit ties: Ties, later: Ties) {
+  claim has_all(ties, old ties) and has_all(ties, later)
+
   for rule_lines, line in later { _ = ties.get_or_insert(rule_lines, line) }
 }
 
 // Each tree gets a narrator of its own, so its parts can't depend on what was read before it.
 pub fn read_tree(book: Rulebook, tree: Tree, mode: Str) -> Reading {
   claim content(result.parts) == whole_reading(book, tree, mode)
+  claim every tie: List<Int> {
+    if meets_tie(book, tree, mode, tie) { result.ties.has(tie) }
+  }
 
   var narrator = Narrator { book }
   parts = narrator.read_tree(tree, mode)
@@ -105,10 +133,34 @@ type Narrator {
 // Returns the node's own words, with a passage for each subtree that's worth summarizing.
 fn Narrator.read_tree(edit self, tree: Tree, mode: Str) -> List<Part> {
   claim if @pinned.is_empty() { content(result) == whole_reading(@book, tree, mode) }
+  claim has_all(@ties, old @ties)
+  claim if @pinned.is_empty() {
+    every tie: List<Int> {
+      if meets_tie(@book, tree, mode, tie) { @ties.has(tie) }
+    }
+  }
 
   var parts = List<Part>()
   steps = @steps(tree, mode)
   for at, step in steps {
+    invariant has_all(@ties, old @ties)
+    invariant every tie: List<Int> {
+      if is_tie(@book.rules, tree, mode, tie) { @ties.has(tie) }
+    }
+
+    invariant if @pinned.is_empty() {
+      every done in steps[..at] {
+        if done is :child(child) {
+          every tie: List<Int> {
+            if is_tie(@book.summaries, child.tree, child.mode, tie)
+                or meets_tie(@book, child.tree, child.mode, tie) {
+              @ties.has(tie)
+            }
+          }
+        }
+      }
+    }
+
     invariant if @pinned.is_empty() { content(parts) == steps_reading(@book, tree, steps[..at]) }
 
     match step {
@@ -171,6 +223,14 @@ fn Narrator.pin(edit self, tree: Tree, mode: Str, needed: Set<Int>) {
 
 fn Narrator.read_child(edit self, tree: Tree, mode: Str) -> List<Part> {
   claim if @pinned.is_empty() { content(result) == whole_reading(@book, tree, mode) }
+  claim has_all(@ties, old @ties)
+  claim if @pinned.is_empty() {
+    every tie: List<Int> {
+      if is_tie(@book.summaries, tree, mode, tie) or meets_tie(@book, tree, mode, tie) {
+        @ties.has(tie)
+      }
+    }
+  }
 
   parts = @read_tree(tree, mode)
   label = @own_label(tree, mode)
@@ -193,6 +253,8 @@ fn Narrator.own_label(edit self, tree: Tree, mode: Str) -> List<Token>? {
 
 // Returns false as soon as the label is too long.
 fn Narrator.add_to_label(edit self, edit label: List<Token>, steps: [Step]) -> Bool {
+  claim has_all(@ties, old @ties)
+
   for step in steps {
     match step {
       :token(token) => {
@@ -229,6 +291,11 @@ fn Narrator.steps(edit self, tree: Tree, mode: Str) -> List<Step> {
 // Phrases the node by the best of the rules, and records any tie. Returns none if no rule matches.
 fn Narrator.apply_best(edit self, rules: [Rule], tree: Tree, mode: Str) -> List<Step>? {
   from tree
+
+  // It records this node's tie, and no other.
+  claim every tie: List<Int> {
+    @ties.has(tie) == ((old @ties).has(tie) or is_tie(rules, tree, mode, tie))
+  }
 
   best = best_rules(rules, mode, tree)
   winner = try best.first()

@@ -21,9 +21,21 @@ pub fn speak(book: Rulebook, trees: [Tree], mode: Str, detail: Detail) -> Report
     }
   }
 
+  claim every tree in trees {
+    every tie: List<Int> {
+      if reading.meets_tie(book, tree, mode, tie) { warns_of(result.warnings, tie) }
+    }
+  }
+
   var ties = Ties(), lines = List<Text>(), sounds = List<Text>()
   for done, tree in trees {
     invariant lines.size == done
+    invariant every earlier in trees[..done] {
+      every tie: List<Int> {
+        if reading.meets_tie(book, earlier, mode, tie) { ties.has(tie) }
+      }
+    }
+
     invariant if detail is :everything {
       every at in 0..done {
         speech.says(lines[at].bytes, reading.whole_reading(book, trees[at], mode))
@@ -69,11 +81,21 @@ fn tokens(parts: [Part], place: Place, detail: Detail) -> List<Token> {
   outline.spoken(outline.show(parts, place, detail))
 }
 
+spec fn warns_of(warnings: [Warning], tie: List<Int>) -> Bool {
+  any warning in warnings { warning.message == tie_message(tie) }
+}
+
 fn tie_warnings(ties: Ties) -> List<Warning> {
-  ties.map((rule_lines, line) => {
-    tied = rule_lines.map(number => "{number}").join(" and ")
-    Warning { line, message: "the rules on lines {tied} tie. The first is used." }
-  })
+  claim every tie: List<Int> {
+    if ties.has(tie) { warns_of(result, tie) }
+  }
+
+  ties.map((rule_lines, line) => Warning { line, message: tie_message(rule_lines) })
+}
+
+fn tie_message(rule_lines: [Int]) -> Text {
+  tied = rule_lines.map(number => "{number}").join(" and ")
+  "the rules on lines {tied} tie. The first is used."
 }
 
 fn clash_warning(first: Tree, other: Tree) -> Warning {
