@@ -18,6 +18,8 @@ pub fn Reader.new(source: Str) -> Reader {
 }
 
 pub fn read_trees(source: Str) -> List<Tree> {
+  claim if succeeds { place.are_numbered(result) }
+
   var reader = Reader.new(source), trees = List<Tree>()
   while reader.has_more() {
     // These would pass for symbols, and broken JSON would then be read out as code.

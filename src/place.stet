@@ -1,5 +1,7 @@
 // Place numbers. They depend on the trees alone, so a number means the same node whatever the
 // rules, the mode and the budget are.
+part proofs/place
+
 import ./tree { Tree }
 
 // Place 7 is the node with that number. Place 7.12 is its reading after the first 12 parts.
@@ -22,6 +24,26 @@ pub Place is FromText {
 
 fn parse_number(digits: Str) -> Int? { Int.of(try digits.to_u64()) }
 
+// How many of the nodes in the trees have this number.
+pub spec fn nodes_numbered(trees: [Tree], number: Int) -> Int {
+  claim result >= 0
+
+  trees.sum(tree => nodes_numbered_in(tree, number))
+}
+
+pub spec fn nodes_numbered_in(tree: Tree, number: Int) -> Int {
+  claim result >= 0
+
+  Int(tree.number == number) + match tree.form {
+    :leaf(_) => 0
+    :list(items) => items.sum(item => nodes_numbered_in(item, number))
+  }
+}
+
+pub spec fn are_numbered(trees: [Tree]) -> Bool {
+  every number: Int { nodes_numbered(trees, number) <= 1 }
+}
+
 // Returns the nodes that lead from one of the trees down to the one with this number, inclusive.
 pub fn path_to(trees: [Tree], node: Int) -> List<read Tree>? {
   for tree in trees {
@@ -43,21 +65,58 @@ pub fn add_numbers(edit numbers: Set<Int>, tree: Tree) {
 // The nodes that are summarized most get the shortest numbers: first the trees themselves, then the
 // lists inside them a level at a time, and last the leaves.
 pub fn number(edit trees: List<Tree>) {
+  claim are_numbered(trees)
+
   var list_counts: List<Int> = [trees.size]
-  for tree in trees { count_lists(tree, 1, edit list_counts) }
+  for done, tree in trees {
+    invariant list_counts.size > 0 and count_at(list_counts, 0) == trees.size
+    invariant every level: Int {
+      if level > 0 {
+        count_at(list_counts, level) == taken(trees[..done], 0, level)
+      }
+    }
+
+    count_lists(tree, 1, edit list_counts)
+  }
 
   var next = NextNumbers { by_level: [], leaf: 1 }
-  for count in list_counts {
+  for done, count in list_counts {
+    invariant next.by_level.size == done
+    invariant every level in 0..done {
+      next.by_level[level] + list_counts[level]
+        == if level + 1 < done { next.by_level[level + 1] } else { next.leaf }
+    }
+
     next.by_level.push(next.leaf)
     next.leaf += count
   }
 
-  for edit tree in trees { next.assign(edit tree, 0) }
+  spec first = next
+  prove taken(trees, 0, 0) == trees.size
+  next.assign(edit trees, 0)
+
+  // Each level's numbers end where the next level's begin.
+  prove next.by_level == first.by_level[1..] + [first.leaf]
+  prove every number: Int { next.passed(number) <= first.passed(number) + 1 } by {
+    prove first.by_level == [first.by_level[0]] + first.by_level[1..]
+  }
 }
 
 // Counts the lists inside `parent`, whose items are at `level`.
 fn count_lists(parent: Tree, level: Int, edit counts: List<Int>) {
-  for item in parent.items() {
+  proved require level > 0
+
+  claim counts.size >= (old counts).size
+  claim every at: Int {
+    count_at(counts, at) == count_at(old counts, at) + taken(parent.items(), level, at)
+  }
+
+  for done, item in parent.items() {
+    invariant counts.size >= (old counts).size
+    invariant every at: Int {
+      count_at(counts, at) == count_at(old counts, at) + taken(parent.items()[..done], level, at)
+    }
+
     if item.form is :leaf(_) { continue }
     if counts.size == level { counts.push(0) }
     counts[level] += 1
@@ -67,11 +126,51 @@ fn count_lists(parent: Tree, level: Int, edit counts: List<Int>) {
 
 type NextNumbers { by_level: List<Int>, leaf: Int }
 
-fn NextNumbers.assign(edit self, edit tree: Tree, level: Int) {
+fn NextNumbers.assign(edit self, edit trees: [Tree], level: Int) {
+  proved require level >= 0
+
+  claim @by_level.size == (old @by_level).size
+  claim every at in 0..@by_level.size {
+    @by_level[at] == (old @by_level)[at] + taken(old trees, level, at)
+  }
+
+  claim every number: Int {
+    nodes_numbered(trees, number) == @passed(number) - (old self).passed(number)
+  }
+
+  for done, edit tree in trees {
+    invariant @by_level.size == (old @by_level).size
+    invariant trees[done..] == (old trees)[done..]
+    invariant every at in 0..@by_level.size {
+      @by_level[at] == (old @by_level)[at] + taken((old trees)[..done], level, at)
+    }
+
+    invariant every number: Int {
+      nodes_numbered(trees[..done], number) == @passed(number) - (old self).passed(number)
+    }
+
+    @assign_one(edit tree, level)
+  }
+}
+
+fn NextNumbers.assign_one(edit self, edit tree: Tree, level: Int) {
+  proved require level >= 0
+
+  claim @by_level.size == (old @by_level).size
+  claim every at in 0..@by_level.size {
+    @by_level[at] == (old @by_level)[at] + taken_by(old tree, level, at)
+  }
+
+  claim every number: Int {
+    nodes_numbered_in(tree, number) == @passed(number) - (old self).passed(number)
+  }
+
   edit next = if level > 0 and tree.form is :leaf(_) { @leaf } else { @by_level[level] }
   tree.number = next
   next += 1
-  if edit tree.form is :list(items) {
-    for edit item in items { @assign(edit item, level + 1) }
+  prove every number: Int {
+    @passed(number) == (old self).passed(number) + Int(tree.number == number)
   }
+
+  if edit tree.form is :list(items) { @assign(edit items, level + 1) }
 }
