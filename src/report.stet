@@ -1,4 +1,5 @@
 // What each command has to say: lines of speech, and warnings about the rules.
+import ./meaning { meets_tie, whole_reading }
 import ./outline { Detail, Part }
 import ./place { Place }
 import ./reading { Ties }
@@ -17,13 +18,13 @@ pub fn speak(book: Rulebook, trees: [Tree], mode: Str, detail: Detail) -> Report
   claim every line in result.lines { is_within(line, detail) }
   claim if detail is :everything {
     every at, tree in trees {
-      speech.says(result.lines[at].bytes, reading.whole_reading(book, tree, mode))
+      speech.says(result.lines[at].bytes, whole_reading(book, tree, mode))
     }
   }
 
   claim every tree in trees {
     every tie: List<Int> {
-      if reading.meets_tie(book, tree, mode, tie) { warns_of(result.warnings, tie) }
+      if meets_tie(book, tree, mode, tie) { warns_of(result.warnings, tie) }
     }
   }
 
@@ -32,13 +33,13 @@ pub fn speak(book: Rulebook, trees: [Tree], mode: Str, detail: Detail) -> Report
     invariant lines.size == done
     invariant every earlier in trees[..done] {
       every tie: List<Int> {
-        if reading.meets_tie(book, earlier, mode, tie) { ties.has(tie) }
+        if meets_tie(book, earlier, mode, tie) { ties.has(tie) }
       }
     }
 
     invariant if detail is :everything {
       every at in 0..done {
-        speech.says(lines[at].bytes, reading.whole_reading(book, trees[at], mode))
+        speech.says(lines[at].bytes, whole_reading(book, trees[at], mode))
       }
     }
 

@@ -1,0 +1,66 @@
+// What the rules say that a tree should sound like, with no summaries or budgets. Only claims use
+// this module.
+import ./phrasing { Step, plain_steps, rule_steps }
+import ./rule { Rule, winners }
+import ./rulebook { Rulebook }
+import ./speech { Token }
+import ./tree { Tree }
+
+// How a node is phrased: by the first of the rules that win, or plainly if there are none.
+pub spec fn steps_of(book: Rulebook, tree: Tree, mode: Str) -> [Step] {
+  opaque
+
+  claim are_inside(result, tree)
+
+  proof tree.items_are_smaller()
+
+  if winners(book.rules, mode, tree).first() is some(winner) {
+    phrase = book.rules[winner].phrase
+    if not (rule_steps(phrase, tree, mode) returns _) { return [] }
+    rule_steps(phrase, tree, mode)
+  } else {
+    if not (plain_steps(tree, mode) returns _) { return [] }
+    plain_steps(tree, mode)
+  }
+}
+
+// The node's own words and pauses, with the whole reading of each part in its place.
+pub spec fn whole_reading(book: Rulebook, tree: Tree, mode: Str) -> [Token] {
+  decreases (tree.node_count(), 1, 0)
+
+  steps_reading(book, tree, steps_of(book, tree, mode))
+}
+
+pub spec fn steps_reading(book: Rulebook, tree: Tree, steps: [Step]) -> [Token] {
+  require are_inside(steps, tree)
+  decreases (tree.node_count(), 0, steps.size)
+
+  last = steps.last() else return []
+  steps_reading(book, tree, steps[..steps.size - 1]) + match last {
+    :token(token) => [token]
+    :child(child) => whole_reading(book, child.tree, child.mode)
+  }
+}
+
+spec fn are_inside(steps: [Step], tree: Tree) -> Bool {
+  every step in steps {
+    if step is :child(child) { child.tree.node_count() < tree.node_count() }
+  }
+}
+
+// Returns whether the rules on these lines tie on the node or on one that it speaks, or on the
+// label of one that it speaks.
+pub spec fn meets_tie(book: Rulebook, tree: Tree, mode: Str, rule_lines: [Int]) -> Bool {
+  decreases tree.node_count()
+
+  is_tie(book.rules, tree, mode, rule_lines) or any step in steps_of(book, tree, mode) {
+    step is :child(child)
+      and (is_tie(book.summaries, child.tree, child.mode, rule_lines)
+        or meets_tie(book, child.tree, child.mode, rule_lines))
+  }
+}
+
+pub spec fn is_tie(rules: [Rule], tree: Tree, mode: Str, rule_lines: [Int]) -> Bool {
+  best = winners(rules, mode, tree)
+  best.size > 1 and rule_lines == best.map(at => rules[at].line)
+}
