@@ -14,6 +14,20 @@ type Shape =
 // Where a name stands in a pattern. For the rest of a list, the route leads to its first item.
 pub data Variable { name: Text, route: List<Int>, is_rest: Bool }
 
+// Returns whether the variable's nodes lie wholly to the left of where a route leads.
+pub spec fn Variable.is_left_of(self, route: [Int]) -> Bool {
+  any at in 0..min(@route.size, route.size) {
+    @route[at] < route[at] and not (@is_rest and at == @route.size - 1)
+  }
+}
+
+// No node belongs to two of these variables.
+pub spec fn are_in_order(variables: [Variable]) -> Bool {
+  every j in 0..variables.size {
+    every i in 0..j { variables[i].is_left_of(variables[j].route) }
+  }
+}
+
 // Two holes with the same name, which have to hold the same code.
 type Repeat { first: List<Int>, again: List<Int> }
 
@@ -22,6 +36,7 @@ pub type Pattern {
   repeats: List<Repeat> = [],
   pub readonly variables: List<Variable> = [],
 }
+  claim are_in_order(@variables)
 
 pub fn Pattern.new(written: Tree) -> Pattern {
   var pattern = Pattern { shape: :hole(none) }, route = List<Int>()
@@ -120,8 +135,21 @@ fn Shape.at(self, route: [Int]) -> read Shape? {
 
 fn mistake(written: Tree, message: Str) -> Mistake { Mistake { line: written.line, message } }
 
+spec fn Variable.is_within(self, route: [Int]) -> Bool {
+  @route.size >= route.size + Int(@is_rest)
+    and every at in 0..route.size { @route[at] == route[at] }
+}
+
 // Returns the shape of the part at `route`, and declares the variables in it.
 fn Pattern.compile(edit self, written: Tree, edit route: List<Int>) -> Shape {
+  proved require every variable in @variables { variable.is_left_of(route) }
+
+  claim if succeeds {
+    route == old route and every variable in @variables {
+      (old @variables).has(variable) or variable.is_within(route)
+    }
+  }
+
   match written.form {
     :leaf(:string(text)) => :leaf(:string(text))
     :leaf(:symbol(symbol)) => {
@@ -134,6 +162,15 @@ fn Pattern.compile(edit self, written: Tree, edit route: List<Int>) -> Shape {
     :list(items) => {
       var shapes = List<Shape>()
       for at, item in items {
+        invariant route == old route
+        invariant every variable in @variables {
+          (old @variables).has(variable) or variable.is_within(route)
+        }
+
+        invariant if at < items.size {
+          every variable in @variables { variable.is_left_of(route + [at]) }
+        }
+
         route.push(at)
         if at == items.size - 1 and rest_hole(item) is some(hole) {
           if hole.is_empty() or @compile_symbol(item, hole, route, is_rest: true) is not :hole(_) {
@@ -165,6 +202,12 @@ fn Pattern.compile_symbol(
   route: [Int],
   is_rest: Bool,
 ) -> Shape {
+  proved require every variable in @variables { variable.is_left_of(route) }
+
+  claim every variable in @variables {
+    (old @variables).has(variable) or (variable.route == route and variable.is_rest == is_rest)
+  }
+
   if symbol == "_" { return :hole(none) }
   if symbol.size > 1 and symbol.strip_prefix("\\") is some(exact) { return :leaf(:symbol(exact)) }
   name = variable_name(symbol) else return :leaf(:symbol(symbol))

@@ -26,7 +26,20 @@ pub data Count { variable: Variable, singular: List<Token>, plural: List<Token> 
 
 pub data BadPhrase { message: Text }
 
+// No node is spoken by two of the phrase's slots.
+pub spec fn has_separate_slots(items: [Item]) -> Bool {
+  every j in 0..items.size {
+    every i in 0..j {
+      if items[i] is :slot(a) and items[j] is :slot(b) {
+        a.variable.is_left_of(b.variable.route) or b.variable.is_left_of(a.variable.route)
+      }
+    }
+  }
+}
+
 pub fn parse(text: Str, variables: [Variable]) -> List<Item> {
+  claim if succeeds and pattern.are_in_order(variables) { has_separate_slots(result) }
+
   // A rule can only drop a part on purpose, by matching it with an underscore.
   claim if succeeds {
     every variable in variables { result.any(item => item.mentions(variable)) }
@@ -38,6 +51,10 @@ pub fn parse(text: Str, variables: [Variable]) -> List<Item> {
 
   var input = scan.new(text), items = List<Item>()
   loop {
+    invariant every item in items {
+      if item is :slot(slot) { variables.has(slot.variable) }
+    }
+
     for token in tokens(input.eat_chars_while(c => c is not '{' | '}')) {
       items.push(:token(token))
     }
@@ -60,7 +77,30 @@ pub fn parse(text: Str, variables: [Variable]) -> List<Item> {
     }
   }
 
+  prove every variable in variables {
+    items.count(item => item is :slot(_) and item.mentions(variable)) <= 1
+  }
+
+  prove every j in 0..items.size {
+    every i in 0..j {
+      if items[i] is :slot(a) and items[j] is :slot(b) { a.variable != b.variable }
+    }
+  } by {
+    if items[i] is :slot(a) { spoken_once(items, a.variable, i, j) }
+  }
+
   items
+}
+
+proof fn spoken_once(items: [Item], variable: Variable, i: Int, j: Int) {
+  require 0 <= i < j < items.size
+  require items[i] is :slot(a) and a.variable == variable
+  claim if items[j] is :slot(b) and b.variable == variable {
+    items.count(item => item is :slot(_) and item.mentions(variable)) > 1
+  }
+
+  prove items == items[..j] + items[j..]
+  prove items[..j].count(item => item is :slot(_) and item.mentions(variable)) > 0
 }
 
 fn Item.mentions(self, variable: Variable) -> Bool {
@@ -89,6 +129,8 @@ fn pause_for(mark: Char) -> Pause? { Pause.all.first_where(pause => pause.mark =
 
 // Reads what follows an opening brace, up to and including the closing one.
 fn parse_braces(edit input: scan.Scanner, variables: [Variable]) -> Item {
+  claim if succeeds and result is :slot(slot) { variables.has(slot.variable) }
+
   name = next_name(edit input).trim_prefix("?")
   variable = variables.first_where(variable => variable.name == name)
     else fail bad("the pattern has no variable {name}")

@@ -8,7 +8,18 @@ import ./tree { Tree }
 // The rules of this mode apply in every other mode too.
 pub const default_mode = "default"
 
-pub data Rule { line: Int, mode: Text, pattern: Pattern, phrase: List<phrase.Item> }
+pub type Rule {
+  pub readonly line: Int,
+  pub readonly mode: Text,
+  pub readonly pattern: Pattern,
+  pub readonly phrase: List<phrase.Item>,
+}
+  claim phrase.has_separate_slots(@phrase)
+
+pub fn Rule.new(line: Int, mode: Str, take pattern: Pattern, text: Str) -> Rule {
+  items = phrase.parse(text, pattern.variables)
+  Rule { line, mode, pattern, phrase: items }
+}
 
 // Returns the positions of the most specific rules that match, in the order they were written. The
 // first one is used, and if there's more than one, they're tied.

@@ -48,12 +48,12 @@ pub fn parse(source: Str) -> Rulebook {
 
 fn Parser.add_rule(edit self, written: Tree, text: Str) {
   pattern = Pattern.new(written)
-  items = phrase.parse(text, pattern.variables) catch e {
+  rule = Rule.new(written.line, @mode, pattern, text) catch e {
     fail Mistake { line: written.line, message: e.message }
   }
 
   edit section = if @is_in_summaries { @book.summaries } else { @book.rules }
-  section.push(Rule { line: written.line, mode: @mode, pattern, phrase: items })
+  section.push(rule)
 }
 
 fn Parser.apply_setting(edit self, start: Tree, values: [Str]) {
