@@ -25,35 +25,70 @@ pub Place is FromText {
 fn parse_number(digits: Str) -> Int? { Int.of(try digits.to_u64()) }
 
 // How many of the nodes in the trees have this number.
-pub spec fn nodes_numbered(trees: [Tree], number: Int) -> Int {
+pub spec fn uses(trees: [Tree], number: Int) -> Int {
   claim result >= 0
 
-  trees.sum(tree => nodes_numbered_in(tree, number))
+  trees.sum(tree => uses_in(tree, number))
 }
 
-pub spec fn nodes_numbered_in(tree: Tree, number: Int) -> Int {
+pub spec fn uses_in(tree: Tree, number: Int) -> Int {
   claim result >= 0
 
   Int(tree.number == number) + match tree.form {
     :leaf(_) => 0
-    :list(items) => items.sum(item => nodes_numbered_in(item, number))
+    :list(items) => items.sum(item => uses_in(item, number))
   }
 }
 
+pub spec fn is_numbered(tree: Tree) -> Bool {
+  every number: Int { uses_in(tree, number) <= 1 }
+}
+
+// The first of the trees that has a node with this number.
+pub spec fn tree_with(trees: [Tree], number: Int) -> Tree? {
+  trees.first_where(tree => uses_in(tree, number) > 0)
+}
+
 pub spec fn are_numbered(trees: [Tree]) -> Bool {
-  every number: Int { nodes_numbered(trees, number) <= 1 }
+  every number: Int { uses(trees, number) <= 1 }
 }
 
 // Returns the nodes that lead from one of the trees down to the one with this number, inclusive.
 pub fn path_to(trees: [Tree], node: Int) -> List<read Tree>? {
-  for tree in trees {
-    if tree.number == node { return [tree] }
+  claim (result is none) == (uses(trees, node) == 0)
+  claim if result is some(path) {
+    path.size > 0 and path[0] == tree_with(trees, node) and path[path.size - 1].number == node
+  }
+
+  claim if result is some(path) and is_numbered(path[0]) { is_path(path, node) }
+
+  for at, tree in trees {
+    invariant every earlier in trees[..at] { uses_in(earlier, node) == 0 }
+
+    prove uses_in(tree, node) == Int(tree.number == node) + uses(tree.items(), node)
+    if tree.number == node {
+      proof path_of_one(tree)
+      return [tree]
+    }
+
     var path = path_to(tree.items(), node) else continue
+    spec below = path
+    proof path_through(tree, path, node)
     path.insert(0, tree)
+    prove path == [tree] + below
     return path
   }
 
   none
+}
+
+// Of the nodes in its first tree, the path has just those that hold the one with this number.
+pub spec fn is_path(path: [read Tree], number: Int) -> Bool {
+  path.size > 0
+    and every step in path { path[0].has_node(step) and uses_in(step, number) > 0 }
+    and every node: Tree {
+      if path[0].has_node(node) and uses_in(node, number) > 0 { path.has(node) }
+    }
 }
 
 // Adds the numbers of a node and of all the nodes inside it.
@@ -135,7 +170,7 @@ fn NextNumbers.assign(edit self, edit trees: [Tree], level: Int) {
   }
 
   claim every number: Int {
-    nodes_numbered(trees, number) == @passed(number) - (old self).passed(number)
+    uses(trees, number) == @passed(number) - (old self).passed(number)
   }
 
   for done, edit tree in trees {
@@ -146,7 +181,7 @@ fn NextNumbers.assign(edit self, edit trees: [Tree], level: Int) {
     }
 
     invariant every number: Int {
-      nodes_numbered(trees[..done], number) == @passed(number) - (old self).passed(number)
+      uses(trees[..done], number) == @passed(number) - (old self).passed(number)
     }
 
     @assign_one(edit tree, level)
@@ -162,7 +197,7 @@ fn NextNumbers.assign_one(edit self, edit tree: Tree, level: Int) {
   }
 
   claim every number: Int {
-    nodes_numbered_in(tree, number) == @passed(number) - (old self).passed(number)
+    uses_in(tree, number) == @passed(number) - (old self).passed(number)
   }
 
   edit next = if level > 0 and tree.form is :leaf(_) { @leaf } else { @by_level[level] }

@@ -56,7 +56,7 @@ pub fn Tree.at(self, route: [Int]) -> read Tree? {
 
 spec fn Tree.follow(self, route: [Int]) -> Tree? {
   decreases route.size
-  claim if result is some(node) { node.node_count() <= @node_count() }
+  claim if result is some(node) { node.node_count() <= @node_count() and @has_node(node) }
 
   proof @items_are_smaller()
 
@@ -86,4 +86,20 @@ pub spec fn Tree.node_count(self) -> Int {
 
 pub proof fn Tree.items_are_smaller(self) {
   claim every item in @items() { item.node_count() < @node_count() }
+}
+
+pub spec fn Tree.has_node(self, node: Tree) -> Bool {
+  self == node or (@form is :list(items) and any item in items { item.has_node(node) })
+}
+
+pub proof fn Tree.has_inner_nodes(self, node: Tree, inner: Tree) {
+  claim if @has_node(node) and node.has_node(inner) { @has_node(inner) }
+
+  if @form is :list(items) {
+    prove every item in items {
+      if item.has_node(node) and node.has_node(inner) { item.has_node(inner) }
+    } by {
+      item.has_inner_nodes(node, inner)
+    }
+  }
 }
