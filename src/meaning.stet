@@ -1,6 +1,11 @@
 // What the rules say that a tree should sound like, with no summaries or budgets. Only claims use
 // this module.
-import ./phrasing { Step, plain_steps, rule_steps }
+part proofs/meaning
+
+import ./pattern
+import ./phrase { Item }
+import ./phrasing { Child, Step, children, plain_steps, rule_steps, slot_nodes }
+import ./place { is_numbered, uses_in }
 import ./rule { Rule, winners }
 import ./rulebook { Rulebook }
 import ./speech { Token }
@@ -63,4 +68,23 @@ pub spec fn meets_tie(book: Rulebook, tree: Tree, mode: Str, rule_lines: [Int]) 
 pub spec fn is_tie(rules: [Rule], tree: Tree, mode: Str, rule_lines: [Int]) -> Bool {
   best = winners(rules, mode, tree)
   best.size > 1 and rule_lines == best.map(at => rules[at].line)
+}
+
+// The node with this number and the mode that it's spoken in, or none if the rules don't speak it.
+pub spec fn spoken_at(book: Rulebook, tree: Tree, mode: Str, number: Int) -> Child? {
+  decreases tree.node_count()
+
+  if tree.number == number { return Child { tree, mode } }
+  some(:child(child)) =
+    steps_of(book, tree, mode).first_where(step => leads_to(step, number)) else return none
+  spoken_at(book, child.tree, child.mode, number)
+}
+
+pub spec fn leads_to(step: Step, number: Int) -> Bool {
+  step is :child(child) and uses_in(child.tree, number) > 0
+}
+
+// The same, among trees that each start in `mode`.
+pub spec fn spoken_among(book: Rulebook, trees: [Tree], mode: Str, number: Int) -> Child? {
+  spoken_at(book, try place.tree_with(trees, number), mode, number)
 }

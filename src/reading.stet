@@ -1,5 +1,7 @@
 // Reads a whole tree, by phrasing each of its nodes.
-import ./meaning { is_tie, meets_tie, steps_of, steps_reading, whole_reading }
+import ./meaning {
+  is_tie, meets_tie, spoken_among, spoken_at, steps_of, steps_reading, whole_reading,
+}
 import ./outline { Part, Passage, content }
 import ./phrasing { Child, Step, plain_steps, rule_steps }
 import ./place { Place }
@@ -50,8 +52,17 @@ pub fn read_place(book: Rulebook, trees: [Tree], mode: Str, wanted: Place) -> Re
 
 // The ties include those above the node, since they may decide its mode.
 fn read_node(book: Rulebook, trees: [Tree], first_mode: Str, number: Int) -> Reading? {
+  claim (result is none) == (place.uses(trees, number) == 0)
+  claim if place.are_numbered(trees)
+      and spoken_among(book, trees, first_mode, number) is some(spoken) {
+    result is some(found)
+      and found.parts == read_tree(book, spoken.tree, spoken.mode).parts
+      and has_all(found.ties, read_tree(book, spoken.tree, spoken.mode).ties)
+  }
+
   path = try place.path_to(trees, number)
   node = path[path.size - 1]
+  proof meaning.path_ends_at_spoken(book, trees, first_mode, path)
   var narrator = Narrator { book }
   mode = narrator.spoken_mode(path, first_mode) else {
     parts = narrator.read_tree(node, narrator.pin_modes(path, first_mode))
@@ -125,11 +136,30 @@ fn Narrator.read_tree(edit self, tree: Tree, mode: Str) -> List<Part> {
 
 // Returns the mode that the rules along a path speak its last node in, or none if they don't.
 fn Narrator.spoken_mode(edit self, path: [read Tree], first_mode: Str) -> Text? {
+  proved require path.size > 0
+
+  spec number = path[path.size - 1].number
+  spec is_sound = place.is_numbered(path[0]) and place.is_path(path, number)
+  claim if is_sound and spoken_at(@book, path[0], first_mode, number) is some(node) {
+    result == node.mode
+  }
+
   on_path = Set.of(path.map(tree => tree.number))
   var current = Child { tree: path[0], mode: first_mode }
   while current.tree.number != path[path.size - 1].number {
+    invariant if is_sound {
+      path[0].has_node(current.tree)
+        and spoken_at(@book, current.tree, current.mode, number)
+          == spoken_at(@book, path[0], first_mode, number)
+    }
+
     steps = @steps(current.tree, current.mode)
+    proof meaning.steps_on_path(@book, current.tree, current.mode, path, number)
     next = steps.first_where(step => step is :child(child) and on_path.has(child.tree.number))
+    prove if is_sound {
+      next == steps.first_where(step => meaning.leads_to(step, number))
+    }
+
     some(:child(below)) = next else return none
     current = below
   }

@@ -54,7 +54,7 @@ pub fn Tree.at(self, route: [Int]) -> read Tree? {
   (try @items().get(index)).at(route[1..])
 }
 
-spec fn Tree.follow(self, route: [Int]) -> Tree? {
+pub spec fn Tree.follow(self, route: [Int]) -> Tree? {
   decreases route.size
   claim if result is some(node) { node.node_count() <= @node_count() and @has_node(node) }
 
@@ -66,11 +66,12 @@ spec fn Tree.follow(self, route: [Int]) -> Tree? {
 
 // The node at the end of a route, and if `is_rest`, the items after it in its list.
 pub spec fn Tree.nodes_at(self, route: [Int], is_rest: Bool) -> [Tree] {
-  claim every node in result { node.node_count() < @node_count() }
+  claim every node in result { node.node_count() < @node_count() and @has_node(node) }
 
   index = route.last() else return []
   parent = @follow(route[..route.size - 1]) else return []
   proof parent.items_are_smaller()
+  prove every item in parent.items() { @has_node(item) } by { @has_inner_nodes(parent, item) }
   item = parent.items().get(index) else return []
   if is_rest { parent.items()[index..] } else { [item] }
 }

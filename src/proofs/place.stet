@@ -124,3 +124,19 @@ proof fn path_through(tree: Tree, below: [read Tree], number: Int) {
     }
   }
 }
+
+pub proof fn is_on_path(path: [read Tree], node: Tree, number: Int) {
+  require is_path(path, number), is_numbered(path[0]), path[0].has_node(node)
+  claim path.map(tree => tree.number).has(node.number) == (uses_in(node, number) > 0)
+
+  if path.first_where(step => step.number == node.number) is some(step) {
+    same_number_same_node(path[0], step, node)
+  }
+}
+
+pub proof fn each_is_numbered(trees: [Tree], tree: Tree) {
+  require are_numbered(trees), trees.has(tree)
+  claim is_numbered(tree)
+
+  prove every number: Int { uses_in(tree, number) <= 1 } by { prove uses(trees, number) <= 1 }
+}

@@ -1,0 +1,235 @@
+part of meaning
+
+// A route of several steps is its first step, and then the rest.
+proof fn nodes_at_unfolds(tree: Tree, route: [Int], is_rest: Bool) {
+  require route.size > 1
+  claim tree.nodes_at(route, is_rest)
+    == if tree.items().get(route[0]) is some(item) {
+      item.nodes_at(route[1..], is_rest)
+    } else {
+      []
+    }
+
+  prove route[..route.size - 1][1..] == route[1..][..route.size - 2]
+}
+
+// The items of the tree that a route goes into.
+spec fn entered(tree: Tree, route: [Int], is_rest: Bool) -> [Tree] {
+  index = route.first() else return []
+  if not 0 <= index < tree.items().size { return [] }
+  if is_rest and route.size == 1 { tree.items()[index..] } else { [tree.items()[index]] }
+}
+
+proof fn nodes_are_inside(tree: Tree, route: [Int], is_rest: Bool, number: Int) {
+  decreases route.size
+  claim place.uses(tree.nodes_at(route, is_rest), number)
+    <= place.uses(entered(tree, route, is_rest), number)
+  claim place.uses(entered(tree, route, is_rest), number) <= place.uses(tree.items(), number)
+
+  if route.size > 1 {
+    nodes_at_unfolds(tree, route, is_rest)
+    if tree.items().get(route[0]) is some(item) {
+      nodes_are_inside(item, route[1..], is_rest, number)
+    }
+  }
+}
+
+proof fn nodes_are_apart(
+  tree: Tree,
+  left: [Int],
+  is_left_rest: Bool,
+  right: [Int],
+  is_right_rest: Bool,
+  at: Int,
+  number: Int,
+) {
+  require 0 <= at < min(left.size, right.size),
+    left[at] < right[at],
+    not (is_left_rest and at == left.size - 1)
+  decreases at
+  claim place.uses(tree.nodes_at(left, is_left_rest), number)
+      + place.uses(tree.nodes_at(right, is_right_rest), number)
+    <= place.uses(tree.items(), number)
+
+  items = tree.items()
+  nodes_are_inside(tree, left, is_left_rest, number)
+  nodes_are_inside(tree, right, is_right_rest, number)
+  if 0 <= left[0] < items.size and 0 <= right[0] < items.size {
+    if left[0] == right[0] {
+      nodes_at_unfolds(tree, left, is_left_rest)
+      nodes_at_unfolds(tree, right, is_right_rest)
+      nodes_are_apart(
+        items[left[0]],
+        left[1..],
+        is_left_rest,
+        right[1..],
+        is_right_rest,
+        at - 1,
+        number,
+      )
+    } else if at == 0 {
+      prove place.uses(items, number)
+        == place.uses(items[..right[0]], number) + place.uses(items[right[0]..], number)
+      prove uses_in(items[..right[0]][left[0]], number) <= place.uses(items[..right[0]], number)
+      prove uses_in(items[right[0]..][0], number) <= place.uses(items[right[0]..], number)
+    } else {
+      place.two_use_it(items, left[0], right[0], number)
+    }
+  }
+}
+
+proof fn variables_are_apart(
+  tree: Tree,
+  left: pattern.Variable,
+  right: pattern.Variable,
+  number: Int,
+) {
+  claim if left.is_left_of(right.route) {
+    place.uses(tree.nodes_at(left.route, left.is_rest), number)
+        + place.uses(tree.nodes_at(right.route, right.is_rest), number)
+      <= place.uses(tree.items(), number)
+  }
+
+  prove every at in 0..min(left.route.size, right.route.size) {
+    if left.route[at] < right.route[at] and not (left.is_rest and at == left.route.size - 1) {
+      place.uses(tree.nodes_at(left.route, left.is_rest), number)
+          + place.uses(tree.nodes_at(right.route, right.is_rest), number)
+        <= place.uses(tree.items(), number)
+    }
+  } by {
+    nodes_are_apart(tree, left.route, left.is_rest, right.route, right.is_rest, at, number)
+  }
+}
+
+// A phrase speaks a number at most once, since its slots are separate.
+proof fn slots_are_apart(items: [Item], tree: Tree, number: Int) {
+  require phrase.has_separate_slots(items), place.uses(tree.items(), number) <= 1
+  decreases items.size
+
+  spec spoken = place.uses(items.flat_map(item => slot_nodes(item, tree)), number)
+  claim spoken <= place.uses(tree.items(), number)
+  claim spoken == 0 or any item in items { place.uses(slot_nodes(item, tree), number) > 0 }
+
+  if items.last() is some(last) {
+    before = items[..items.size - 1]
+    slots_are_apart(before, tree, number)
+    prove items.flat_map(item => slot_nodes(item, tree))
+      == before.flat_map(item => slot_nodes(item, tree)) + slot_nodes(last, tree)
+    if last is :slot(b) {
+      nodes_are_inside(tree, b.variable.route, b.variable.is_rest, number)
+      if before.first_where(item => place.uses(slot_nodes(item, tree), number) > 0)
+          is some(:slot(a)) {
+        variables_are_apart(tree, a.variable, b.variable, number)
+        variables_are_apart(tree, b.variable, a.variable, number)
+      }
+    }
+  }
+}
+
+proof fn children_are_apart(book: Rulebook, tree: Tree, mode: Str, number: Int) {
+  require place.uses(tree.items(), number) <= 1
+  claim place.uses(children(steps_of(book, tree, mode)), number) <= place.uses(tree.items(), number)
+
+  if winners(book.rules, mode, tree).first() is some(winner) {
+    slots_are_apart(book.rules[winner].phrase, tree, number)
+  }
+}
+
+proof fn only_one_step_leads(steps: [Step], number: Int) {
+  decreases steps.size
+  claim steps.count(step => leads_to(step, number)) <= place.uses(children(steps), number)
+
+  if steps.last() is some(last) {
+    only_one_step_leads(steps[..steps.size - 1], number)
+    prove children(steps) == children(steps[..steps.size - 1]) + children([last])
+  }
+}
+
+// A node is spoken by way of the one child that holds it.
+pub proof fn spoken_through(book: Rulebook, tree: Tree, mode: Str, child: Child, number: Int) {
+  require is_numbered(tree),
+    steps_of(book, tree, mode).has(:child(child)),
+    uses_in(child.tree, number) > 0
+  claim tree.number != number
+  claim spoken_at(book, tree, mode, number) == spoken_at(book, child.tree, child.mode, number)
+
+  steps = steps_of(book, tree, mode)
+  prove uses_in(tree, number) == Int(tree.number == number) + place.uses(tree.items(), number) <= 1
+  children_are_apart(book, tree, mode, number)
+  only_one_step_leads(steps, number)
+  prove steps.count(step => leads_to(step, number)) == 1
+  if steps.find(:child(child)) is some(at) {
+    prove steps == steps[..at] + steps[at..]
+    prove steps[at..].count(step => leads_to(step, number)) > 0
+    prove steps[..at].count(step => leads_to(step, number)) == 0
+    prove steps.first_where(step => leads_to(step, number)) == steps[at]
+  }
+}
+
+pub proof fn child_is_inside(book: Rulebook, tree: Tree, mode: Str, child: Child) {
+  require steps_of(book, tree, mode).has(:child(child))
+  claim tree.has_node(child.tree)
+
+  prove children(steps_of(book, tree, mode)).has(child.tree)
+}
+
+pub proof fn spoken_is_inside(book: Rulebook, tree: Tree, mode: Str, number: Int) {
+  decreases tree.node_count()
+  claim if spoken_at(book, tree, mode, number) is some(node) {
+    node.tree.number == number and tree.has_node(node.tree) and uses_in(tree, number) > 0
+  }
+
+  if steps_of(book, tree, mode).first_where(step => leads_to(step, number)) is some(:child(child)) {
+    spoken_is_inside(book, child.tree, child.mode, number)
+    child_is_inside(book, tree, mode, child)
+    place.uses_inside(tree, child.tree, number)
+    if spoken_at(book, child.tree, child.mode, number) is some(node) {
+      tree.has_inner_nodes(child.tree, node.tree)
+    }
+  }
+}
+
+// A child is on the path to a node exactly if it holds that node.
+pub proof fn steps_on_path(book: Rulebook, tree: Tree, mode: Str, path: [read Tree], number: Int) {
+  claim if place.is_path(path, number) and is_numbered(path[0]) and path[0].has_node(tree) {
+    every step in steps_of(book, tree, mode) {
+      if step is :child(child) {
+        path[0].has_node(child.tree)
+          and path.map(node => node.number).has(child.tree.number) == leads_to(step, number)
+      }
+    }
+  } by {
+    prove every step in steps_of(book, tree, mode) {
+      if step is :child(child) {
+        path[0].has_node(child.tree)
+          and path.map(node => node.number).has(child.tree.number) == leads_to(step, number)
+      }
+    } by {
+      if step is :child(inner) {
+        child_is_inside(book, tree, mode, inner)
+        path[0].has_inner_nodes(tree, inner.tree)
+        place.is_on_path(path, inner.tree, number)
+      }
+    }
+  }
+}
+
+pub proof fn path_ends_at_spoken(book: Rulebook, trees: [Tree], mode: Str, path: [read Tree]) {
+  require path.size > 0
+
+  spec last = path[path.size - 1]
+
+  require path[0] == place.tree_with(trees, last.number)
+  require if is_numbered(path[0]) { place.is_path(path, last.number) }
+
+  claim if place.are_numbered(trees)
+      and spoken_among(book, trees, mode, last.number) is some(spoken) {
+    is_numbered(path[0]) and spoken.tree == last
+  }
+
+  if place.are_numbered(trees) and spoken_among(book, trees, mode, last.number) is some(spoken) {
+    place.each_is_numbered(trees, path[0])
+    spoken_is_inside(book, path[0], mode, last.number)
+    place.same_number_same_node(path[0], spoken.tree, last)
+  }
+}
