@@ -2,6 +2,7 @@
 // this module.
 part proofs/meaning
 
+import ./outline { Summary }
 import ./pattern
 import ./phrase { Item }
 import ./phrasing { Child, Step, children, plain_steps, rule_steps, slot_nodes }
@@ -87,4 +88,13 @@ pub spec fn leads_to(step: Step, number: Int) -> Bool {
 // The same, among trees that each start in `mode`.
 pub spec fn spoken_among(book: Rulebook, trees: [Tree], mode: Str, number: Int) -> Child? {
   spoken_at(book, try place.tree_with(trees, number), mode, number)
+}
+
+// Each summary has the number of a node that's spoken, and hides just that node's whole reading.
+pub spec fn are_true_of(summaries: [Summary], book: Rulebook, tree: Tree, mode: Str) -> Bool {
+  every summary in summaries {
+    summary.place.skipped == 0
+      and spoken_at(book, tree, mode, summary.place.node) is some(node)
+      and summary.hidden == whole_reading(book, node.tree, node.mode)
+  }
 }

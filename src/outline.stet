@@ -33,6 +33,53 @@ spec fn part_content(part: Part) -> [Token] {
   }
 }
 
+// The place that's printed for a passage, and the words that it stands for.
+pub spec data Summary { place: Place, hidden: List<Token> }
+
+pub spec fn Passage.summary(self) -> Summary { Summary { place: @place, hidden: content(@parts) } }
+
+// Every summary that could be heard for the parts, at any depth.
+pub spec fn summaries(parts: [Part]) -> [Summary] { parts.flat_map(part => part_summaries(part)) }
+
+pub spec fn part_summaries(part: Part) -> [Summary] {
+  match part {
+    :token(_) => []
+    :passage(passage) =>
+      [passage.value.summary()] + passage.parts.flat_map(inner => part_summaries(inner))
+  }
+}
+
+spec fn has_summaries_of(parts: [Part], shown: [Part]) -> Bool {
+  every summary in summaries(shown) { summaries(parts).has(summary) }
+}
+
+// The summary stands for the rest of the parts of `place`, and skips at least one of them.
+pub spec fn Summary.is_rest_of(self, parts: [Part], place: Place) -> Bool {
+  end = @place.skipped - place.skipped
+  @place.node == place.node and 0 < end < parts.size and @hidden == content(parts[end..])
+}
+
+// Each summary that's shown is one of the parts' own, or else stands for the rest of them.
+pub spec fn has_true_summaries(shown: [Part], parts: [Part], place: Place) -> Bool {
+  every part in shown {
+    if part is :passage(passage) {
+      summaries(parts).has(passage.value.summary())
+        or passage.value.summary().is_rest_of(parts, place)
+    }
+  }
+}
+
+proof fn inner_summaries_are_true(shown: [Part], parts: [Part], place: Place) {
+  about has_true_summaries(shown, parts, place)
+  claim if has_summaries_of(parts, shown) { has_true_summaries(shown, parts, place) }
+
+  prove every part in shown {
+    if part is :passage(passage) { summaries(shown).has(passage.value.summary()) }
+  } by {
+    prove if part is :passage(inner) { part_summaries(part)[0] == inner.value.summary() }
+  }
+}
+
 // `spoken` claims that this is how many words it returns.
 spec fn words_heard(parts: [Part]) -> Int { parts.sum(part => part_words(part)) }
 
@@ -47,6 +94,7 @@ spec fn part_words(part: Part) -> Int {
 pub fn show(parts: [Part], place: Place, detail: Detail) -> List<Part> {
   // Summarizing never loses, adds or reorders a word.
   claim content(result) == content(parts)
+  claim has_true_summaries(result, parts, place)
   claim if detail is :within(budget) { words_heard(result) <= budget }
   claim if detail is :everything {
     every part in result { part is :token(_) }
@@ -60,6 +108,7 @@ pub fn show(parts: [Part], place: Place, detail: Detail) -> List<Part> {
 }
 
 pub fn Part.folded(self) -> Part {
+  claim part_summaries(result) == part_summaries(self)
   claim part_content(result) == part_content(self)
 
   :passage(passage) = self else return self
@@ -70,6 +119,9 @@ pub fn Part.folded(self) -> Part {
 // words, and `fit` reaches the whole reading whenever the budget has room for it.
 pub fn Passage.into_parts(take self) -> List<Part> {
   claim content(result) == content((old self).parts)
+  claim every summary in summaries(result) {
+    summary == (old self).summary() or summaries((old self).parts).has(summary)
+  }
 
   if length(@parts) <= @summary_length() { @parts } else { [:passage(Frozen.of(self))] }
 }
@@ -117,11 +169,19 @@ fn open_all(parts: [Part], keeps_folds: Bool) -> List<Part> {
 
 fn add_opened(edit opened: List<Part>, parts: [Part], keeps_folds: Bool) {
   claim content(opened) == content(old opened) + content(parts)
+  claim every summary in summaries(opened) {
+    summaries(old opened).has(summary) or summaries(parts).has(summary)
+  }
+
   claim if not keeps_folds and (old opened).all(part => part is :token(_)) {
     opened.all(part => part is :token(_))
   }
 
-  for part in parts {
+  for at, part in parts {
+    invariant every summary in summaries(opened) {
+      summaries(old opened).has(summary) or summaries(parts[..at]).has(summary)
+    }
+
     if part is :passage(passage) and not (keeps_folds and passage.is_folded) {
       add_opened(edit opened, passage.parts, keeps_folds)
     } else {
@@ -135,11 +195,16 @@ fn add_opened(edit opened: List<Part>, parts: [Part], keeps_folds: Bool) {
 fn fit(parts: [Part], place: Place, budget: Budget) -> List<Part> {
   claim content(result) == content(parts)
   claim words_heard(result) <= budget
+  claim has_true_summaries(result, parts, place)
 
   if length(parts) > budget { return first_page(parts, place, budget) }
 
   var shown = copy parts
-  loop { shown = open_level(shown, budget) else return shown }
+  loop {
+    invariant has_summaries_of(parts, shown)
+
+    shown = open_level(shown, budget) else return shown
+  }
 }
 
 // Opens each passage that there's room for, by one level. Returns none if there wasn't any.
@@ -147,12 +212,15 @@ fn open_level(parts: [Part], budget: Budget) -> List<Part>? {
   proved require words_heard(parts) <= budget
 
   claim if result is some(opened) {
-    content(opened) == content(parts) and words_heard(opened) <= budget
+    content(opened) == content(parts)
+      and words_heard(opened) <= budget
+      and has_summaries_of(parts, opened)
   }
 
   var opened = List<Part>(), spare = budget - length(parts), has_opened = false
   for at, part in parts {
     invariant content(opened) == content(parts[..at])
+    invariant has_summaries_of(parts[..at], opened)
     invariant spare >= 0 and words_heard(opened) + words_heard(parts[at..]) + spare == budget
 
     if part is :passage(passage)
@@ -173,13 +241,18 @@ fn open_level(parts: [Part], budget: Budget) -> List<Part>? {
 fn first_page(parts: [Part], place: Place, budget: Budget) -> List<Part> {
   claim content(result) == content(parts)
   claim words_heard(result) <= budget
+  claim has_true_summaries(result, parts, place)
 
   room = budget - more_words
   short = parts.map(part => part.shortened(room))
   prove content(short) == content(parts)
+  prove summaries(short) == summaries(parts)
+  prove has_true_summaries(short, parts, place)
   if length(short) <= budget { return short }
 
   end = page_end(short, room)
+  prove 0 < end < parts.size
+  prove content(short[end..]) == content(parts[end..])
   rest = Passage {
     place: Place { node: place.node, skipped: place.skipped + end },
     label: [:pause(:comma), :word("more")],
@@ -194,6 +267,8 @@ fn first_page(parts: [Part], place: Place, budget: Budget) -> List<Part> {
 // A summary that wouldn't fit on any page goes without its label.
 fn Part.shortened(self, room: Int) -> Part {
   claim part_content(result) == part_content(self)
+  claim part_summaries(result) == part_summaries(self)
+  claim if room >= place_words { part_words(result) <= room }
 
   if self is :passage(passage) and @length() > room {
     :passage(Frozen.of(Passage { ..passage.value, label: [] }))
@@ -208,6 +283,7 @@ fn page_end(parts: [Part], room: Int) -> Size {
   proved require room >= 0
 
   claim result <= parts.size and words_heard(parts[..result]) <= room
+  claim if parts.size > 0 and part_words(parts[0]) <= room { result > 0 }
 
   var end = 0, used = 0, last_break: Size? = none
   while end < parts.size and used + parts[end].length() <= room {

@@ -1,8 +1,8 @@
 // Reads a whole tree, by phrasing each of its nodes.
 import ./meaning {
-  is_tie, meets_tie, spoken_among, spoken_at, steps_of, steps_reading, whole_reading,
+  are_true_of, is_tie, meets_tie, spoken_among, spoken_at, steps_of, steps_reading, whole_reading,
 }
-import ./outline { Part, Passage, content }
+import ./outline { Part, Passage, content, summaries }
 import ./phrasing { Child, Step, plain_steps, rule_steps }
 import ./place { Place }
 import ./pronounce
@@ -34,6 +34,7 @@ pub fn add_ties(edit ties: Ties, later: Ties) {
 // Each tree gets a narrator of its own, so its parts can't depend on what was read before it.
 pub fn read_tree(book: Rulebook, tree: Tree, mode: Str) -> Reading {
   claim content(result.parts) == whole_reading(book, tree, mode)
+  claim if place.is_numbered(tree) { are_true_of(summaries(result.parts), book, tree, mode) }
   claim every tie: List<Int> {
     if meets_tie(book, tree, mode, tie) { result.ties.has(tie) }
   }
@@ -86,6 +87,10 @@ type Narrator {
 // Returns the node's own words, with a passage for each subtree that's worth summarizing.
 fn Narrator.read_tree(edit self, tree: Tree, mode: Str) -> List<Part> {
   claim if @pinned.is_empty() { content(result) == whole_reading(@book, tree, mode) }
+  claim if @pinned.is_empty() and place.is_numbered(tree) {
+    are_true_of(summaries(result), @book, tree, mode)
+  }
+
   claim has_all(@ties, old @ties)
   claim if @pinned.is_empty() {
     every tie: List<Int> {
@@ -96,6 +101,10 @@ fn Narrator.read_tree(edit self, tree: Tree, mode: Str) -> List<Part> {
   var parts = List<Part>()
   steps = @steps(tree, mode)
   for at, step in steps {
+    invariant if @pinned.is_empty() and place.is_numbered(tree) {
+      are_true_of(summaries(parts), @book, tree, mode)
+    }
+
     invariant has_all(@ties, old @ties)
     invariant every tie: List<Int> {
       if is_tie(@book.rules, tree, mode, tie) { @ties.has(tie) }
@@ -121,9 +130,11 @@ fn Narrator.read_tree(edit self, tree: Tree, mode: Str) -> List<Part> {
       :child(child) => {
         its_mode = @pinned.get(child.tree.number) else child.mode
         inner = @read_child(child.tree, its_mode)
-        spec before = content(parts)
+        proof meaning.true_of_parent(summaries(inner), @book, tree, mode, child)
+        spec before = parts
         for done, part in inner {
-          invariant content(parts) == before + content(inner[..done])
+          invariant content(parts) == content(before) + content(inner[..done])
+          invariant summaries(parts) == summaries(before) + summaries(inner[..done])
 
           parts.push(if child.is_folded { part.folded() } else { part })
         }
@@ -195,6 +206,10 @@ fn Narrator.pin(edit self, tree: Tree, mode: Str, needed: Set<Int>) {
 
 fn Narrator.read_child(edit self, tree: Tree, mode: Str) -> List<Part> {
   claim if @pinned.is_empty() { content(result) == whole_reading(@book, tree, mode) }
+  claim if @pinned.is_empty() and place.is_numbered(tree) {
+    are_true_of(summaries(result), @book, tree, mode)
+  }
+
   claim has_all(@ties, old @ties)
   claim if @pinned.is_empty() {
     every tie: List<Int> {

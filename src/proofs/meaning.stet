@@ -233,3 +233,31 @@ pub proof fn path_ends_at_spoken(book: Rulebook, trees: [Tree], mode: Str, path:
     place.same_number_same_node(path[0], spoken.tree, last)
   }
 }
+
+pub proof fn true_of_parent(
+  summaries: [Summary],
+  book: Rulebook,
+  tree: Tree,
+  mode: Str,
+  child: Child,
+) {
+  require steps_of(book, tree, mode).has(:child(child))
+  claim if is_numbered(tree) { is_numbered(child.tree) }
+  claim if is_numbered(tree) and are_true_of(summaries, book, child.tree, child.mode) {
+    are_true_of(summaries, book, tree, mode)
+  }
+
+  if is_numbered(tree) {
+    child_is_inside(book, tree, mode, child)
+    place.inner_is_numbered(tree, child.tree)
+    if are_true_of(summaries, book, child.tree, child.mode) {
+      prove every summary in summaries {
+        spoken_at(book, tree, mode, summary.place.node)
+          == spoken_at(book, child.tree, child.mode, summary.place.node)
+      } by {
+        spoken_is_inside(book, child.tree, child.mode, summary.place.node)
+        spoken_through(book, tree, mode, child, summary.place.node)
+      }
+    }
+  }
+}
