@@ -56,7 +56,8 @@ fn read_node(book: Rulebook, trees: [Tree], first_mode: Str, number: Int) -> Rea
   claim (result is none) == (place.uses(trees, number) == 0)
   claim if place.are_numbered(trees)
       and spoken_among(book, trees, first_mode, number) is some(spoken) {
-    result is some(found)
+    read_tree(book, spoken.tree, spoken.mode) returns _
+      and result is some(found)
       and found.parts == read_tree(book, spoken.tree, spoken.mode).parts
       and has_all(found.ties, read_tree(book, spoken.tree, spoken.mode).ties)
   }

@@ -1,7 +1,9 @@
 // What each command has to say: lines of speech, and warnings about the rules.
-import ./meaning { meets_tie, whole_reading }
+part proofs/report
+
+import ./meaning { meets_tie, spoken_among, whole_reading }
 import ./outline { Detail, Part }
-import ./place { Place }
+import ./place { Place, are_numbered }
 import ./reading { Ties }
 import ./rulebook { Rulebook }
 import ./sound
@@ -16,6 +18,11 @@ pub data Report { lines: List<Text>, warnings: List<Warning> }
 pub fn speak(book: Rulebook, trees: [Tree], mode: Str, detail: Detail) -> Report {
   claim result.lines.size == trees.size
   claim every line in result.lines { is_within(line, detail) }
+  claim every at, tree in trees {
+    result.lines[at]
+      == line_of(reading.read_tree(book, tree, mode).parts, Place { node: tree.number }, detail)
+  }
+
   claim if detail is :everything {
     every at, tree in trees {
       speech.says(result.lines[at].bytes, whole_reading(book, tree, mode))
@@ -31,6 +38,14 @@ pub fn speak(book: Rulebook, trees: [Tree], mode: Str, detail: Detail) -> Report
   var ties = Ties(), lines = List<Text>(), sounds = List<Text>()
   for done, tree in trees {
     invariant lines.size == done
+    invariant every at in 0..done {
+      lines[at] == line_of(
+        reading.read_tree(book, trees[at], mode).parts,
+        Place { node: trees[at].number },
+        detail,
+      )
+    }
+
     invariant every earlier in trees[..done] {
       every tie: List<Int> {
         if meets_tie(book, earlier, mode, tie) { ties.has(tie) }
@@ -59,10 +74,94 @@ pub fn speak(book: Rulebook, trees: [Tree], mode: Str, detail: Detail) -> Report
 
 // Returns none if there's no such place.
 pub fn expand(book: Rulebook, trees: [Tree], mode: Str, detail: Detail, place: Place) -> Report? {
+  proved require are_numbered(trees)
+
   claim if result is some(said) { said.lines.size == 1 and is_within(said.lines[0], detail) }
+  claim if reading.read_place(book, trees, mode, place) is some(found) {
+    result is some(said) and said.lines[0] == line_of(found.parts, place, detail)
+  } else {
+    result is none
+  }
+
+  claim if detail is :everything
+      and place.skipped == 0
+      and spoken_among(book, trees, mode, place.node) is some(node) {
+    result is some(said)
+      and speech.says(said.lines[0].bytes, whole_reading(book, node.tree, node.mode))
+  }
+
+  claim if result is some(said) and spoken_among(book, trees, mode, place.node) is some(node) {
+    every tie: List<Int> {
+      if meets_tie(book, node.tree, node.mode, tie) { warns_of(said.warnings, tie) }
+    }
+  }
 
   found = try reading.read_place(book, trees, mode, place)
   Report { lines: [line_of(found.parts, place, detail)], warnings: tie_warnings(found.ties) }
+}
+
+// Each tree is a place that the rules speak, and `speak` says what expanding that place does.
+pub proof fn each_tree_is_a_place(
+  book: Rulebook,
+  trees: [Tree],
+  mode: Str,
+  detail: Detail,
+  at: Int,
+) {
+  require are_numbered(trees), 0 <= at < trees.size
+
+  claim spoken_among(book, trees, mode, trees[at].number) is not none
+  claim if speak(book, trees, mode, detail) returns spoken {
+    if expand(book, trees, mode, detail, Place { node: trees[at].number }) returns expanded {
+      expanded is some(said) and said.lines[0] == spoken.lines[at]
+    }
+  }
+
+  tree_has_its_number(trees, at)
+}
+
+// Take any summary in the line for a place that the rules speak. Its number is another such place,
+// which has just the words that the summary hid.
+pub proof fn a_summary_expands_to_what_it_hid(
+  book: Rulebook,
+  trees: [Tree],
+  mode: Str,
+  detail: Detail,
+  place: Place,
+  at: Int,
+) {
+  require are_numbered(trees), spoken_among(book, trees, mode, place.node) is not none
+
+  claim if reading.read_place(book, trees, mode, place) returns some(found) {
+    if outline.show(found.parts, place, detail) returns shown {
+      if shown.get(at) is some(:passage(summary)) {
+        spoken_among(book, trees, mode, summary.place.node) is not none
+          and if reading.read_place(book, trees, mode, summary.place) returns expanded {
+            expanded is some(inner)
+              and outline.content(inner.parts) == outline.content(summary.parts)
+          }
+      }
+    }
+  }
+
+  if reading.read_place(book, trees, mode, place) returns some(found) {
+    if outline.show(found.parts, place, detail) returns shown {
+      if shown.get(at) is some(:passage(summary))
+          and spoken_among(book, trees, mode, place.node) is some(node) {
+        meaning.spoken_below(book, trees, mode, place.node, summary.place.node)
+        prove reading.read_tree(book, node.tree, node.mode) returns _
+        whole = reading.read_tree(book, node.tree, node.mode).parts
+        prove found.parts == whole[place.skipped..]
+        if summary.value.summary().is_rest_of(found.parts, place) {
+          prove found.parts[summary.place.skipped - place.skipped..]
+            == whole[summary.place.skipped..]
+        } else {
+          prove whole == whole[..place.skipped] + whole[place.skipped..]
+          prove outline.summaries(whole).has(summary.value.summary())
+        }
+      }
+    }
+  }
 }
 
 // The text is one line, with no more words between its spaces than the budget.

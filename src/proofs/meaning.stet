@@ -261,3 +261,45 @@ pub proof fn true_of_parent(
     }
   }
 }
+
+// What's spoken inside a spoken node is spoken in the whole tree, and in the same mode.
+proof fn spoken_inside(book: Rulebook, tree: Tree, mode: Str, outer: Int, inner: Int) {
+  require is_numbered(tree)
+  decreases tree.node_count()
+  claim if spoken_at(book, tree, mode, outer) is some(node)
+      and spoken_at(book, node.tree, node.mode, inner) is some(found) {
+    spoken_at(book, tree, mode, inner) == found
+  }
+
+  if tree.number != outer
+      and steps_of(book, tree, mode).first_where(step => leads_to(step, outer))
+        is some(:child(child)) {
+    child_is_inside(book, tree, mode, child)
+    place.inner_is_numbered(tree, child.tree)
+    spoken_inside(book, child.tree, child.mode, outer, inner)
+    spoken_is_inside(book, child.tree, child.mode, inner)
+    if uses_in(child.tree, inner) > 0 { spoken_through(book, tree, mode, child, inner) }
+  }
+}
+
+pub proof fn spoken_below(book: Rulebook, trees: [Tree], mode: Str, outer: Int, inner: Int) {
+  require place.are_numbered(trees)
+  claim if spoken_among(book, trees, mode, outer) is some(node) {
+    is_numbered(node.tree)
+      and if spoken_at(book, node.tree, node.mode, inner) is some(found) {
+        spoken_among(book, trees, mode, inner) == found
+      }
+  }
+
+  if place.tree_with(trees, outer) is some(tree) {
+    place.each_is_numbered(trees, tree)
+    spoken_inside(book, tree, mode, outer, inner)
+    spoken_is_inside(book, tree, mode, outer)
+    spoken_is_inside(book, tree, mode, inner)
+    if spoken_at(book, tree, mode, outer) is some(node) { place.inner_is_numbered(tree, node.tree) }
+    prove place.uses(trees, inner) <= 1
+    if place.tree_with(trees, inner) is some(first) {
+      place.only_one_uses_it(trees, first, tree, inner)
+    }
+  }
+}
