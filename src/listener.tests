@@ -1,7 +1,8 @@
 // Follows the printed place numbers through drawn rules and trees, and compares all that's heard
 // with the model. It knows only what's printed, and picks a new budget for each place.
 import random
-import ./model { Model, nodes_of, tie }
+import ./model { Model, nodes_of, tie, written }
+import ./notation
 import ./outline { Budget, Detail }
 import ./place { Place }
 import ./report { Report }
@@ -139,4 +140,26 @@ test "speak and expand report each tie that they meet once, and no false one" (s
     for lines in expected { expect reported.count(found => found.0 == lines) == 1 }
     for (lines, line) in reported { expect listener.is_real_tie(lines, line) }
   }
+}
+
+test "a tree is reported just if it differs from the first that has the same words" (seed: u32) {
+  listener = Listener.new(seed)
+  sample = listener.sample
+
+  // The subtrees of one sample are alike, so some of them often sound the same.
+  sources = nodes_of(sample.trees).first_items(30).map(node => written(node))
+  trees = notation.read_trees(sources.join("\n"))
+  model = Model.new(sample.rules, sample.summaries, trees, sample.mode)
+  words = trees.map(tree => model.words(tree.number))
+  var expected = List<Text>()
+  for at, source in sources {
+    first = try words.find(words[at])
+    if sources[first] != source {
+      expected.push("tree {at + 1} sounds the same as tree {first + 1}, on line {first + 1}.")
+    }
+  }
+
+  warnings = report.speak(listener.book, trees, sample.mode, :within(5)).warnings
+  expect warnings.map(warning => copy warning.message).filter(text => text.starts_with("tree"))
+    == expected
 }
