@@ -75,8 +75,6 @@ proof fn inner_summaries_are_true(shown: [Part], parts: [Part], place: Place) {
 
   prove every part in shown {
     if part is :passage(passage) { summaries(shown).has(passage.value.summary()) }
-  } by {
-    prove if part is :passage(inner) { part_summaries(part)[0] == inner.value.summary() }
   }
 }
 
@@ -177,11 +175,7 @@ fn add_opened(edit opened: List<Part>, parts: [Part], keeps_folds: Bool) {
     opened.all(part => part is :token(_))
   }
 
-  for at, part in parts {
-    invariant every summary in summaries(opened) {
-      summaries(old opened).has(summary) or summaries(parts[..at]).has(summary)
-    }
-
+  for part in parts {
     if part is :passage(passage) and not (keeps_folds and passage.is_folded) {
       add_opened(edit opened, passage.parts, keeps_folds)
     } else {
@@ -200,11 +194,7 @@ fn fit(parts: [Part], place: Place, budget: Budget) -> List<Part> {
   if length(parts) > budget { return first_page(parts, place, budget) }
 
   var shown = copy parts
-  loop {
-    invariant has_summaries_of(parts, shown)
-
-    shown = open_level(shown, budget) else return shown
-  }
+  loop { shown = open_level(shown, budget) else return shown }
 }
 
 // Opens each passage that there's room for, by one level. Returns none if there wasn't any.

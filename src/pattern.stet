@@ -162,11 +162,6 @@ fn Pattern.compile(edit self, written: Tree, edit route: List<Int>) -> Shape {
     :list(items) => {
       var shapes = List<Shape>()
       for at, item in items {
-        invariant route == old route
-        invariant every variable in @variables {
-          (old @variables).has(variable) or variable.is_within(route)
-        }
-
         invariant if at < items.size {
           every variable in @variables { variable.is_left_of(route + [at]) }
         }

@@ -77,10 +77,6 @@ pub fn parse(text: Str, variables: [Variable]) -> List<Item> {
     }
   }
 
-  prove every variable in variables {
-    items.count(item => item is :slot(_) and item.mentions(variable)) <= 1
-  }
-
   prove every j in 0..items.size {
     every i in 0..j {
       if items[i] is :slot(a) and items[j] is :slot(b) { a.variable != b.variable }
@@ -98,9 +94,6 @@ proof fn spoken_once(items: [Item], variable: Variable, i: Int, j: Int) {
   claim if items[j] is :slot(b) and b.variable == variable {
     items.count(item => item is :slot(_) and item.mentions(variable)) > 1
   }
-
-  prove items == items[..j] + items[j..]
-  prove items[..j].count(item => item is :slot(_) and item.mentions(variable)) > 0
 }
 
 fn Item.mentions(self, variable: Variable) -> Bool {

@@ -17,9 +17,7 @@ pub fn rule_steps(items: [Item], tree: Tree, mode: Str) -> List<Step> {
   claim children(result) == items.flat_map(item => slot_nodes(item, tree))
 
   var steps = List<Step>()
-  for done, item in items {
-    invariant children(steps) == items[..done].flat_map(earlier => slot_nodes(earlier, tree))
-
+  for item in items {
     match item {
       :token(token) => steps.push(:token(token))
       :count(count) => {
@@ -66,7 +64,6 @@ pub fn plain_steps(tree: Tree, mode: Str) -> List<Step> {
   var steps = copy name
   for at, part in parts {
     invariant children(steps) == parts[..at]
-    invariant steps.first() is some(:token(:word(_)))
 
     steps.push(word(if at == 0 { "of" } else { "and" }))
     steps.push(:child(Child { tree: part, mode }))

@@ -66,16 +66,11 @@ pub fn path_to(trees: [Tree], node: Int) -> List<read Tree>? {
     invariant every earlier in trees[..at] { uses_in(earlier, node) == 0 }
 
     prove uses_in(tree, node) == Int(tree.number == node) + uses(tree.items(), node)
-    if tree.number == node {
-      proof path_of_one(tree)
-      return [tree]
-    }
+    if tree.number == node { return [tree] }
 
     var path = path_to(tree.items(), node) else continue
-    spec below = path
     proof path_through(tree, path, node)
     path.insert(0, tree)
-    prove path == [tree] + below
     return path
   }
 
@@ -127,14 +122,10 @@ pub fn number(edit trees: List<Tree>) {
   }
 
   spec first = next
-  prove taken(trees, 0, 0) == trees.size
   next.assign(edit trees, 0)
 
   // Each level's numbers end where the next level's begin.
   prove next.by_level == first.by_level[1..] + [first.leaf]
-  prove every number: Int { next.passed(number) <= first.passed(number) + 1 } by {
-    prove first.by_level == [first.by_level[0]] + first.by_level[1..]
-  }
 }
 
 // Counts the lists inside `parent`, whose items are at `level`.
@@ -146,12 +137,7 @@ fn count_lists(parent: Tree, level: Int, edit counts: List<Int>) {
     count_at(counts, at) == count_at(old counts, at) + taken(parent.items(), level, at)
   }
 
-  for done, item in parent.items() {
-    invariant counts.size >= (old counts).size
-    invariant every at: Int {
-      count_at(counts, at) == count_at(old counts, at) + taken(parent.items()[..done], level, at)
-    }
-
+  for item in parent.items() {
     if item.form is :leaf(_) { continue }
     if counts.size == level { counts.push(0) }
     counts[level] += 1
@@ -174,14 +160,8 @@ fn NextNumbers.assign(edit self, edit trees: [Tree], level: Int) {
   }
 
   for done, edit tree in trees {
-    invariant @by_level.size == (old @by_level).size
-    invariant trees[done..] == (old trees)[done..]
     invariant every at in 0..@by_level.size {
       @by_level[at] == (old @by_level)[at] + taken((old trees)[..done], level, at)
-    }
-
-    invariant every number: Int {
-      uses(trees[..done], number) == @passed(number) - (old self).passed(number)
     }
 
     @assign_one(edit tree, level)
@@ -203,9 +183,5 @@ fn NextNumbers.assign_one(edit self, edit tree: Tree, level: Int) {
   edit next = if level > 0 and tree.form is :leaf(_) { @leaf } else { @by_level[level] }
   tree.number = next
   next += 1
-  prove every number: Int {
-    @passed(number) == (old self).passed(number) + Int(tree.number == number)
-  }
-
   if edit tree.form is :list(items) { @assign(edit items, level + 1) }
 }

@@ -38,23 +38,9 @@ pub fn speak(book: Rulebook, trees: [Tree], mode: Str, detail: Detail) -> Report
   var ties = Ties(), lines = List<Text>(), sounds = List<Text>()
   for done, tree in trees {
     invariant lines.size == done
-    invariant every at in 0..done {
-      lines[at] == line_of(
-        reading.read_tree(book, trees[at], mode).parts,
-        Place { node: trees[at].number },
-        detail,
-      )
-    }
-
     invariant every earlier in trees[..done] {
       every tie: List<Int> {
         if meets_tie(book, earlier, mode, tie) { ties.has(tie) }
-      }
-    }
-
-    invariant if detail is :everything {
-      every at in 0..done {
-        speech.says(lines[at].bytes, whole_reading(book, trees[at], mode))
       }
     }
 
@@ -149,7 +135,6 @@ pub proof fn a_summary_expands_to_what_it_hid(
       if shown.get(at) is some(:passage(summary))
           and spoken_among(book, trees, mode, place.node) is some(node) {
         meaning.spoken_below(book, trees, mode, place.node, summary.place.node)
-        prove reading.read_tree(book, node.tree, node.mode) returns _
         whole = reading.read_tree(book, node.tree, node.mode).parts
         prove found.parts == whole[place.skipped..]
         if summary.value.summary().is_rest_of(found.parts, place) {

@@ -55,14 +55,10 @@ pub fn render(tokens: [Token]) -> Text {
   var line = "", pending: Pause? = none
   for at, token in tokens {
     invariant is_unfinished(line.bytes, words_of(tokens[..at]))
-    invariant not line.bytes.has('\n')
 
     spec said = words_of(tokens[..at])
     match token {
-      :pause(pause) => {
-        pending = longer(pause, pending else pause)
-        prove words_of(tokens[..at + 1]) == said
-      }
+      :pause(pause) => pending = longer(pause, pending else pause)
       :word(word) => {
         if not line.is_empty() {
           if pending is some(pause) {
@@ -70,16 +66,12 @@ pub fn render(tokens: [Token]) -> Text {
             line.push_char(pause.mark)
           }
 
-          prove are_printed_as(said, line.bytes.word_list())
           proof add_word(line.bytes, said, word)
           line.push(' ')
-        } else {
-          proof one_word(word.bytes)
         }
 
         line.add(word)
         pending = none
-        prove words_of(tokens[..at + 1]) == said + [word]
       }
     }
   }

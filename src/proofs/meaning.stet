@@ -1,18 +1,5 @@
 part of meaning
 
-// A route of several steps is its first step, and then the rest.
-proof fn nodes_at_unfolds(tree: Tree, route: [Int], is_rest: Bool) {
-  require route.size > 1
-  claim tree.nodes_at(route, is_rest)
-    == if tree.items().get(route[0]) is some(item) {
-      item.nodes_at(route[1..], is_rest)
-    } else {
-      []
-    }
-
-  prove route[..route.size - 1][1..] == route[1..][..route.size - 2]
-}
-
 // The items of the tree that a route goes into.
 spec fn entered(tree: Tree, route: [Int], is_rest: Bool) -> [Tree] {
   index = route.first() else return []
@@ -27,7 +14,6 @@ proof fn nodes_are_inside(tree: Tree, route: [Int], is_rest: Bool, number: Int) 
   claim place.uses(entered(tree, route, is_rest), number) <= place.uses(tree.items(), number)
 
   if route.size > 1 {
-    nodes_at_unfolds(tree, route, is_rest)
     if tree.items().get(route[0]) is some(item) {
       nodes_are_inside(item, route[1..], is_rest, number)
     }
@@ -56,8 +42,6 @@ proof fn nodes_are_apart(
   nodes_are_inside(tree, right, is_right_rest, number)
   if 0 <= left[0] < items.size and 0 <= right[0] < items.size {
     if left[0] == right[0] {
-      nodes_at_unfolds(tree, left, is_left_rest)
-      nodes_at_unfolds(tree, right, is_right_rest)
       nodes_are_apart(
         items[left[0]],
         left[1..],
@@ -68,12 +52,8 @@ proof fn nodes_are_apart(
         number,
       )
     } else if at == 0 {
-      prove place.uses(items, number)
-        == place.uses(items[..right[0]], number) + place.uses(items[right[0]..], number)
       prove uses_in(items[..right[0]][left[0]], number) <= place.uses(items[..right[0]], number)
       prove uses_in(items[right[0]..][0], number) <= place.uses(items[right[0]..], number)
-    } else {
-      place.two_use_it(items, left[0], right[0], number)
     }
   }
 }
@@ -113,8 +93,6 @@ proof fn slots_are_apart(items: [Item], tree: Tree, number: Int) {
   if items.last() is some(last) {
     before = items[..items.size - 1]
     slots_are_apart(before, tree, number)
-    prove items.flat_map(item => slot_nodes(item, tree))
-      == before.flat_map(item => slot_nodes(item, tree)) + slot_nodes(last, tree)
     if last is :slot(b) {
       nodes_are_inside(tree, b.variable.route, b.variable.is_rest, number)
       if before.first_where(item => place.uses(slot_nodes(item, tree), number) > 0)
@@ -139,10 +117,7 @@ proof fn only_one_step_leads(steps: [Step], number: Int) {
   decreases steps.size
   claim steps.count(step => leads_to(step, number)) <= place.uses(children(steps), number)
 
-  if steps.last() is some(last) {
-    only_one_step_leads(steps[..steps.size - 1], number)
-    prove children(steps) == children(steps[..steps.size - 1]) + children([last])
-  }
+  if steps.last() is some(last) { only_one_step_leads(steps[..steps.size - 1], number) }
 }
 
 // A node is spoken by way of the one child that holds it.
@@ -154,15 +129,12 @@ pub proof fn spoken_through(book: Rulebook, tree: Tree, mode: Str, child: Child,
   claim spoken_at(book, tree, mode, number) == spoken_at(book, child.tree, child.mode, number)
 
   steps = steps_of(book, tree, mode)
-  prove uses_in(tree, number) == Int(tree.number == number) + place.uses(tree.items(), number) <= 1
   children_are_apart(book, tree, mode, number)
   only_one_step_leads(steps, number)
   prove steps.count(step => leads_to(step, number)) == 1
   if steps.find(:child(child)) is some(at) {
     prove steps == steps[..at] + steps[at..]
     prove steps[at..].count(step => leads_to(step, number)) > 0
-    prove steps[..at].count(step => leads_to(step, number)) == 0
-    prove steps.first_where(step => leads_to(step, number)) == steps[at]
   }
 }
 
@@ -249,7 +221,6 @@ pub proof fn true_of_parent(
 
   if is_numbered(tree) {
     child_is_inside(book, tree, mode, child)
-    place.inner_is_numbered(tree, child.tree)
     if are_true_of(summaries, book, child.tree, child.mode) {
       prove every summary in summaries {
         spoken_at(book, tree, mode, summary.place.node)
@@ -275,7 +246,6 @@ proof fn spoken_inside(book: Rulebook, tree: Tree, mode: Str, outer: Int, inner:
       and steps_of(book, tree, mode).first_where(step => leads_to(step, outer))
         is some(:child(child)) {
     child_is_inside(book, tree, mode, child)
-    place.inner_is_numbered(tree, child.tree)
     spoken_inside(book, child.tree, child.mode, outer, inner)
     spoken_is_inside(book, child.tree, child.mode, inner)
     if uses_in(child.tree, inner) > 0 { spoken_through(book, tree, mode, child, inner) }
@@ -292,14 +262,8 @@ pub proof fn spoken_below(book: Rulebook, trees: [Tree], mode: Str, outer: Int, 
   }
 
   if place.tree_with(trees, outer) is some(tree) {
-    place.each_is_numbered(trees, tree)
     spoken_inside(book, tree, mode, outer, inner)
     spoken_is_inside(book, tree, mode, outer)
-    spoken_is_inside(book, tree, mode, inner)
-    if spoken_at(book, tree, mode, outer) is some(node) { place.inner_is_numbered(tree, node.tree) }
     prove place.uses(trees, inner) <= 1
-    if place.tree_with(trees, inner) is some(first) {
-      place.only_one_uses_it(trees, first, tree, inner)
-    }
   }
 }

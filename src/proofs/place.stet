@@ -35,37 +35,9 @@ pub proof fn uses_inside(tree: Tree, node: Tree, number: Int) {
   }
 }
 
-pub proof fn inner_is_numbered(tree: Tree, node: Tree) {
-  require is_numbered(tree), tree.has_node(node)
-  claim is_numbered(node)
-
-  prove every number: Int { uses_in(node, number) <= 1 } by { uses_inside(tree, node, number) }
-}
-
-pub proof fn two_use_it(trees: [Tree], i: Int, j: Int, number: Int) {
-  require 0 <= i < trees.size, 0 <= j < trees.size, i != j
-  claim uses_in(trees[i], number) + uses_in(trees[j], number) <= uses(trees, number)
-
-  later = max(i, j)
-  prove uses(trees, number) == uses(trees[..later], number) + uses(trees[later..], number)
-  prove uses_in(trees[..later][min(i, j)], number) <= uses(trees[..later], number)
-  prove uses_in(trees[later..][0], number) <= uses(trees[later..], number)
-}
-
-pub proof fn only_one_uses_it(trees: [Tree], a: Tree, b: Tree, number: Int) {
-  require uses(trees, number) <= 1, trees.has(a), trees.has(b)
-  claim if uses_in(a, number) > 0 and uses_in(b, number) > 0 { a == b }
-
-  if trees.find(a) is some(i) and trees.find(b) is some(j) and i != j {
-    two_use_it(trees, i, j, number)
-  }
-}
-
 pub proof fn same_number_same_node(tree: Tree, a: Tree, b: Tree) {
   require is_numbered(tree), tree.has_node(a), tree.has_node(b), a.number == b.number
   claim a == b
-
-  prove uses_in(tree, a.number) <= 1
 
   if tree.form is :list(items) {
     prove every item in items {
@@ -76,30 +48,11 @@ pub proof fn same_number_same_node(tree: Tree, a: Tree, b: Tree) {
 
     prove every item in items {
       if item.has_node(b) { uses_in(item, a.number) > 0 }
-    } by {
-      uses_inside(item, b, a.number)
     }
 
     if items.first_where(item => item.has_node(a)) is some(with_a)
         and items.first_where(item => item.has_node(b)) is some(with_b) {
-      only_one_uses_it(items, with_a, with_b, a.number)
-      inner_is_numbered(tree, with_a)
       same_number_same_node(with_a, a, b)
-    }
-  }
-}
-
-proof fn path_of_one(tree: Tree) {
-  claim if is_numbered(tree) { is_path([tree], tree.number) }
-
-  if is_numbered(tree) {
-    prove uses_in(tree, tree.number) <= 1
-    prove every node: Tree {
-      if tree.has_node(node) and uses_in(node, tree.number) > 0 { node == tree }
-    } by {
-      if tree.items().first_where(item => item.has_node(node)) is some(item) {
-        uses_inside(item, node, tree.number)
-      }
     }
   }
 }
@@ -110,7 +63,6 @@ proof fn path_through(tree: Tree, below: [read Tree], number: Int) {
   claim if is_numbered(tree) { is_path([tree] + below, number) }
 
   if is_numbered(tree) {
-    inner_is_numbered(tree, below[0])
     prove uses_in(tree, number) <= 1
     prove every node: Tree {
       if tree.has_node(node) and uses_in(node, number) > 0 {
@@ -119,7 +71,6 @@ proof fn path_through(tree: Tree, below: [read Tree], number: Int) {
     } by {
       if tree.items().first_where(item => item.has_node(node)) is some(item) {
         uses_inside(item, node, number)
-        only_one_uses_it(tree.items(), item, below[0], number)
       }
     }
   }
@@ -137,6 +88,4 @@ pub proof fn is_on_path(path: [read Tree], node: Tree, number: Int) {
 pub proof fn each_is_numbered(trees: [Tree], tree: Tree) {
   require are_numbered(trees), trees.has(tree)
   claim is_numbered(tree)
-
-  prove every number: Int { uses_in(tree, number) <= 1 } by { prove uses(trees, number) <= 1 }
 }

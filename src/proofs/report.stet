@@ -5,8 +5,4 @@ proof fn tree_has_its_number(trees: [Tree], at: Int) {
   claim place.tree_with(trees, trees[at].number) == trees[at]
 
   prove place.uses(trees, trees[at].number) <= 1 and place.uses_in(trees[at], trees[at].number) > 0
-
-  if place.tree_with(trees, trees[at].number) is some(first) {
-    place.only_one_uses_it(trees, first, trees[at], trees[at].number)
-  }
 }

@@ -16,9 +16,6 @@ spec fn is_unfinished(line: [u8], words: [Word]) -> Bool {
 proof fn add_word(line: [u8], words: [Word], word: Word) {
   require are_printed_as(words, line.word_list())
   claim is_unfinished(line + [' '] + word.bytes, words + [word])
-
-  split_at_space(line, word.bytes)
-  one_word(word.bytes)
 }
 
 proof fn add_mark(line: [u8], words: [Word], mark: u8) {
@@ -26,35 +23,6 @@ proof fn add_mark(line: [u8], words: [Word], mark: u8) {
   claim are_printed_as(words, (line + [mark]).word_list())
 
   lengthen_last_word(line, mark)
-}
-
-proof fn one_word(word: [u8]) {
-  require word.size > 0, every byte in word { byte > ' ' }
-  claim word.word_list() == [word]
-
-  prove word.word_start(0) == 0 and word.word_end(1) == word.size
-}
-
-proof fn split_at_space(a: [u8], b: [u8]) {
-  decreases a.size
-  claim (a + [' '] + b).word_list() == a.word_list() + b.word_list()
-
-  both = a + [' '] + b
-  start = a.word_start(0)
-  if start == a.size {
-    prove both.word_start(0) == a.size + 1 + b.word_start(0)
-    if b.word_start(0) < b.size {
-      end = b.word_end(b.word_start(0) + 1)
-      prove both.word_end(both.word_start(0) + 1) == a.size + 1 + end
-      prove both[a.size + 1 + end..] == b[end..]
-      prove both[both.word_start(0)..a.size + 1 + end] == b[b.word_start(0)..end]
-    }
-  } else {
-    end = a.word_end(start + 1)
-    prove both.word_start(0) == start and both.word_end(start + 1) == end
-    prove both[end..] == a[end..] + [' '] + b and both[start..end] == a[start..end]
-    split_at_space(a[end..], b)
-  }
 }
 
 proof fn lengthen_last_word(line: [u8], byte: u8) {
@@ -67,15 +35,9 @@ proof fn lengthen_last_word(line: [u8], byte: u8) {
 
   longer = line + [byte]
   start = line.word_start(0)
-  prove start < line.size and longer.word_start(0) == start
   end = line.word_end(start + 1)
-  if end == line.size {
-    prove longer.word_end(start + 1) == longer.size
-    prove longer[start..longer.size] == line[start..end] + [byte]
-    prove line[end..].word_list().size == 0 and longer[longer.size..].word_list().size == 0
-  } else {
+  if end < line.size {
     prove longer.word_end(start + 1) == end
-    prove longer[end..] == line[end..] + [byte] and longer[start..end] == line[start..end]
     lengthen_last_word(line[end..], byte)
   }
 }
