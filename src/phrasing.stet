@@ -15,9 +15,12 @@ pub fn rule_steps(items: [Item], tree: Tree, mode: Str) -> List<Step> {
 
   // Every node of each slot is spoken, once and in order.
   claim children(result) == items.flat_map(item => slot_nodes(item, tree))
+  claim every item in items { is_spoken_in(result, item, tree, mode) }
 
   var steps = List<Step>()
-  for item in items {
+  for done, item in items {
+    invariant every earlier in items[..done] { is_spoken_in(steps, earlier, tree, mode) }
+
     match item {
       :token(token) => steps.push(:token(token))
       :count(count) => {
@@ -27,9 +30,17 @@ pub fn rule_steps(items: [Item], tree: Tree, mode: Str) -> List<Step> {
       }
       :slot(slot) => {
         nodes = slot.variable.nodes_in(tree)
-        spec before = children(steps)
+        spec before = steps
         for at, node in nodes {
-          invariant children(steps) == before + nodes[..at]
+          invariant children(steps) == children(before) + nodes[..at]
+          invariant every step in before { steps.has(step) }
+          invariant every earlier in nodes[..at] {
+            steps.has(:child(Child {
+              tree: earlier,
+              mode: slot.mode else mode,
+              is_folded: slot.is_folded,
+            }))
+          }
 
           add_tokens(edit steps, slot.join_before(at, nodes.size))
           steps.push(:child(Child {
@@ -81,8 +92,21 @@ pub spec fn slot_nodes(item: Item, tree: Tree) -> [Tree] {
   tree.nodes_at(slot.variable.route, slot.variable.is_rest)
 }
 
+// The steps have the phrase's own word or pause, or each node of its slot in the mode that it
+// names.
+spec fn is_spoken_in(steps: [Step], item: Item, tree: Tree, mode: Str) -> Bool {
+  match item {
+    :token(token) => steps.has(:token(token))
+    :slot(slot) => every node in slot_nodes(item, tree) {
+      steps.has(:child(Child { tree: node, mode: slot.mode else mode, is_folded: slot.is_folded }))
+    }
+    :count(_) => true
+  }
+}
+
 fn add_tokens(edit steps: List<Step>, tokens: [Token]) {
   claim children(steps) == children(old steps)
+  claim every step in old steps { steps.has(step) }
 
   for token in tokens { steps.push(:token(token)) }
 }
