@@ -18,9 +18,7 @@ pub fn rule_steps(items: [Item], tree: Tree, mode: Str) -> List<Step> {
   claim every item in items { is_spoken_in(result, item, tree, mode) }
 
   var steps = List<Step>()
-  for done, item in items {
-    invariant every earlier in items[..done] { is_spoken_in(steps, earlier, tree, mode) }
-
+  for item in items {
     match item {
       :token(token) => steps.push(:token(token))
       :count(count) => {
@@ -33,7 +31,6 @@ pub fn rule_steps(items: [Item], tree: Tree, mode: Str) -> List<Step> {
         spec before = steps
         for at, node in nodes {
           invariant children(steps) == children(before) + nodes[..at]
-          invariant every step in before { steps.has(step) }
           invariant every earlier in nodes[..at] {
             steps.has(:child(Child {
               tree: earlier,

@@ -62,9 +62,7 @@ pub fn path_to(trees: [Tree], node: Int) -> List<read Tree>? {
 
   claim if result is some(path) and is_numbered(path[0]) { is_path(path, node) }
 
-  for at, tree in trees {
-    invariant every earlier in trees[..at] { uses_in(earlier, node) == 0 }
-
+  for tree in trees {
     prove uses_in(tree, node) == Int(tree.number == node) + uses(tree.items(), node)
     if tree.number == node { return [tree] }
 
@@ -159,13 +157,7 @@ fn NextNumbers.assign(edit self, edit trees: [Tree], level: Int) {
     uses(trees, number) == @passed(number) - (old self).passed(number)
   }
 
-  for done, edit tree in trees {
-    invariant every at in 0..@by_level.size {
-      @by_level[at] == (old @by_level)[at] + taken((old trees)[..done], level, at)
-    }
-
-    @assign_one(edit tree, level)
-  }
+  for edit tree in trees { @assign_one(edit tree, level) }
 }
 
 fn NextNumbers.assign_one(edit self, edit tree: Tree, level: Int) {

@@ -131,11 +131,6 @@ pub proof fn spoken_through(book: Rulebook, tree: Tree, mode: Str, child: Child,
   steps = steps_of(book, tree, mode)
   children_are_apart(book, tree, mode, number)
   only_one_step_leads(steps, number)
-  prove steps.count(step => leads_to(step, number)) == 1
-  if steps.find(:child(child)) is some(at) {
-    prove steps == steps[..at] + steps[at..]
-    prove steps[at..].count(step => leads_to(step, number)) > 0
-  }
 }
 
 pub proof fn child_is_inside(book: Rulebook, tree: Tree, mode: Str, child: Child) {
@@ -264,6 +259,5 @@ pub proof fn spoken_below(book: Rulebook, trees: [Tree], mode: Str, outer: Int, 
   if place.tree_with(trees, outer) is some(tree) {
     spoken_inside(book, tree, mode, outer, inner)
     spoken_is_inside(book, tree, mode, outer)
-    prove place.uses(trees, inner) <= 1
   }
 }

@@ -33,11 +33,7 @@ proof fn lengthen_last_word(line: [u8], byte: u8) {
   claim words.size > 0
     and (line + [byte]).word_list() == words[..words.size - 1] + [words[words.size - 1] + [byte]]
 
-  longer = line + [byte]
   start = line.word_start(0)
   end = line.word_end(start + 1)
-  if end < line.size {
-    prove longer.word_end(start + 1) == end
-    lengthen_last_word(line[end..], byte)
-  }
+  if end < line.size { lengthen_last_word(line[end..], byte) }
 }
