@@ -129,6 +129,9 @@ pub proof fn spoken_through(book: Rulebook, tree: Tree, mode: Str, child: Child,
   claim spoken_at(book, tree, mode, number) == spoken_at(book, child.tree, child.mode, number)
 
   steps = steps_of(book, tree, mode)
+
+  // Only one node has the number, so only one step can lead to it.
+  prove uses_in(tree, number) == Int(tree.number == number) + place.uses(tree.items(), number) <= 1
   children_are_apart(book, tree, mode, number)
   only_one_step_leads(steps, number)
 }
@@ -241,6 +244,12 @@ proof fn spoken_inside(book: Rulebook, tree: Tree, mode: Str, outer: Int, inner:
       and steps_of(book, tree, mode).first_where(step => leads_to(step, outer))
         is some(:child(child)) {
     child_is_inside(book, tree, mode, child)
+
+    // The child's nodes are among the tree's, so none of them share a number either.
+    prove every number: Int { uses_in(child.tree, number) <= 1 } by {
+      place.uses_inside(tree, child.tree, number)
+    }
+
     spoken_inside(book, child.tree, child.mode, outer, inner)
     spoken_is_inside(book, child.tree, child.mode, inner)
     if uses_in(child.tree, inner) > 0 { spoken_through(book, tree, mode, child, inner) }

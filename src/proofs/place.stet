@@ -63,6 +63,8 @@ proof fn path_through(tree: Tree, below: [read Tree], number: Int) {
   claim if is_numbered(tree) { is_path([tree] + below, number) }
 
   if is_numbered(tree) {
+    // Only one node has the number, so only one item can hold it.
+    prove uses_in(tree, number) <= 1
     prove every node: Tree {
       if tree.has_node(node) and uses_in(node, number) > 0 {
         node == tree or below[0].has_node(node)
