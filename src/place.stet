@@ -34,6 +34,9 @@ pub spec fn uses(trees: [Tree], number: Int) -> Int {
 pub spec fn uses_in(tree: Tree, number: Int) -> Int {
   claim result >= 0
 
+  // A lemma's numbers have no limit, but `every number: Int` only covers those of 64 bits.
+  claim result == 0 or Int.min_value() <= number <= Int.max_value()
+
   Int(tree.number == number) + match tree.form {
     :leaf(_) => 0
     :list(items) => items.sum(item => uses_in(item, number))
