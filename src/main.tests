@@ -101,6 +101,27 @@ test "a place is expanded in the mode that it had, at any budget" with scenarios
   })
 }
 
+test "the rest of a reading carries on where it stopped, with any --mode" with scenarios {
+  with_tool(() => {
+    rules = [
+      `(do ?steps...) => {steps}`,
+      "mode wordy",
+      `(do ?steps...) => a block of steps {steps}`,
+    ]
+    write_file("rules", rules.join("\n"))
+    write_file("trees", "(do a b c d e f g h i)")
+    (mode, start, rest) = each(
+      ("wordy", "a block of steps a", "b, c, d, e, f, g, h, i"),
+      ("default", "a, b, c, d, e", "f, g, h, i"),
+    )
+    line = run_command("speak rules trees -b 8 -m {mode}").stdout
+    place = line.trim_prefix("{start}, more place ").trim_suffix(".\n")
+    expect line == "{start}, more place {place}.\n"
+    expect run_command("expand rules trees {place} {each("", "-m default", "-m wordy")}")
+      == CommandResult { stdout: "{rest}.\n" }
+  })
+}
+
 test "a summary keeps its meaning inside a node that the rules don't speak" with scenarios {
   with_tool(() => {
     rules = [
