@@ -1,5 +1,6 @@
 // Follows the printed place numbers through drawn rules and trees, and compares all that's heard
-// with the model. It knows only what's printed, and picks a new budget for each place.
+// with the model. It knows only what's printed, and picks a new budget for each place, and a new
+// mode for each "more" place.
 import random
 import ./model { Model, nodes_of, tie, written }
 import ./notation
@@ -38,14 +39,20 @@ fn Listener.speak(self, detail: Detail) -> Report {
   report.speak(@book, @sample.trees, @sample.mode, detail)
 }
 
-fn Listener.expand(self, place: Place, detail: Detail) -> Report {
-  report.expand(@book, @sample.trees, @sample.mode, detail, place) else panic("no place {place}")
+fn Listener.expand(self, place: Place, mode: Str, detail: Detail) -> Report {
+  report.expand(@book, @sample.trees, mode, detail, place) else panic("no place {place}")
 }
 
 // Returns whether the place gives these words, once every summary in it has been expanded.
 fn Listener.hears_at(edit self, place: Place, expected: [Text]) -> Bool {
   detail = @draw_detail()
-  @hears_in(@expand(place, detail).lines[0], detail, expected)
+  mode = if place.skipped > 0 {
+    samples.modes[@rng.below(samples.modes.size)]
+  } else {
+    @sample.mode
+  }
+
+  @hears_in(@expand(place, mode, detail).lines[0], detail, expected)
 }
 
 fn Listener.hears_in(edit self, line: Str, detail: Detail, expected: [Text]) -> Bool {
@@ -120,7 +127,7 @@ fn ties_in(said: Report) -> List<(List<Int>, Int)> {
 fn Listener.is_real_tie(self, rule_lines: [Int], line: Int) -> Bool {
   nodes_of(@sample.trees).any(
     node => node.line == line
-      and ["default", "first", "second"].any(
+      and samples.modes.any(
         mode => tie(@sample.rules, node, mode) == rule_lines
           or tie(@sample.summaries, node, mode) == rule_lines
       )
@@ -133,7 +140,7 @@ test "speak and expand report each tie that they meet once, and no false one" (s
   model = listener.model
   runs = [
     (listener.speak(detail), model.ties(1) + model.ties(2)),
-    (listener.expand(Place { node: 2 }, detail), model.ties(2)),
+    (listener.expand(Place { node: 2 }, listener.sample.mode, detail), model.ties(2)),
   ]
   for (said, expected) in runs {
     reported = ties_in(said)

@@ -149,6 +149,24 @@ pub proof fn a_summary_expands_to_what_it_hid(
   }
 }
 
+// A "more" place says the same thing whatever mode it's expanded with.
+pub proof fn the_rest_needs_no_mode(
+  book: Rulebook,
+  trees: [Tree],
+  mode: Str,
+  other_mode: Str,
+  detail: Detail,
+  place: Place,
+) {
+  require are_numbered(trees), place.skipped > 0
+
+  claim if expand(book, trees, mode, detail, place) returns some(said) {
+    if expand(book, trees, other_mode, detail, place) returns other {
+      other is some(also_said) and also_said.lines[0] == said.lines[0]
+    }
+  }
+}
+
 // The text is one line, with no more words between its spaces than the budget.
 spec fn is_within(line: Str, detail: Detail) -> Bool {
   not line.bytes.has('\n')

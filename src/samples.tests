@@ -5,7 +5,7 @@ import ./model { ModelRule, Piece, nodes_of, written }
 import ./notation
 import ./tree { Tree }
 
-const modes: List<Text> = ["default", "first", "second"]
+pub const modes: List<Text> = ["default", "first", "second"]
 
 pub data Sample {
   source: Text,
