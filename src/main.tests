@@ -96,7 +96,7 @@ test "a place is expanded in the mode that it had, at any budget" with scenarios
       == CommandResult { stdout: "all of a is true and b is true, end all.\n" }
     expect run_command("expand rules trees 3 -b 8").stdout == "all of a is true, more place 3.5.\n"
     expect run_command("expand rules trees 3.5").stdout == "and b is true, end all.\n"
-    place = each("0", "99", "3.99")
+    place = each("0", "99", "3.99", "3.5.2")
     expect run_command("expand rules trees {place}") == refusal("trees has no place {place}")
   })
 }

@@ -56,7 +56,10 @@ spec fn has_summaries_of(parts: [Part], shown: [Part]) -> Bool {
 // The summary stands for the rest of the parts of `place`, and skips at least one of them.
 pub spec fn Summary.is_rest_of(self, parts: [Part], place: Place) -> Bool {
   end = @place.skipped - place.skipped
-  @place.node == place.node and 0 < end < parts.size and @hidden == content(parts[end..])
+  @place.node == place.node
+    and @place.mode == place.mode
+    and 0 < end < parts.size
+    and @hidden == content(parts[end..])
 }
 
 // Each summary that's shown is one of the parts' own, or else stands for the rest of them.
@@ -244,7 +247,7 @@ fn first_page(parts: [Part], place: Place, budget: Budget) -> List<Part> {
   prove 0 < end < parts.size
   prove content(short[end..]) == content(parts[end..])
   rest = Passage {
-    place: Place { node: place.node, skipped: place.skipped + end },
+    place: Place { ..place, skipped: place.skipped + end },
     label: [:pause(:comma), :word("more")],
     parts: short[end..],
   }

@@ -4,12 +4,18 @@ part proofs/place
 
 import ./tree { Tree }
 
-// Place 7 is the node with that number. Place 7.12 is its reading after the first 12 parts.
-pub data Place { node: Int, skipped: Int = 0 }
+// Place 7 is the node with that number. Place 7.12 is its reading after the first 12 parts. Those
+// depend on the mode that the trees start in, so any but the default one is added, as in 7.12.3.
+pub data Place {
+  node: Int,
+  skipped: Int = 0,
+  mode: Int = 0,  // a position in the rulebook's modes
+}
 
 pub Place is Shown {
   fn text(self) -> Text {
-    if @skipped == 0 { "{@node}" } else { "{@node}.{@skipped}" }
+    if @skipped == 0 { return "{@node}" }
+    if @mode == 0 { "{@node}.{@skipped}" } else { "{@node}.{@skipped}.{@mode}" }
   }
 }
 
@@ -17,8 +23,12 @@ pub Place is FromText {
   misfit = "must be a place number, such as 7 or 7.12"
 
   fn read(text: Str) -> Place? {
-    (node, skipped) = text.cut('.')
-    Place { node: try parse_number(node), skipped: try parse_number(skipped else "0") }
+    match text.split('.').map(parse_number) {
+      [some(node)] => Place { node }
+      [some(node), some(skipped)] => Place { node, skipped }
+      [some(node), some(skipped), some(mode)] if skipped > 0 => Place { node, skipped, mode }
+      else => none
+    }
   }
 }
 

@@ -18,9 +18,9 @@ test "a path leads down to its node" {
   expect path_to(trees, each(0, 12)) is none
 }
 
-test "a place reads back as it's printed" (node: Size, skipped: Size) {
-  place = Place { node, skipped }
+test "a place reads back as it's printed" (node: Size, skipped: Size, mode: Size) {
+  place = each(Place { node, skipped }, Place { node, skipped: skipped + 1, mode })
   expect Place.read(place.text()) == place
 }
 
-expect Place.read(each("", "-1", "1.", "1.2.3", "one", "9223372036854775808")) is none
+expect Place.read(each("", "-1", "1.", "1.0.3", "1.2.3.4", "one", "9223372036854775808")) is none

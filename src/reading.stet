@@ -44,9 +44,9 @@ pub fn read_tree(book: Rulebook, tree: Tree, mode: Str) -> Reading {
   Reading { parts, ties: narrator.ties }
 }
 
-// Returns what a place stands for, when each of the trees starts in `mode`.
-pub fn read_place(book: Rulebook, trees: [Tree], mode: Str, wanted: Place) -> Reading? {
-  var whole = try read_node(book, trees, mode, wanted.node)
+// Returns what a place stands for, when each of the trees starts in the place's mode.
+pub fn read_place(book: Rulebook, trees: [Tree], wanted: Place) -> Reading? {
+  var whole = try read_node(book, trees, try book.modes.get(wanted.mode), wanted.node)
   if wanted.skipped > 0 and wanted.skipped >= whole.parts.size { return none }
   Reading { parts: whole.parts.split_off(wanted.skipped), ties: take whole.ties }
 }

@@ -19,8 +19,11 @@ pub fn speak(book: Rulebook, trees: [Tree], mode: Str, detail: Detail) -> Report
   claim result.lines.size == trees.size
   claim every line in result.lines { is_within(line, detail) }
   claim every at, tree in trees {
-    result.lines[at]
-      == line_of(reading.read_tree(book, tree, mode).parts, Place { node: tree.number }, detail)
+    result.lines[at] == line_of(
+      reading.read_tree(book, tree, mode).parts,
+      place_in(book, mode, tree.number),
+      detail,
+    )
   }
 
   claim if detail is :everything {
@@ -46,7 +49,7 @@ pub fn speak(book: Rulebook, trees: [Tree], mode: Str, detail: Detail) -> Report
 
     whole = reading.read_tree(book, tree, mode)
     reading.add_ties(edit ties, whole.ties)
-    place = Place { node: tree.number }
+    place = place_in(book, mode, tree.number)
     lines.push(line_of(whole.parts, place, detail))
 
     // Whole readings are compared, since place numbers would make any two summaries differ.
@@ -58,31 +61,44 @@ pub fn speak(book: Rulebook, trees: [Tree], mode: Str, detail: Detail) -> Report
   Report { lines, warnings: tie_warnings(ties) + clashes }
 }
 
+fn place_in(book: Rulebook, mode: Str, node: Int) -> Place {
+  Place { node, mode: book.modes.find(mode) else panic("the rules have the mode") }
+}
+
+// A "more" place has a mode of its own. Any other takes the one that she asks for.
+fn place_meant(book: Rulebook, mode: Str, asked: Place) -> Place {
+  if asked.skipped > 0 { asked } else { place_in(book, mode, asked.node) }
+}
+
 // Returns none if there's no such place.
-pub fn expand(book: Rulebook, trees: [Tree], mode: Str, detail: Detail, place: Place) -> Report? {
+pub fn expand(book: Rulebook, trees: [Tree], mode: Str, detail: Detail, asked: Place) -> Report? {
   proved require are_numbered(trees)
 
   claim if result is some(said) { said.lines.size == 1 and is_within(said.lines[0], detail) }
-  claim if reading.read_place(book, trees, mode, place) is some(found) {
-    result is some(said) and said.lines[0] == line_of(found.parts, place, detail)
+  claim if reading.read_place(book, trees, place_meant(book, mode, asked)) is some(found) {
+    result is some(said)
+      and said.lines[0] == line_of(found.parts, place_meant(book, mode, asked), detail)
   } else {
     result is none
   }
 
   claim if detail is :everything
-      and place.skipped == 0
-      and spoken_among(book, trees, mode, place.node) is some(node) {
+      and asked.skipped == 0
+      and spoken_among(book, trees, mode, asked.node) is some(node) {
     result is some(said)
       and speech.says(said.lines[0].bytes, whole_reading(book, node.tree, node.mode))
   }
 
-  claim if result is some(said) and spoken_among(book, trees, mode, place.node) is some(node) {
+  claim if result is some(said)
+      and book.modes.get(place_meant(book, mode, asked).mode) is some(first_mode)
+      and spoken_among(book, trees, first_mode, asked.node) is some(node) {
     every tie: List<Int> {
       if meets_tie(book, node.tree, node.mode, tie) { warns_of(said.warnings, tie) }
     }
   }
 
-  found = try reading.read_place(book, trees, mode, place)
+  place = place_meant(book, mode, asked)
+  found = try reading.read_place(book, trees, place)
   Report { lines: [line_of(found.parts, place, detail)], warnings: tie_warnings(found.ties) }
 }
 
@@ -117,12 +133,17 @@ pub proof fn a_summary_expands_to_what_it_hid(
   at: Int,
 ) {
   require are_numbered(trees), spoken_among(book, trees, mode, place.node) is not none
+  require book.modes.get(place.mode) == mode
 
-  claim if reading.read_place(book, trees, mode, place) returns some(found) {
+  claim if reading.read_place(book, trees, place) returns some(found) {
     if outline.show(found.parts, place, detail) returns shown {
       if shown.get(at) is some(:passage(summary)) {
         spoken_among(book, trees, mode, summary.place.node) is not none
-          and if reading.read_place(book, trees, mode, summary.place) returns expanded {
+          and if reading.read_place(
+            book,
+            trees,
+            place_meant(book, mode, summary.place),
+          ) returns expanded {
             expanded is some(inner)
               and outline.content(inner.parts) == outline.content(summary.parts)
           }
@@ -130,7 +151,7 @@ pub proof fn a_summary_expands_to_what_it_hid(
     }
   }
 
-  if reading.read_place(book, trees, mode, place) returns some(found) {
+  if reading.read_place(book, trees, place) returns some(found) {
     if outline.show(found.parts, place, detail) returns shown {
       if shown.get(at) is some(:passage(summary))
           and spoken_among(book, trees, mode, place.node) is some(node) {

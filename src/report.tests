@@ -81,7 +81,7 @@ fn Listener.hear(self, place: Place) -> List<Text> {
 
   // A label's words look like any others, so the outline has to say where each summary begins.
   var heard = List<Text>(), at = 0
-  found = reading.read_place(@book, @trees, "default", place) else panic("no place {place}")
+  found = reading.read_place(@book, @trees, place) else panic("no place {place}")
   for part in outline.show(found.parts, place, :within(@budget)) {
     said = words[at..at + part.length()]
     at += said.size
