@@ -171,6 +171,21 @@ test "different trees that sound the same get a warning, and equal ones don't" w
   })
 }
 
+test "a homophone can mix letters and digits" with scenarios {
+  with_tool(() => {
+    write_file("rules", "homophones second 2nd")
+    expect run_command("check rules -", input: each("(f 2nd) (f second)", "get2nd getSecond"))
+      == CommandResult {
+        exit_code: 1,
+        stdout: """
+          1 warning for 2 trees.
+          warning: standard input, line 1: tree 2 sounds the same as tree 1, on line 1.
+
+          """,
+      }
+  })
+}
+
 test "check lists the warnings, and says in its exit code whether there are any" with scenarios {
   with_tool(() => {
     write_file("rules", "mode brief\n(f a _) => call\n(f _ b) => call")
