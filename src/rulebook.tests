@@ -1,3 +1,5 @@
+import ./speech { Token }
+
 test "a pattern can span lines, and a semicolon in a phrase is a pause" {
   book = parse("; a comment\r\n\r\n(if ; the test\n  _) => if; then\r\nnil => nothing")
   expect book.rules.map(rule => (rule.line, rule.phrase.size)) == [(3, 3), (5, 1)]
@@ -25,3 +27,29 @@ test "a mode with no budget has the default mode's" {
 }
 
 expect parse(each("homophones to", "homophones to, too")) fails Mistake { line: 1, .. }
+
+const alike_words: List<Text> = ["b", "Be", "4", "for", "before", "b4", "be4", "4th", "fourth"]
+
+type AlikeWord = Int where 0 <= it < 9
+type AlikePairs = List<(AlikeWord, AlikeWord)> where it.size <= 5
+
+fn Rulebook.sound_of(self, text: Str) -> Text {
+  @homophones.sound_of(pronounce.words(text).map(word => Token.word(word)))
+}
+
+test "homophones that are accepted sound the same, wherever they stand" (drawn: AlikePairs) {
+  pairs = drawn.map(((a, b)) => (copy alike_words[a], copy alike_words[b]))
+  source = pairs.map(((a, b)) => "homophones {a} {b}").join("\n")
+  book = parse(source) catch _ {
+    expect ["b4", "be4", "4th"].any(mixed => source.contains(mixed))
+    return
+  }
+
+  for (a, b) in pairs {
+    expect book.sound_of(a) == book.sound_of(b)
+    expect book.sound_of("b {a} th") == book.sound_of("b {b} th")
+  }
+
+  expect book.sound_of("b4th1before") == book.sound_of("b 4 th 1 before")
+  expect alike_words.all(word => book.sound_of(word) != book.sound_of("after"))
+}
