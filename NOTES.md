@@ -37,4 +37,6 @@
 - A tie is only found on a tree that meets it, and each set of tied rules is reported once.
 - Sounds are compared between whole trees in one file, read in full. Capitals, apostrophes and
   pauses don't count as differences.
+- A name is heard in pieces, so x1 sounds like x 1. Homophones that can't be matched piece by piece
+  are refused, as b4 and be4 are unless b and be are listed too.
 - A mistake in either file stops the run before anything is spoken.

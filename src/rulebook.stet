@@ -27,7 +27,10 @@ type Parser {
   book: Rulebook = Rulebook {},
   mode: Text = default_mode,
   is_in_summaries: Bool = false,
+  homophone_pairs: List<HomophonePair> = [],
 }
+
+data HomophonePair { line: Int, first: Text, other: Text }
 
 pub fn parse(source: Str) -> Rulebook {
   var reader = notation.Reader.new(source), parser = Parser {}
@@ -43,6 +46,7 @@ pub fn parse(source: Str) -> Rulebook {
 
   for rule in parser.book.rules { parser.book.check_modes(rule) }
   for rule in parser.book.summaries { parser.book.check_modes(rule) }
+  for pair in parser.homophone_pairs { parser.book.check_homophones(pair) }
   parser.book
 }
 
@@ -77,7 +81,10 @@ fn Parser.apply_setting(edit self, start: Tree, values: [Str]) {
         }
       }
 
-      for word in values[1..] { @book.homophones.add(values[0], word) }
+      for word in values[1..] {
+        @book.homophones.add(values[0], word)
+        @homophone_pairs.push(HomophonePair { line, first: values[0], other: word })
+      }
     }
     :leaf(:symbol("budget")) => {
       if @book.budgets.has(@mode) {
@@ -104,6 +111,16 @@ fn Rulebook.check_modes(self, rule: Rule) {
   for item in rule.phrase {
     if item is :slot(slot) and slot.mode is some(mode) and not @modes.has(mode) {
       fail Mistake { line: rule.line, message: "there is no mode {mode}" }
+    }
+  }
+}
+
+// Sounds are compared piece by piece, so b4 and be4 would otherwise quietly stay apart.
+fn Rulebook.check_homophones(self, pair: HomophonePair) {
+  if @homophones.sound_of([:word(pair.first)]) != @homophones.sound_of([:word(pair.other)]) {
+    fail Mistake {
+      line: pair.line,
+      message: "{pair.first} and {pair.other} can't be matched as whole words. List their letters and digits separately",
     }
   }
 }

@@ -28,6 +28,15 @@ test "a mode with no budget has the default mode's" {
 
 expect parse(each("homophones to", "homophones to, too")) fails Mistake { line: 1, .. }
 
+test "two homophones that both mix letters and digits need their pieces listed" {
+  expect parse("\nhomophones b4 be4") fails Mistake {
+    line: 2,
+    message: "b4 and be4 can't be matched as whole words. List their letters and digits separately",
+  }
+
+  expect parse("homophones before b4 be4\nhomophones b be\nhomophones 4th fourth") succeeds
+}
+
 const alike_words: List<Text> = ["b", "Be", "4", "for", "before", "b4", "be4", "4th", "fourth"]
 
 type AlikeWord = Int where 0 <= it < 9

@@ -3,15 +3,16 @@ import unicode
 import ./speech { Token }
 import ./tree { Tree }
 
-// Maps each word to the one that stands for its group of homophones.
+// Maps each word to the one that stands for its group of homophones. That's one which mixes letters
+// and digits if the group has any, since such a word is heard in pieces.
 pub type Homophones { groups: Map<Text, Text> = Map() }
 
 pub fn Homophones.new() -> Homophones { Homophones {} }
 
 // Merges the groups of two words.
 pub fn Homophones.add(edit self, a: Str, b: Str) {
-  kept = @group_of(a)
-  merged = @group_of(b)
+  var kept = @group_of(a), merged = @group_of(b)
+  if pieces(merged).size > 1 { swap(edit kept, edit merged) }
   for _, edit group in @groups {
     if group == merged { group = kept }
   }
@@ -32,17 +33,24 @@ pub fn Homophones.sound_of(self, tokens: [Token]) -> Text {
   var sound = ""
   for token in tokens {
     :word(word) = token else continue
-
-    // "x1" sounds like "x 1".
-    var start = 0
-    for end in 1..=word.size {
-      if end < word.size and word[end].is_digit() == word[start].is_digit() { continue }
-      sound.add("{@group_of(word[start..end])} ")
-      start = end
+    for piece in pieces(word) {
+      for heard in pieces(@group_of(piece)) { sound.add("{@group_of(heard)} ") }
     }
   }
 
   sound
+}
+
+// "x1" sounds like "x 1".
+fn pieces(word: Str) -> List<Str> {
+  var found = List<Str>(), start = 0
+  for end in 1..=word.size {
+    if end < word.size and word[end].is_digit() == word[start].is_digit() { continue }
+    found.push(word[start..end])
+    start = end
+  }
+
+  found
 }
 
 // The positions of two trees that differ, but sound the same.
