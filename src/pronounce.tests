@@ -13,6 +13,15 @@ expect said("e\u{323}\u{302}") == "e\u{323}\u{302}" and said("हिंदी") 
 expect leaf_words(:string("")) == ["empty", "string"]
 expect leaf_words(:string("hi")) == ["quote", "hi", "unquote"]
 
+test "an accent counts as what it sits on" {
+  (text, expected) = each(
+    ("a=\u{338}-b", "a equals unicode 0338 minus b"),
+    ("a_\u{301}", "a underscore unicode 0301"),
+    ("cafe\u{301}Bar", "cafe\u{301} Bar"),
+  )
+  expect said(text) == expected
+}
+
 test "any text makes a sound, and has no punctuation for an engine to skip" (text: Text) {
   spoken = words(text)
   expect spoken.is_empty() == text.is_empty()
