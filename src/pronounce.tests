@@ -22,6 +22,23 @@ test "an accent counts as what it sits on" {
   expect said(text) == expected
 }
 
+fn texts_of_size(size: Int, chars: [Char]) -> List<Text> {
+  if size == 0 { return [""] }
+  texts_of_size(size - 1, chars).flat_map(start => chars.map(c => "{start}{c}"))
+}
+
+test "an accent on a letter or a digit changes no other word, and any other is a sign" {
+  for text in texts_of_size(4, "aB1_-' #".char_list()) {
+    for accented in ["a\u{301}", "B\u{323}\u{301}", "1\u{301}"] {
+      bare = accented[..1]
+      expect said(text.replace(bare, accented)) == said(text).replace(bare, accented)
+    }
+
+    if ["a#", "B#", "1#"].any(seated => text.contains(seated)) { continue }
+    expect said(text.replace("#", "\u{301}")) == said(text).replace("hash", "unicode 0301")
+  }
+}
+
 test "any text makes a sound, and has no punctuation for an engine to skip" (text: Text) {
   spoken = words(text)
   expect spoken.is_empty() == text.is_empty()
