@@ -18,20 +18,23 @@ pub fn words(text: Str) -> List<Text> {
 
   chars = text.char_list()
   var spaced = ""
+  var before = ' '  // the last character, not counting any accents that sit on it
   for at, c in chars {
     invariant if at == 0 {
-      spaced.is_empty()
+      spaced.is_empty() and before == ' '
     } else {
       any byte in spaced.bytes { byte > ' ' }
     }
 
-    before = chars.get(at - 1) else ' '
+    // An accent with nothing to sit on would be silent, so it's spoken as a sign.
+    if is_accent(c) and (is_letter(before) or unicode.is_digit(before)) {
+      spaced.push_char(c)
+      continue
+    }
+
     after = chars.get(at + 1) else ' '
     is_inside_name = is_letter(before) and is_letter(after)
-
-    // An accent with nothing to sit on would be silent, so it's spoken as a sign.
-    is_stray = is_accent(c) and (spaced.is_empty() or spaced.ends_with(" "))
-    if (is_letter(c) and not is_stray) or unicode.is_digit(c) or (c == '\'' and is_inside_name) {
+    if is_letter(c) or unicode.is_digit(c) or (c == '\'' and is_inside_name) {
       if unicode.is_lower(before) and unicode.is_upper(c) { spaced.push(' ') }
       spaced.push_char(c)
     } else if (c is '_' | '-' and is_inside_name) or (c == ' ' and before != ' ' and after != ' ') {
@@ -39,19 +42,23 @@ pub fn words(text: Str) -> List<Text> {
     } else {
       spaced.add(" {sign_name(c) else "unicode {Int(c).hex(4)}"} ")
     }
+
+    before = c
   }
 
   spaced.words().map(word => copy word)
 }
 
-// An accent counts as a letter, and an invisible filler doesn't.
+// An invisible character counts as neither a letter nor an accent.
 fn is_letter(c: Char) -> Bool {
   if Int(c) < 128 { return c is 'a'..='z' | 'A'..='Z' }
-  (unicode.is_letter(c) or is_accent(c)) and not unicode.is_default_ignorable(c)
+  unicode.is_letter(c) and not unicode.is_default_ignorable(c)
 }
 
 fn is_accent(c: Char) -> Bool {
-  Int(c) >= 128 and unicode.category(c) is :nonspacing_mark | :spacing_mark
+  Int(c) >= 128
+    and unicode.category(c) is :nonspacing_mark | :spacing_mark
+    and not unicode.is_default_ignorable(c)
 }
 
 table sign_name(c: Char) -> Str? {

@@ -28,13 +28,14 @@ fn texts_of_size(size: Int, chars: [Char]) -> List<Text> {
 }
 
 test "an accent on a letter or a digit changes no other word, and any other is a sign" {
-  for text in texts_of_size(4, "aB1_-' #".char_list()) {
-    for accented in ["a\u{301}", "B\u{323}\u{301}", "1\u{301}"] {
+  // No sign's name has an x, a B or a 1 to be replaced.
+  for text in texts_of_size(4, "xB1_-' #".char_list()) {
+    for accented in ["x\u{301}", "B\u{323}\u{301}", "1\u{301}"] {
       bare = accented[..1]
       expect said(text.replace(bare, accented)) == said(text).replace(bare, accented)
     }
 
-    if ["a#", "B#", "1#"].any(seated => text.contains(seated)) { continue }
+    if ["x#", "B#", "1#"].any(seated => text.contains(seated)) { continue }
     expect said(text.replace("#", "\u{301}")) == said(text).replace("hash", "unicode 0301")
   }
 }
