@@ -203,6 +203,20 @@ test "check lists the warnings, and says in its exit code whether there are any"
   })
 }
 
+test "check finds summary rules that tie on a sample itself" with scenarios {
+  with_tool(() => {
+    write_file("rules", "summaries\n(g a _) => left\n(g _ b) => right")
+    expect run_command("check rules -", input: each("(g a b)", "(f (g a b))")) == CommandResult {
+      exit_code: 1,
+      stdout: """
+        1 warning for 1 tree.
+        warning: standard input, line 1: the rules on lines 2 and 3 tie. The first is used.
+
+        """,
+    }
+  })
+}
+
 test "a reader that goes away ends the tool with 141" with scenarios {
   with_tool(() => {
     write_file("trees", "(a b)")
