@@ -54,16 +54,16 @@ spec fn are_inside(steps: [Step], tree: Tree) -> Bool {
   }
 }
 
-// Returns whether the rules on these lines tie on the node or on one that it speaks, or on the
-// label of one that it speaks.
+// Returns whether the rules on these lines tie on the phrase or the label of the node, or of one
+// that it speaks.
 pub spec fn meets_tie(book: Rulebook, tree: Tree, mode: Str, rule_lines: [Int]) -> Bool {
   decreases tree.node_count()
 
-  is_tie(book.rules, tree, mode, rule_lines) or any step in steps_of(book, tree, mode) {
-    step is :child(child)
-      and (is_tie(book.summaries, child.tree, child.mode, rule_lines)
-        or meets_tie(book, child.tree, child.mode, rule_lines))
-  }
+  is_tie(book.rules, tree, mode, rule_lines)
+    or is_tie(book.summaries, tree, mode, rule_lines)
+    or any step in steps_of(book, tree, mode) {
+      step is :child(child) and meets_tie(book, child.tree, child.mode, rule_lines)
+    }
 }
 
 pub spec fn is_tie(rules: [Rule], tree: Tree, mode: Str, rule_lines: [Int]) -> Bool {

@@ -224,14 +224,13 @@ pub fn Model.label(self, place: Int) -> List<Text> {
   }
 }
 
-// Returns the ties that decide the words at a place, or the labels of the summaries in it.
+// Returns the ties that decide the words or the label of a place, or of any that it speaks.
 pub fn Model.ties(self, place: Int) -> List<List<Int>> {
   var ties = List<List<Int>>()
   if tie(@rules, @nodes[place], @modes[place]) is some(lines) { ties.push(lines) }
+  if tie(@summaries, @nodes[place], @modes[place]) is some(lines) { ties.push(lines) }
   for piece in @phrase(@nodes[place], @modes[place]) {
-    :node(node, _) = piece else continue
-    if tie(@summaries, node, @modes[node.number]) is some(lines) { ties.push(lines) }
-    ties += @ties(node.number)
+    if piece is :node(node, _) { ties += @ties(node.number) }
   }
 
   ties

@@ -115,10 +115,7 @@ fn Narrator.read_tree(edit self, tree: Tree, mode: Str) -> List<Part> {
       every done in steps[..at] {
         if done is :child(child) {
           every tie: List<Int> {
-            if is_tie(@book.summaries, child.tree, child.mode, tie)
-                or meets_tie(@book, child.tree, child.mode, tie) {
-              @ties.has(tie)
-            }
+            if meets_tie(@book, child.tree, child.mode, tie) { @ties.has(tie) }
           }
         }
       }
@@ -214,9 +211,7 @@ fn Narrator.read_child(edit self, tree: Tree, mode: Str) -> List<Part> {
   claim has_all(@ties, old @ties)
   claim if @pinned.is_empty() {
     every tie: List<Int> {
-      if is_tie(@book.summaries, tree, mode, tie) or meets_tie(@book, tree, mode, tie) {
-        @ties.has(tie)
-      }
+      if meets_tie(@book, tree, mode, tie) { @ties.has(tie) }
     }
   }
 
