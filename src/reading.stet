@@ -40,7 +40,7 @@ pub fn read_tree(book: Rulebook, tree: Tree, mode: Str) -> Reading {
   }
 
   var narrator = Narrator { book }
-  parts = narrator.read_tree(tree, mode)
+  parts = narrator.read_top(tree, mode)
   Reading { parts, ties: narrator.ties }
 }
 
@@ -67,7 +67,7 @@ fn read_node(book: Rulebook, trees: [Tree], first_mode: Str, number: Int) -> Rea
   proof meaning.path_ends_at_spoken(book, trees, first_mode, path)
   var narrator = Narrator { book }
   mode = narrator.spoken_mode(path, first_mode) else {
-    parts = narrator.read_tree(node, narrator.pin_modes(path, first_mode))
+    parts = narrator.read_top(node, narrator.pin_modes(path, first_mode))
     return Reading { parts, ties: narrator.ties }
   }
 
@@ -85,6 +85,13 @@ type Narrator {
   pinned: Map<Int, Text> = Map(),
 }
 
+// The top of a reading is never summarized, but a sample has to show any tie on its label too.
+fn Narrator.read_top(edit self, tree: Tree, mode: Str) -> List<Part> {
+  parts = @read_tree(tree, mode)
+  _ = @own_label(tree, mode)
+  parts
+}
+
 // Returns the node's own words, with a passage for each subtree that's worth summarizing.
 fn Narrator.read_tree(edit self, tree: Tree, mode: Str) -> List<Part> {
   claim if @pinned.is_empty() { content(result) == whole_reading(@book, tree, mode) }
@@ -95,7 +102,9 @@ fn Narrator.read_tree(edit self, tree: Tree, mode: Str) -> List<Part> {
   claim has_all(@ties, old @ties)
   claim if @pinned.is_empty() {
     every tie: List<Int> {
-      if meets_tie(@book, tree, mode, tie) { @ties.has(tie) }
+      if meets_tie(@book, tree, mode, tie) {
+        @ties.has(tie) or is_tie(@book.summaries, tree, mode, tie)
+      }
     }
   }
 
