@@ -35,6 +35,13 @@ test "a JSON array is the same tree as a list in round brackets" {
     .is_same_code(tree_of(`(call f (-1.5 true null ()) "two words" "" "1" "true")`))
 }
 
+test "in JSON, not everything that begins with a digit is a number" {
+  expect tree_of(`["1+", "3dPoint", "-2e5", 1E+400]`)
+    .is_same_code(tree_of(`(1+ 3dPoint "-2e5" 1E+400)`))
+}
+
+expect read_trees(each("[1}]", "[1:2]", "[1abc]", "[1.]")) fails Mistake { line: 1, .. }
+
 test "commas and square brackets are ordinary symbols inside round brackets" {
   expect tree_of("(op , [])").items().map(item => item.form)
     == [:leaf(:symbol("op")), :leaf(:symbol(",")), :leaf(:symbol("[]"))]
