@@ -1,8 +1,9 @@
 // Reads trees that are written as nested lists, either with round brackets, as in `(call f 1)`, or
 // as JSON arrays, as in `["call", "f", 1]`.
+import json
 import scan
 import ./place
-import ./tree { Form, Leaf, Tree, is_numeric }
+import ./tree { Form, Leaf, Tree }
 
 // Trees are walked by recursion, and this many levels fit on the stack.
 const max_nesting = 4000
@@ -106,7 +107,9 @@ fn Reader.json_tree(edit self) -> Tree {
   Tree { form: :list(items), line }
 }
 
-fn is_json_literal(text: Str) -> Bool { is_numeric(text) or text is "true" | "false" | "null" }
+fn is_json_literal(text: Str) -> Bool {
+  json.Number.of(text) is not none or text is "true" | "false" | "null"
+}
 
 // JSON has to quote every name, so its strings are symbols where they can be. But "1" stays a
 // string, or it couldn't be told from the number.

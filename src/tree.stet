@@ -28,7 +28,7 @@ pub fn Tree.kind(self) -> Str? {
   if is_numeric(name) { none } else { name }
 }
 
-pub fn is_numeric(text: Str) -> Bool { text.trim_prefix("-").get(0) is some('0'..='9') }
+fn is_numeric(text: Str) -> Bool { text.trim_prefix("-").get(0) is some('0'..='9') }
 
 // Returns whether two trees are the same code, wherever they were written.
 pub fn Tree.is_same_code(self, other: Tree) -> Bool {
