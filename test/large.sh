@@ -43,3 +43,15 @@ echo 'f of a and b, end f.' | diff - out
 awk 'BEGIN { for (n = 0; n < 200000; n++) print "(not " n ")" }' > many
 "$PROGRAM" check rules many > out
 grep -q '^0 warnings' out
+
+# Each label quotes a long chain. This takes under a second, unless each one walks its whole chain.
+cat > rules <<'END'
+(+ ?a ?b) => {a} plus {b}
+summaries
+(+ ?a _) => sum of {a}
+END
+
+{ repeat 3999 '(+ '; printf x; repeat 3999 ' y)'; } > chain
+for _ in $(seq 50); do cat chain; done > chains
+timeout 20 "$PROGRAM" speak rules chains > out
+expect_words 399950
