@@ -44,14 +44,18 @@ awk 'BEGIN { for (n = 0; n < 200000; n++) print "(not " n ")" }' > many
 "$PROGRAM" check rules many > out
 grep -q '^0 warnings' out
 
-# Each label quotes a long chain. This takes under a second, unless each one walks its whole chain.
-cat > rules <<'END'
-(+ ?a ?b) => {a} plus {b}
-summaries
-(+ ?a _) => sum of {a}
-END
-
-{ repeat 3999 '(+ '; printf x; repeat 3999 ' y)'; } > chain
-for _ in $(seq 50); do cat chain; done > chains
-timeout 20 "$PROGRAM" speak rules chains > out
-expect_words 399950
+# Every label quotes the rest of a long chain, wherever the phrase has its words and whatever the
+# chain ends in. Each run takes about a second, unless each label reads all that it quotes.
+printf x > name
+{ printf '(f'; repeat 5000 ' a'; printf ')'; } > list
+{ printf '"a'; repeat 5000 ' a'; printf '"'; } > string
+for last in name:1 list:10003 string:5003; do
+  { repeat 3999 '(+ '; cat "${last%:*}"; repeat 3999 ' y)'; } > chain
+  for _ in $(seq 50); do cat chain; done > chains
+  for rule in '?b) => add {a} {b}' '?b) => {a} plus {b}' '?b) => {a} {b}' '_) => {a}'; do
+    printf '%s\n' "(+ ?a $rule" summaries '(+ ?a _) => sum of {a}' > rules
+    timeout 20 "$PROGRAM" speak rules chains > out || { echo "failed on $rule, $last"; exit 1; }
+    per_link=$(($(echo "${rule#*>}" | wc -w) - 1))
+    expect_words $((50 * (3999 * per_link + ${last#*:})))
+  done
+done
