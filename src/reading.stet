@@ -83,6 +83,10 @@ type Narrator {
   // The mode of each node by its number, whatever the phrase that speaks it says. It's only filled
   // to expand a node that the rules don't speak.
   pinned: Map<Int, Text> = Map(),
+
+  // What a label says for a node, by its number and mode, or none if that's too long. Without it,
+  // each label in a chain would read the whole chain below it.
+  quotes: Map<(Int, Text), List<Token>?> = Map(),
 }
 
 // The top of a reading is never summarized, but a sample has to show any tie on its label too.
@@ -238,28 +242,34 @@ fn Narrator.read_child(edit self, tree: Tree, mode: Str) -> List<Part> {
 
 // Returns none if no rule gives the node a label, or if that label is too long.
 fn Narrator.own_label(edit self, tree: Tree, mode: Str) -> List<Token>? {
-  steps = try @apply_best(@book.summaries, tree, mode)
-  var label = List<Token>()
-  if @add_to_label(edit label, steps) { label } else { none }
+  @label_of(try @apply_best(@book.summaries, tree, mode))
 }
 
-// Returns false as soon as the label is too long.
-fn Narrator.add_to_label(edit self, edit label: List<Token>, steps: [Step]) -> Bool {
+// Returns none as soon as the label is too long.
+fn Narrator.label_of(edit self, steps: [Step]) -> List<Token>? {
   claim has_all(@ties, old @ties)
 
+  var label = List<Token>(), words = 0
   for step in steps {
-    match step {
-      :token(token) => {
-        label.push(token)
-        if word_count(label) > max_label_words { return false }
-      }
-      :child(child) => {
-        if not @add_to_label(edit label, @steps(child.tree, child.mode)) { return false }
-      }
+    tokens: List<Token> = match step {
+      :token(token) => [token]
+      :child(child) => try @quote(child)
     }
+
+    words += word_count(tokens)
+    if words > max_label_words { return none }
+    label.append(tokens)
   }
 
-  true
+  label
+}
+
+fn Narrator.quote(edit self, child: Child) -> List<Token>? {
+  claim has_all(@ties, old @ties)
+
+  key = (child.tree.number, copy child.mode)
+  if not @quotes.has(key) { @quotes[key] = @label_of(@steps(child.tree, child.mode)) }
+  @quotes[key]
 }
 
 fn plain_label(tree: Tree) -> List<Token> {
