@@ -46,6 +46,20 @@ test "a summary rule words the label, unless that comes out too long" {
   expect said(rules, "(do (call (pick a b c d e) x))", 9) == "do call place 2."
 }
 
+test "two labels can quote one node in different modes" {
+  rules = [
+    `(do ?x) => {x folded}`,
+    `(f ?x) => one two three four {x folded}`,
+    "mode m",
+    "a => other",
+    "summaries",
+    `(f (g ?x _...)) => outer {x in m}`,
+    `(g ?x _...) => inner {x}`,
+  ].join("\n")
+  expect said(rules, "(do (f (g a b c)))") == "outer other place 2."
+  expect said(rules, "(f (g a b c))") == "one two three four inner a place 2."
+}
+
 test "a tie between summary rules is recorded too" {
   book = rulebook.parse("summaries\n(g a _) => left\n(g _ b) => right")
   ties = read_tree(book, notation.read_trees("(f\n(g a b))")[0], "default").ties
