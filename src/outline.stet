@@ -145,6 +145,11 @@ pub fn Part.length(self) -> Int {
 }
 
 pub fn spoken(parts: [Part]) -> List<Token> {
+  claim result == parts.flat_map(part => match part {
+    :token(token) => [token]
+    :passage(passage) => passage.value.spoken()
+  })
+
   claim word_count(result) == words_heard(parts)
   claim if every part in parts { part is :token(_) } { result == content(parts) }
 
@@ -152,14 +157,18 @@ pub fn spoken(parts: [Part]) -> List<Token> {
   for part in parts {
     match part {
       :token(token) => tokens.push(token)
-      :passage(passage) => {
-        tokens.extend(passage.label)
-        tokens.extend([:word("place"), :word(passage.place.text()), :pause(:comma)])
-      }
+      :passage(passage) => tokens.append(passage.value.spoken())
     }
   }
 
   tokens
+}
+
+fn Passage.spoken(self) -> List<Token> {
+  // The last word that she hears of a summary is the place to ask for.
+  claim result[result.size - 2] is :word(number) and number == @place.text()
+
+  @label + [:word("place"), :word(@place.text()), :pause(:comma)]
 }
 
 fn open_all(parts: [Part], keeps_folds: Bool) -> List<Part> {

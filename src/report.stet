@@ -196,6 +196,7 @@ spec fn is_within(line: Str, detail: Detail) -> Bool {
 
 fn line_of(parts: [Part], place: Place, detail: Detail) -> Text {
   claim is_within(result, detail)
+  claim speech.says(result.bytes, outline.spoken(outline.show(parts, place, detail)))
   claim if detail is :everything { speech.says(result.bytes, outline.content(parts)) }
 
   speech.render(tokens(parts, place, detail))
