@@ -38,9 +38,20 @@ pub fn speak(book: Rulebook, trees: [Tree], mode: Str, detail: Detail) -> Report
     }
   }
 
+  claim every clash: sound.Clash {
+    if clash.is_due(
+      trees,
+      trees.map(tree => book.homophones.sound_of(whole_reading(book, tree, mode))),
+    ) {
+      result.warnings.has(clash_warning(trees[clash.first], trees[clash.other]))
+    }
+  }
+
   var ties = Ties(), lines = List<Text>(), sounds = List<Text>()
   for done, tree in trees {
     invariant lines.size == done
+    invariant sounds
+      == trees[..done].map(earlier => book.homophones.sound_of(whole_reading(book, earlier, mode)))
     invariant every earlier in trees[..done] {
       every tie: List<Int> {
         if meets_tie(book, earlier, mode, tie) { ties.has(tie) }

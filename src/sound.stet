@@ -62,8 +62,10 @@ pub fn clashes(trees: [Tree], sounds: [Text]) -> List<Clash> {
 
   claim every clash in result { clash.is_real(trees, sounds) }
 
-  // A tree that isn't reported is the same code as the first that has its sound.
-  claim every at in 0..trees.size { is_accounted_for(at, result, trees, sounds) }
+  // Each tree is reported with the first that has its sound, unless they're the same code.
+  claim every clash: Clash {
+    if clash.is_due(trees, sounds) { result.has(clash) }
+  }
 
   var first_by_sound = Map<Text, Int>(), found = List<Clash>()
   for other, sound in sounds {
@@ -85,11 +87,7 @@ spec fn Clash.is_real(self, trees: [Tree], sounds: [Text]) -> Bool {
     and not trees[@first].is_same_code(trees[@other])
 }
 
-spec fn is_accounted_for(at: Int, found: [Clash], trees: [Tree], sounds: [Text]) -> Bool {
-  if not 0 <= at < min(trees.size, sounds.size) { return false }
-  every first in 0..at {
-    if sounds[first] == sounds[at] and every before in 0..first { sounds[before] != sounds[at] } {
-      trees[first].is_same_code(trees[at]) or any clash in found { clash.other == at }
-    }
-  }
+// The clash is real, and no tree before its first has that sound.
+pub spec fn Clash.is_due(self, trees: [Tree], sounds: [Text]) -> Bool {
+  @is_real(trees, sounds) and every before in 0..@first { sounds[before] != sounds[@first] }
 }
