@@ -1,3 +1,4 @@
+import json
 import ./helpers { tree_of }
 
 test "lists nest, and each node knows its line" {
@@ -50,4 +51,25 @@ test "commas and square brackets are ordinary symbols inside round brackets" {
 test "broken JSON is refused" {
   source = each(`["a" "b"]`, `["a",]`, `["a"`, `['a']`, `[{"a": 1}]`, `{"a": 1}`, "[]]", "[], []")
   expect read_trees(source) fails Mistake { line: 1, .. }
+}
+
+test "any text that the json library writes is read back" (text: Text) {
+  spaced = "{text} \"\\/\u{8}\u{c}\n\r\t\u{1}"
+  quoted = json.encode(spaced)
+  expect tree_of(each("({quoted})", "[{quoted}]")).items().map(item => item.form)
+    == [:leaf(:string(spaced))]
+}
+
+test "an array is read as one tree just if the json library accepts it" {
+  pieces = ["", "[", "]", ",", " ", `"a"`, "-", "0", "1", ".", "null", ":"]
+  var sources: List<Text> = ["["]
+  for _ in 0..4 {
+    sources = sources.flat_map(start => pieces.map(piece => start + piece))
+  }
+
+  for start in sources {
+    source = start + "]"
+    is_one_tree = (read_trees(source).size == 1) catch _ { false }
+    expect (source, is_one_tree) == (source, json.find_error(source, from_request: false) is none)
+  }
 }
