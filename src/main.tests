@@ -217,6 +217,72 @@ test "check finds summary rules that tie on a sample itself" with scenarios {
   })
 }
 
+test "a string's hyphens are spoken, even between letters" with scenarios {
+  with_tool(() => {
+    write_file("rules", `(re ?p) => pattern {p}`)
+    write_file("trees", `(re "^[A-Za-z_]") (re "utf-8") (re "it's a well-known fact")`)
+    expect run_command("speak rules trees") == CommandResult {
+      stdout: """
+        pattern quote caret open bracket A minus Za minus z underscore close bracket unquote.
+        pattern quote utf minus 8 unquote.
+        pattern quote it's a well minus known fact unquote.
+
+        """,
+    }
+  })
+}
+
+test "in a name, a kind or a phrase, a hyphen or an underscore is just a break" with scenarios {
+  with_tool(() => {
+    rules = [
+      `(get ?xs...) => look-up {xs join "and_then"}`,
+      `(all ?xs...) => {xs count "sub-item" "sub_items"} {xs last "and-last"}`,
+    ]
+    trees = [
+      `(get content_type "content_type" max-age "max-age")`,
+      `(set-header "a_b")`,
+      `["get", "content-type", "a b-c"]`,
+      "(all (all a) b)",
+    ]
+    write_file("rules", rules.join("\n"))
+    expect run_command("speak rules -", input: trees.join("\n")) == CommandResult {
+      stdout: """
+        look up content type and then quote content underscore type unquote and then max age and then quote max minus age unquote.
+        set header of quote a underscore b unquote, end set header.
+        look up content type and then quote a b minus c unquote.
+        2 sub items 1 sub item a and last b.
+
+        """,
+    }
+  })
+}
+
+test "a string's hyphens and underscores count toward its sound" with scenarios {
+  with_tool(() => {
+    strings = ["CONTENT-LENGTH", "CONTENT_LENGTH", "content length", "content minus length"]
+    write_file("trees", strings.map(text => "(h \"{text}\")").join("\n"))
+    expect run_command("check rules trees") == CommandResult {
+      exit_code: 1,
+      stdout: """
+        1 warning for 4 trees.
+        warning: trees, line 4: tree 4 sounds the same as tree 1, on line 1.
+
+        """,
+    }
+  })
+}
+
+test "a string's hyphens and underscores count toward the budget" with scenarios {
+  with_tool(() => {
+    write_file("rules", `(print ?x) => print {x}`)
+    write_file("trees", `(print "a-b_c") (print "a-b c")`)
+    expect run_command("speak rules trees --budget 7")
+      == CommandResult { stdout: "print string place 4.\nprint quote a minus b c unquote.\n" }
+    expect run_command("expand rules trees 4 --full")
+      == CommandResult { stdout: "quote a minus b underscore c unquote.\n" }
+  })
+}
+
 test "a reader that goes away ends the tool with 141" with scenarios {
   with_tool(() => {
     write_file("trees", "(a b)")
