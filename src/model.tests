@@ -140,7 +140,10 @@ fn kind(tree: Tree) -> Text? {
 fn plainly(tree: Tree, mode: Str) -> List<Said> {
   match tree.form {
     :leaf(:symbol(name)) => said(name)
-    :leaf(:string(text)) => said("quote {text} unquote")
+    :leaf(:string(text)) => {
+      spelled = text.replace("-", " minus ").replace("_", " underscore ")
+      said("quote {spelled} unquote")
+    }
     :list(items) => {
       name = kind(tree) else "group"
       parts = items[(if kind(tree) is none { 0 } else { 1 })..]

@@ -40,6 +40,25 @@ test "an accent on a letter or a digit changes no other word, and any other is a
   }
 }
 
+test "a string speaks each hyphen and underscore in its place, and the rest as a name does" {
+  for text in texts_of_size(each(1..=4), "xB1é\u{301}_-' .".char_list()) {
+    // A hash or a dollar is spoken wherever it stands, even in a name.
+    expected = said(text.replace("-", "#").replace("_", "$"))
+      .replace("hash", "minus")
+      .replace("dollar", "underscore")
+    expect (text, leaf_words(:string(text)).join(" ")) == (text, "quote {expected} unquote")
+  }
+}
+
+test "a hyphen or an underscore is spoken between any two parts of a string" (
+  start: Text,
+  end: Text,
+) {
+  (sign, name) = each(("-", "minus"), ("_", "underscore"))
+  expect leaf_words(:string("{start}x{sign}y{end}")).join(" ")
+    == "quote {said("{start}x")} {name} {said("y{end}")} unquote"
+}
+
 test "any text makes a sound, and has no punctuation for an engine to skip" (text: Text) {
   spoken = words(text)
   expect spoken.is_empty() == text.is_empty()

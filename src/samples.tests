@@ -47,7 +47,9 @@ fn pick(edit rng: random.Rng, choices: [Text]) -> Text { choices[rng.below(choic
 
 // Items are often doubled, so that a pattern with a repeated variable can match.
 fn draw_tree(edit rng: random.Rng, depth: Int) -> Text {
-  if depth == 0 or rng.below(7) == 0 { return pick(edit rng, ["a", "b", "7", `"s t u v"`]) }
+  if depth == 0 or rng.below(7) == 0 {
+    return pick(edit rng, ["a", "b", "7", `"s t u v"`, `"s-t u_v"`])
+  }
 
   var items = List<Text>()
   if rng.below(6) > 0 { items.push(pick(edit rng, ["f", "g"])) }
