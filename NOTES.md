@@ -11,6 +11,7 @@ None.
 5. Expanding a place speaks exactly what its summary stood for. If I expand every place, I hear the
    whole reading, once and in order.
 6. If two different sample trees sound the same, I'm warned.
+7. I hear every hyphen and underscore in a string, in its place.
 
 ## Other rules
 - A rule for a name doesn't rename a kind. With `strlen => string length`, `(strlen s)` is still
@@ -29,9 +30,9 @@ None.
   inside a dropped node. If none of them speaks it, it has its parent's mode.
 - If a rule only reaches into a list, as `(def (body ?x)) => {x in test}` does, and that list is
   expanded, its parts have the outer rule's mode, even if the list's own rule names another.
-- Signs are spoken by name, and unknown ones by their Unicode number. An underscore or a hyphen
-  between letters, or a capital after a small letter, is just a break between words. An accent that
-  follows no letter or digit is a sign.
+- A sign that has no name, such as a hyphen or a dash outside ASCII, is spoken by its Unicode number.
+  A capital after a small letter begins a new word. An accent that follows no letter or digit is a
+  sign.
 - Where pauses meet, only the longest is printed.
 - A tie is only found on a tree that meets it, and each set of tied rules is reported once.
 - Sounds are compared between whole trees in one file, read in full. Capitals, apostrophes and

@@ -9,11 +9,12 @@ pub fn leaf_words(leaf: Leaf) -> List<Text> {
   match leaf {
     :symbol(name) => words(name)
     :string("") => ["empty", "string"]
-    :string(text) => ["quote"] + words(text) + ["unquote"]
+    :string(text) => ["quote"] + words(text, is_string: true) + ["unquote"]
   }
 }
 
-pub fn words(text: Str) -> List<Text> {
+// A hyphen or an underscore between letters is just a break between words, except in a string.
+pub fn words(text: Str, is_string: Bool = false) -> List<Text> {
   claim result.is_empty() == text.is_empty()
 
   chars = text.char_list()
@@ -34,10 +35,12 @@ pub fn words(text: Str) -> List<Text> {
 
     after = chars.get(at + 1) else ' '
     is_inside_name = is_letter(before) and is_letter(after)
+    is_break = (c is '_' | '-' and is_inside_name and not is_string)
+      or (c == ' ' and before != ' ' and after != ' ')
     if is_letter(c) or unicode.is_digit(c) or (c == '\'' and is_inside_name) {
       if unicode.is_lower(before) and unicode.is_upper(c) { spaced.push(' ') }
       spaced.push_char(c)
-    } else if (c is '_' | '-' and is_inside_name) or (c == ' ' and before != ' ' and after != ' ') {
+    } else if is_break {
       spaced.push(' ')
     } else {
       spaced.add(" {sign_name(c) else "unicode {Int(c).hex(4)}"} ")

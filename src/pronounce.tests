@@ -55,8 +55,10 @@ test "a hyphen or an underscore is spoken between any two parts of a string" (
   end: Text,
 ) {
   (sign, name) = each(("-", "minus"), ("_", "underscore"))
-  expect leaf_words(:string("{start}x{sign}y{end}")).join(" ")
-    == "quote {said("{start}x")} {name} {said("y{end}")} unquote"
+  left = leaf_words(:string("{start}x"))
+  right = leaf_words(:string("y{end}"))
+  expect leaf_words(:string("{start}x{sign}y{end}"))
+    == left[..left.size - 1] + [copy name] + right[1..]
 }
 
 test "any text makes a sound, and has no punctuation for an engine to skip" (text: Text) {
