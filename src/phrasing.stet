@@ -63,6 +63,13 @@ pub fn plain_steps(tree: Tree, mode: Str) -> List<Step> {
   // Even a leaf or an empty list makes a sound.
   claim result.first() is some(:token(:word(_)))
 
+  claim if tree.form is :leaf(leaf) {
+    result.size == pronounce.leaf_words(leaf).size
+      and every at, text in pronounce.leaf_words(leaf) {
+        result[at] is :token(:word(said)) and said == text
+      }
+  }
+
   if tree.form is :leaf(leaf) { return word_steps(pronounce.leaf_words(leaf)) }
 
   name = word_steps(pronounce.words(tree.kind() else "group"))

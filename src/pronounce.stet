@@ -1,10 +1,16 @@
 // Turns names, operators and strings into words. Speech engines often skip punctuation, so every
 // sign becomes its name.
+part proofs/pronounce
+
 import unicode
 import ./tree { Leaf }
 
 pub fn leaf_words(leaf: Leaf) -> List<Text> {
   claim not result.is_empty()
+  claim if leaf is :string(text) {
+    result.size >= 2
+      and speaks_connectors(result[1..result.size - 1].map(word => word.bytes), text.char_list())
+  }
 
   match leaf {
     :symbol(name) => words(name)
@@ -16,16 +22,22 @@ pub fn leaf_words(leaf: Leaf) -> List<Text> {
 // A hyphen or an underscore between letters is just a break between words, except in a string.
 pub fn words(text: Str, is_string: Bool = false) -> List<Text> {
   claim result.is_empty() == text.is_empty()
+  claim if is_string {
+    speaks_connectors(result.map(word => word.bytes), text.char_list())
+  }
 
   chars = text.char_list()
   var spaced = ""
   var before = ' '  // the last character, not counting any accents that sit on it
+  spec var connectors_end = 0
   for at, c in chars {
     invariant if at == 0 {
       spaced.is_empty() and before == ' '
     } else {
       any byte in spaced.bytes { byte > ' ' }
     }
+
+    invariant if is_string { speaks_them_by(spaced.bytes, connectors_end, chars[..at]) }
 
     // An accent with nothing to sit on would be silent, so it's spoken as a sign.
     if is_accent(c) and (is_letter(before) or unicode.is_digit(before)) {
@@ -43,13 +55,37 @@ pub fn words(text: Str, is_string: Bool = false) -> List<Text> {
     } else if is_break {
       spaced.push(' ')
     } else {
+      proof if is_string and c is '-' | '_' {
+        add_connector(spaced.bytes, connectors_end, chars[..at], c)
+      }
+
       spaced.add(" {sign_name(c) else "unicode {Int(c).hex(4)}"} ")
+      if c is '-' | '_' {
+        spec connectors_end = spaced.size
+      }
     }
 
     before = c
   }
 
+  proof if is_string { whole_line_speaks_them(spaced.bytes, connectors_end, chars) }
   spaced.words().map(word => copy word)
+}
+
+// A connector is a hyphen or an underscore. Each has a word of its own that names it, and those
+// words come in the same order.
+spec fn speaks_connectors(said: [[u8]], chars: [Char]) -> Bool {
+  decreases said.size + chars.size
+
+  c = chars.last() else return true
+  if c is not '-' | '_' { return speaks_connectors(said, chars[..chars.size - 1]) }
+  word = said.last() else return false
+  (word == connector_name(c) and speaks_connectors(said[..said.size - 1], chars[..chars.size - 1]))
+    or speaks_connectors(said[..said.size - 1], chars)
+}
+
+spec fn connector_name(c: Char) -> [u8] {
+  if c == '-' { "minus".bytes } else { "underscore".bytes }
 }
 
 // An invisible character counts as neither a letter nor an accent.
