@@ -283,6 +283,35 @@ test "a string's hyphens and underscores count toward the budget" with scenarios
   })
 }
 
+test "a carriage return ends a comment, a setting or a phrase, but not a string" with scenarios {
+  with_tool(() => {
+    write_file("trees", "; c\r(a b)\r(c d)\r")
+    expect run_command("speak rules trees").stdout == "a of b, end a.\nc of d, end c.\n"
+    expect run_command("check rules trees").stdout == "0 warnings for 2 trees.\n"
+
+    write_file("rules", "; mine\rbudget 20\r(a ?x) => one \{x}\r(c ?x) => two \{x}\r")
+    write_file("trees", "; c\r(a b) ; first\r(c \"x\ry\")\r")
+    expect run_command("speak rules trees")
+      == CommandResult { stdout: "one b.\ntwo quote x carriage return y unquote.\n" }
+  })
+}
+
+test "each kind of line ending counts as one line in a warning" with scenarios {
+  with_tool(() => {
+    write_file("rules", "; mine\r\n(+ 0 _) => zero\r(+ _ 0) => zero\n")
+    write_file("trees", "; c\r(+ 0 1)\r\n\r(+ 0 0)\n")
+    expect run_command("check rules trees") == CommandResult {
+      exit_code: 1,
+      stdout: """
+        2 warnings for 2 trees.
+        warning: trees, line 4: the rules on lines 2 and 3 tie. The first is used.
+        warning: trees, line 4: tree 2 sounds the same as tree 1, on line 2.
+
+        """,
+    }
+  })
+}
+
 test "a reader that goes away ends the tool with 141" with scenarios {
   with_tool(() => {
     write_file("trees", "(a b)")
