@@ -1,4 +1,5 @@
 // These tests run the real main on a simulated machine.
+import random
 import server/scenarios { CommandResult, run_command, start_command, write_file }
 
 fn with_tool(scene: fn()) {
@@ -309,6 +310,81 @@ test "each kind of line ending counts as one line in a warning" with scenarios {
 
         """,
     }
+  })
+}
+
+// Between them, these have a line break and a comment wherever one can stand.
+const rule_lines: List<Text> = [
+  "; mine",
+  "",
+  "budget 12 ; words",
+  "homophones to 2",
+  "(+ ; a sum",
+  `0 ?x) => left; {x in other}`,
+  `["+",`,
+  `"_", 0] => right`,
+  "summaries",
+  "(g _...) => gee",
+  "mode other",
+  "0 => nothing",
+]
+
+const tree_lines: List<Text> = [
+  `; a comment with ( and "`,
+  "(+ 0 0); a tie",
+  "",
+  "",
+  "(f",
+  `(g "a; b" c d ; the last`,
+  "))",
+  "[ ; JSON",
+  `"h" ; its kind`,
+  ", ; and then",
+  "2 ; the last",
+  "]",
+  "(h to)",
+  "name",
+]
+
+// Returns the lines, often with one left out or a mistake put in.
+fn draw_lines(edit rng: random.Rng, lines: [Text]) -> List<Text> {
+  mistakes: List<Text> = [")", "(", "[1", "[1,", `"\q"`, "mode", `x => {x`]
+  at = rng.below(lines.size)
+  match rng.below(4) {
+    0 => lines[..at] + lines[at + 1..]
+    1 => lines[..at] + [copy mistakes[rng.below(mistakes.size)]] + lines[at..]
+    else => lines
+  }
+}
+
+fn with_endings(edit rng: random.Rng, lines: [Text], endings: [Text]) -> Text {
+  var text = ""
+  for line in lines {
+    text.add(line)
+    ending = endings[rng.below(endings.size)]
+
+    // A line feed would merge with the ending of the line before.
+    text.add(if text.ends_with("\r") and ending == "\n" { "\r\n" } else { ending })
+  }
+
+  text
+}
+
+test "how lines end changes nothing that's heard or told" (seed: u32) with scenarios {
+  with_tool(() => {
+    var rng = random.new(seed)
+    rules = draw_lines(edit rng, rule_lines)
+    trees = draw_lines(edit rng, tree_lines)
+    styles: List<List<Text>> = [["\n"], ["\r"], ["\r\n"], ["\n", "\r", "\r\n"]]
+    results = styles.map(endings => {
+      write_file("rules", with_endings(edit rng, rules, endings))
+      write_file("trees", with_endings(edit rng, trees, endings))
+      ["speak rules trees", "expand rules trees 2", "check rules trees"].map(
+        command => run_command(command)
+      )
+    })
+
+    for other in results[1..] { expect other == results[0] }
   })
 }
 

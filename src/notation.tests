@@ -9,6 +9,23 @@ test "lists nest, and each node knows its line" {
   expect trees[1].form == :leaf(:symbol("x"))
 }
 
+test "any run of line endings counts the same between trees, after a comment and in a string" {
+  var gaps: List<Text> = ["\n", "\r"]
+  for _ in 0..each(0..5) {
+    gaps = gaps.flat_map(start => ["\n", "\r", " "].map(next => start + next))
+  }
+
+  for gap in gaps {
+    line = 1 + gap.count("\n") + gap.count("\r") - gap.count("\r\n")
+    for start in ["a{gap}", "a ; c{gap}", "(a ;{gap})", "[1 ;{gap}]", "\"{gap}\"", "[\"{gap}\"]"] {
+      expect (start, read_trees("{start}b").map(tree => tree.line)) == (start, [1, line])
+      expect read_trees("{start})") fails Mistake(mistake) and mistake.line == line
+    }
+
+    expect tree_of("\"{gap}\"").form == :leaf(:string(gap))
+  }
+}
+
 test "a string keeps its brackets, and has JSON's escapes" {
   expect tree_of(`"(a; \"b\")\n\u00e9\ud83d\ude00!"`).form == :leaf(:string("(a; \"b\")\né😀!"))
 }
