@@ -12,6 +12,7 @@ None.
    whole reading, once and in order.
 6. If two different sample trees sound the same, I'm warned.
 7. I hear every hyphen and underscore in a string, in its place.
+8. Changing how a file's lines end, outside its strings, changes nothing that I hear or am told.
 
 ## Other rules
 - A rule for a name doesn't rename a kind. With `strlen => string length`, `(strlen s)` is still
@@ -40,5 +41,4 @@ None.
 - A name is heard in pieces, so x1 sounds like x 1. Homophones that can't be matched piece by piece
   are refused, as b4 and be4 are unless b and be are listed too.
 - A variable's name begins with a letter, so `?1` and `?_x` match only themselves.
-- A line ends at a line feed. A carriage return alone doesn't end a comment or a phrase.
 - A mistake in either file stops the run before anything is spoken.

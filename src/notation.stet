@@ -8,14 +8,27 @@ import ./tree { Form, Leaf, Tree }
 // Trees are walked by recursion, and this many levels fit on the stack.
 const max_nesting = 4000
 
+const line_breaks = ascii_set("\r\n")
+
 // A mistake in a file of trees or of rules. The message is worded to be read aloud.
 pub data Mistake { line: Int, message: Text }
 
-pub type Reader { input: scan.Scanner, lines: scan.LineIndex }
+pub type Reader { input: scan.Scanner, line_starts: List<Int> }
 
 pub fn Reader.new(source: Str) -> Reader {
   text = source.trim_prefix("\u{feff}")
-  Reader { input: scan.new(text, scan.Comments { line: ";" }), lines: scan.LineIndex.new(text) }
+  Reader { input: scan.new(text), line_starts: line_starts(text) }
+}
+
+// A line ends at a line feed, a carriage return, or the two together. The scan library ends one
+// only at a line feed, so its LineIndex and Comments won't do here.
+fn line_starts(text: Str) -> List<Int> {
+  var starts: List<Int> = [0]
+  for at, byte in text.bytes {
+    if byte == '\n' or (byte == '\r' and text.get(at + 1) != '\n') { starts.push(at + 1) }
+  }
+
+  starts
 }
 
 pub fn read_trees(source: Str) -> List<Tree> {
@@ -36,18 +49,28 @@ pub fn read_trees(source: Str) -> List<Tree> {
 }
 
 // Skips spaces and comments, and returns whether anything follows them.
-pub fn Reader.has_more(edit self) -> Bool { @input.skip_to_token() is not none }
+pub fn Reader.has_more(edit self) -> Bool { @skip_to_token() is not none }
+
+// Skips spaces and comments, and returns the byte that follows them.
+fn Reader.skip_to_token(edit self) -> u8? {
+  while @input.skip_to_token() == ';' { _ = @rest_of_line() }
+  @input.peek_byte()
+}
+
+fn Reader.eat_token(edit self, token: Str) -> Bool { @has_more() and @input.eat(token) }
 
 pub fn Reader.tree(edit self) -> Tree {
-  is_json = @input.skip_to_token() == '['
+  is_json = @skip_to_token() == '['
   (if is_json { @json_tree() } else { @round_tree() }) catch TooDeep(_) {
     fail @mistake("lists are nested more than {max_nesting} deep")
   }
 }
 
-pub fn Reader.rest_of_line(edit self) -> Str { @input.eat_until('\n') }
+pub fn Reader.rest_of_line(edit self) -> Str { @input.eat_until_one_of(line_breaks) }
 
-fn Reader.line(self) -> Int { @lines.line_at(@input.offset()) }
+fn Reader.line(self) -> Int {
+  @line_starts.partition_point(start => start <= @input.offset())
+}
 
 fn Reader.mistake(self, message: Str) -> Mistake { Mistake { line: @line(), message } }
 
@@ -61,7 +84,7 @@ fn Reader.round_tree(edit self) -> Tree {
   if not @input.eat("(") { return Tree { form: @symbol(), line } }
 
   var items = List<Tree>()
-  while not @input.eat_token(")") {
+  while not @eat_token(")") {
     if not @has_more() { fail Mistake { line, message: "a list is never closed" } }
     items.push(@round_tree())
   }
@@ -94,8 +117,8 @@ fn Reader.json_tree(edit self) -> Tree {
   }
 
   var items = List<Tree>()
-  while not @input.eat_token("]") {
-    is_separated = items.is_empty() or @input.eat_token(",")
+  while not @eat_token("]") {
+    is_separated = items.is_empty() or @eat_token(",")
     if not @has_more() { fail Mistake { line, message: "a list is never closed" } }
     if not is_separated {
       fail @mistake("expected a comma or a closing square bracket")
