@@ -43,6 +43,13 @@ expect read_trees("a)") fails Mistake { line: 1, message: "a closing bracket has
 expect read_trees("\"a\n") fails Mistake { line: 1, message: "a string is never closed" }
 expect read_trees(`"\q"`) fails Mistake { line: 1, message: "a string has an unknown escape" }
 
+test "a backslash at the end of a line is a mistake on that line, however it ends" {
+  expect read_trees("\n\"a\\{each("\r\n", "\n", "\r")}b\"") fails Mistake {
+    line: 2,
+    message: "a string has an unknown escape",
+  }
+}
+
 expect read_trees("(".repeat(6000)) fails Mistake {
   line: 1,
   message: "lists are nested more than 4000 deep",
