@@ -50,6 +50,18 @@ test "a backslash at the end of a line is a mistake on that line, however it end
   }
 }
 
+test "any escape that JSON doesn't have is a mistake on its backslash's line" {
+  start = each("\n(\"", "(\"\r", "[\"\r\n")
+  for code in 0..256 {
+    c = "{Char(u8(code))}"
+    if `"\/bfnrt`.contains(c) { continue }
+    expect read_trees("{start}\\{c}\n\"") fails Mistake {
+      line: 2,
+      message: "a string has an unknown escape",
+    }
+  }
+}
+
 expect read_trees("(".repeat(6000)) fails Mistake {
   line: 1,
   message: "lists are nested more than 4000 deep",
