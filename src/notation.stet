@@ -149,7 +149,9 @@ fn Reader.string(edit self) -> Text {
     text.add(@input.eat_chars_while(c => c is not '"' | '\\'))
     if @input.eat("\"") { return text }
     if @input.is_at_end() { fail Mistake { line, message: "a string is never closed" } }
-    text.push_char(@escape() else fail @mistake("a string has an unknown escape"))
+    escape_line = @line()
+    c = @escape() else fail Mistake { line: escape_line, message: "a string has an unknown escape" }
+    text.push_char(c)
   }
 }
 
