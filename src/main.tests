@@ -388,6 +388,15 @@ test "how lines end changes nothing that's heard or told" (seed: u32) with scena
   })
 }
 
+test "a budget among the summaries is refused" with scenarios {
+  with_tool(() => {
+    write_file("rules", "mode overview\n(f ?x) => eff \{x}\nsummaries\n(g _...) => gee\nbudget 6\n")
+    write_file("trees", "(f (g a b c))\n")
+    expect run_command(each("speak rules trees", "expand rules trees 1", "check rules trees"))
+      == refusal("rules, line 5: a budget belongs under a mode, not among the summaries")
+  })
+}
+
 test "a reader that goes away ends the tool with 141" with scenarios {
   with_tool(() => {
     write_file("trees", "(a b)")
