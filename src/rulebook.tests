@@ -26,6 +26,54 @@ test "a mode with no budget has the default mode's" {
   expect parse(each("budget", "budget 4", "budget ten", "budget 9\nbudget 9")) fails Mistake { .. }
 }
 
+type ModeName = default | brief | other
+type Line = mode(ModeName) | summaries | budget | homophones | rule
+
+test "a budget goes to the mode that it stands under, or is refused" (lines: List<Line>) {
+  var source = "", under: ModeName? = :default, budgets = Map<ModeName, Int>()
+  for at, line in lines {
+    source.add(match line {
+      :mode(mode) => "mode {mode.name}\n"
+      :summaries => "summaries\n"
+      :budget => "budget {at + 5}\n"
+      :homophones => "homophones to too\n"
+      :rule => "budget => allowance\n"
+    })
+
+    if line is :mode(mode) { under = mode }
+    if line is :summaries { under = none }
+    if line is :budget {
+      mode = under else {
+        expect parse(source) fails Mistake(mistake)
+          and mistake == Mistake {
+            line: at + 1,
+            message: "a budget belongs under a mode, not among the summaries",
+          }
+
+        return
+      }
+
+      if budgets.has(mode) {
+        expect parse(source) fails Mistake(mistake)
+          and mistake == Mistake { line: at + 1, message: "mode {mode.name} already has a budget" }
+        return
+      }
+
+      budgets[mode] = at + 5
+    }
+
+    book = parse(source)
+    for mode in ModeName.all {
+      expect book.budget(mode.name) == (budgets.get(mode) else budgets.get(:default))
+    }
+  }
+}
+
+test "a budget is accepted again once a mode line ends the summaries" {
+  mode = each("default", "brief")
+  expect parse("summaries\nhomophones to too\nmode {mode}\nbudget 6").budget(mode) == 6
+}
+
 expect parse(each("homophones to", "homophones to, too")) fails Mistake { line: 1, .. }
 
 test "two homophones that both mix letters and digits need their pieces listed" {
