@@ -87,6 +87,10 @@ fn Parser.apply_setting(edit self, start: Tree, values: [Str]) {
       }
     }
     :leaf(:symbol("budget")) => {
+      if @is_in_summaries {
+        fail Mistake { line, message: "a budget belongs under a mode, not among the summaries" }
+      }
+
       if @book.budgets.has(@mode) {
         fail Mistake { line, message: "mode {@mode} already has a budget" }
       }
