@@ -399,8 +399,8 @@ test "a budget among the summaries is refused" with scenarios {
 
 test "a reader that goes away ends the tool with 141" with scenarios {
   with_tool(() => {
-    write_file("trees", "(a b)")
-    process = start_command("speak rules trees")
+    write_file("trees", each("(a b)", "(a b) (A b)"))
+    process = start_command(each("speak rules trees", "expand rules trees 1", "check rules trees"))
     process.close_output()
     expect process.wait_for_exit(1m) == 141
   })

@@ -16,5 +16,18 @@ expect_lost() {
 }
 
 : > rules
+echo '(f x)' > no_warnings
 echo '(f x) (F x)' > one_warning
-expect_lost check rules one_warning > /dev/full
+awk 'BEGIN { print "(f x)"; for (n = 0; n < 20000; n++) print "(F x)" }' > many_warnings
+for trees in no_warnings one_warning many_warnings; do
+  for command in "speak rules $trees" "expand rules $trees 1" "check rules $trees"; do
+    expect_lost $command > /dev/full
+    expect_lost $command >&-
+  done
+done
+
+# A slow reader loses nothing.
+{ "$PROGRAM" check rules many_warnings 2> err || echo $? > code; } | { sleep 3; cat > out; }
+echo 1 | diff - code
+diff /dev/null err
+[ "$(wc -l < out)" -eq 20001 ]
