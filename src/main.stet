@@ -115,8 +115,17 @@ fn run(command: Command) -> u8 {
 
 fn main() -> u8 {
   command = cli.read<Command>("aloud") catch e { return cli.report(e) }
-  run(command) catch refusal {
+  exit_code = run(command) catch refusal {
     io.print_error("error: {refusal.message}")
-    2
+    return 2
   }
+
+  // The runtime reports lost output in these same words, but only if the exit code is 0. It ends
+  // quietly with 141 for a closed pipe, whatever the code.
+  if exit_code != 0 and Stdout.flush() is :failed(reason) and reason is not :closed {
+    io.print_error("The program couldn't write its standard output.")
+    return 101
+  }
+
+  exit_code
 }

@@ -31,3 +31,8 @@ done
 echo 1 | diff - code
 diff /dev/null err
 [ "$(wc -l < out)" -eq 20001 ]
+
+# A closed pipe ends it quietly, even if SIGPIPE is ignored.
+(trap '' PIPE; "$PROGRAM" check rules many_warnings 2> err || echo $? > code) | true
+echo 141 | diff - code
+diff /dev/null err
