@@ -13,17 +13,13 @@ proof fn add_connector(line: [u8], end: Int, chars: [Char], c: Char) {
   claim speaks_connectors((line + [' '] + connector_name(c) + [' ']).word_list(), chars + [c])
 
   whole_line_speaks_them(line, end, chars)
-  split_at_space(line, connector_name(c) + [' '])
 }
 
 proof fn whole_line_speaks_them(line: [u8], end: Int, chars: [Char]) {
   require speaks_them_by(line, end, chars)
   claim speaks_connectors(line.word_list(), chars)
 
-  if end > 0 {
-    split_at_space(line[..end - 1], line[end..])
-    split_at_space(line[..end - 1], [])
-  }
+  if end > 0 { split_at_space(line[..end - 1], line[end..]) }
 
   add_words(line[..end].word_list(), line[end..].word_list(), chars)
 }
