@@ -1,7 +1,9 @@
 # Notes
 
 ## Open questions
-None.
+- When a group's words belong to a list that an outer rule only reaches into, and the list and its
+  operand are in different modes, whose `grouping` line applies? For now it's the operand's, so a
+  node's group has the same words wherever it's heard.
 
 ## Rules that must always hold
 1. The most specific rule that matches is the one I hear, wherever it is in my file.
@@ -13,6 +15,9 @@ None.
 6. If two different sample trees sound the same, I'm warned.
 7. I hear every hyphen and underscore in a string, in its place.
 8. Changing how a file's lines end, outside its strings, changes nothing that I hear or am told.
+9. I hear grouping words around every operand that my ranks say needs them, and around nothing else.
+   In a whole reading, each opening has its closing.
+10. Ranks only add grouping words: every other word of a whole reading is the same without them.
 
 ## Other rules
 - A rule for a name doesn't rename a kind. With `strlen => string length`, `(strlen s)` is still
@@ -31,6 +36,14 @@ None.
   inside a dropped node. If none of them speaks it, it has its parent's mode.
 - If a rule only reaches into a list, as `(def (body ?x)) => {x in test}` does, and that list is
   expanded, its parts have the outer rule's mode, even if the list's own rule names another.
+- Inside a node that the rules don't speak, the rule that decides a node's mode also decides whether
+  it's grouped. If the own rule of a list that's reached into needs a group that the outer rule
+  doesn't, I still hear it. Its words belong to that list, and not to the operand or a wrapper
+  between them. If both rules need the group, I hear it once.
+- An operand that says nothing still counts as the first or the last, and is still grouped if its
+  rank calls for it.
+- A label speaks the grouping inside a part that it quotes, but none around that part.
+- A rank is written in digits alone, with no sign.
 - A sign that has no name, such as a hyphen or a dash outside ASCII, is spoken by its Unicode number.
   A capital after a small letter begins a new word. An accent that follows no letter or digit is a
   sign.
