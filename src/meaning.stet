@@ -5,7 +5,7 @@ part proofs/meaning
 import ./outline { Summary }
 import ./pattern
 import ./phrase { Item }
-import ./phrasing { Child, Step, children, plain_steps, rule_steps, slot_nodes }
+import ./phrasing { Child, Context, Step, children, plain_steps, rule_steps, slot_nodes }
 import ./place { is_numbered, uses_in }
 import ./rule { Rule, winners }
 import ./rulebook { Rulebook }
@@ -13,28 +13,28 @@ import ./speech { Token }
 import ./tree { Tree }
 
 // How a node is phrased: by the first of the rules that win, or plainly if there are none.
-pub spec fn steps_of(book: Rulebook, tree: Tree, mode: Str) -> [Step] {
+pub spec fn steps_of(book: Rulebook, tree: Tree, context: Context) -> [Step] {
   opaque
 
   claim are_inside(result, tree)
 
   proof tree.items_are_smaller()
 
-  if winners(book.rules, mode, tree).first() is some(winner) {
+  if winners(book.rules, context.mode, tree).first() is some(winner) {
     phrase = book.rules[winner].phrase
-    if not (rule_steps(phrase, tree, mode) returns _) { return [] }
-    rule_steps(phrase, tree, mode)
+    if not (rule_steps(phrase, tree, context.mode) returns _) { return [] }
+    rule_steps(phrase, tree, context.mode)
   } else {
-    if not (plain_steps(tree, mode) returns _) { return [] }
-    plain_steps(tree, mode)
+    if not (plain_steps(tree, context.mode) returns _) { return [] }
+    plain_steps(tree, context.mode)
   }
 }
 
 // The node's own words and pauses, with the whole reading of each part in its place.
-pub spec fn whole_reading(book: Rulebook, tree: Tree, mode: Str) -> [Token] {
+pub spec fn whole_reading(book: Rulebook, tree: Tree, context: Context) -> [Token] {
   decreases (tree.node_count(), 1, 0)
 
-  steps_reading(book, tree, steps_of(book, tree, mode))
+  steps_reading(book, tree, steps_of(book, tree, context))
 }
 
 pub spec fn steps_reading(book: Rulebook, tree: Tree, steps: [Step]) -> [Token] {
@@ -44,7 +44,7 @@ pub spec fn steps_reading(book: Rulebook, tree: Tree, steps: [Step]) -> [Token] 
   last = steps.last() else return []
   steps_reading(book, tree, steps[..steps.size - 1]) + match last {
     :token(token) => [token]
-    :child(child) => whole_reading(book, child.tree, child.mode)
+    :child(child) => whole_reading(book, child.tree, child.context)
   }
 }
 
@@ -56,13 +56,13 @@ spec fn are_inside(steps: [Step], tree: Tree) -> Bool {
 
 // Returns whether the rules on these lines tie on the phrase or the label of the node, or of one
 // that it speaks.
-pub spec fn meets_tie(book: Rulebook, tree: Tree, mode: Str, rule_lines: [Int]) -> Bool {
+pub spec fn meets_tie(book: Rulebook, tree: Tree, context: Context, rule_lines: [Int]) -> Bool {
   decreases tree.node_count()
 
-  is_tie(book.rules, tree, mode, rule_lines)
-    or is_tie(book.summaries, tree, mode, rule_lines)
-    or any step in steps_of(book, tree, mode) {
-      step is :child(child) and meets_tie(book, child.tree, child.mode, rule_lines)
+  is_tie(book.rules, tree, context.mode, rule_lines)
+    or is_tie(book.summaries, tree, context.mode, rule_lines)
+    or any step in steps_of(book, tree, context) {
+      step is :child(child) and meets_tie(book, child.tree, child.context, rule_lines)
     }
 }
 
@@ -71,14 +71,15 @@ pub spec fn is_tie(rules: [Rule], tree: Tree, mode: Str, rule_lines: [Int]) -> B
   best.size > 1 and rule_lines == best.map(at => rules[at].line)
 }
 
-// The node with this number and the mode that it's spoken in, or none if the rules don't speak it.
-pub spec fn spoken_at(book: Rulebook, tree: Tree, mode: Str, number: Int) -> Child? {
+// The node with this number and the context that it's spoken in, or none if the rules don't speak
+// it.
+pub spec fn spoken_at(book: Rulebook, tree: Tree, context: Context, number: Int) -> Child? {
   decreases tree.node_count()
 
-  if tree.number == number { return Child { tree, mode } }
+  if tree.number == number { return Child { tree, context } }
   some(:child(child)) =
-    steps_of(book, tree, mode).first_where(step => leads_to(step, number)) else return none
-  spoken_at(book, child.tree, child.mode, number)
+    steps_of(book, tree, context).first_where(step => leads_to(step, number)) else return none
+  spoken_at(book, child.tree, child.context, number)
 }
 
 pub spec fn leads_to(step: Step, number: Int) -> Bool {
@@ -87,14 +88,19 @@ pub spec fn leads_to(step: Step, number: Int) -> Bool {
 
 // The same, among trees that each start in `mode`.
 pub spec fn spoken_among(book: Rulebook, trees: [Tree], mode: Str, number: Int) -> Child? {
-  spoken_at(book, try place.tree_with(trees, number), mode, number)
+  spoken_at(book, try place.tree_with(trees, number), Context { mode }, number)
 }
 
 // Each summary has the number of a node that's spoken, and hides just that node's whole reading.
-pub spec fn are_true_of(summaries: [Summary], book: Rulebook, tree: Tree, mode: Str) -> Bool {
+pub spec fn are_true_of(
+  summaries: [Summary],
+  book: Rulebook,
+  tree: Tree,
+  context: Context,
+) -> Bool {
   every summary in summaries {
     summary.place.skipped == 0
-      and spoken_at(book, tree, mode, summary.place.node) is some(node)
-      and summary.hidden == whole_reading(book, node.tree, node.mode)
+      and spoken_at(book, tree, context, summary.place.node) is some(node)
+      and summary.hidden == whole_reading(book, node.tree, node.context)
   }
 }

@@ -4,8 +4,11 @@ import ./pronounce
 import ./speech { Token }
 import ./tree { Tree }
 
+// All that the rules above a node decide about its reading.
+pub data Context { mode: Text }
+
 // A subtree that a phrase speaks.
-pub data Child { tree: read Tree, mode: Text, is_folded: Bool = false }
+pub data Child { tree: read Tree, context: Context, is_folded: Bool = false }
 
 pub type Step = token(Token) | child(Child)
 
@@ -34,7 +37,7 @@ pub fn rule_steps(items: [Item], tree: Tree, mode: Str) -> List<Step> {
           invariant every earlier in nodes[..at] {
             steps.has(:child(Child {
               tree: earlier,
-              mode: slot.mode else mode,
+              context: Context { mode: slot.mode else mode },
               is_folded: slot.is_folded,
             }))
           }
@@ -42,7 +45,7 @@ pub fn rule_steps(items: [Item], tree: Tree, mode: Str) -> List<Step> {
           add_tokens(edit steps, slot.join_before(at, nodes.size))
           steps.push(:child(Child {
             tree: node,
-            mode: slot.mode else mode,
+            context: Context { mode: slot.mode else mode },
             is_folded: slot.is_folded,
           }))
         }
@@ -81,7 +84,7 @@ pub fn plain_steps(tree: Tree, mode: Str) -> List<Step> {
     invariant children(steps) == parts[..at]
 
     steps.push(word(if at == 0 { "of" } else { "and" }))
-    steps.push(:child(Child { tree: part, mode }))
+    steps.push(:child(Child { tree: part, context: Context { mode } }))
   }
 
   steps + [:token(:pause(:comma)), word("end")] + name + [:token(:pause(:comma))]
@@ -102,7 +105,11 @@ spec fn is_spoken_in(steps: [Step], item: Item, tree: Tree, mode: Str) -> Bool {
   match item {
     :token(token) => steps.has(:token(token))
     :slot(slot) => every node in slot_nodes(item, tree) {
-      steps.has(:child(Child { tree: node, mode: slot.mode else mode, is_folded: slot.is_folded }))
+      steps.has(:child(Child {
+        tree: node,
+        context: Context { mode: slot.mode else mode },
+        is_folded: slot.is_folded,
+      }))
     }
     :count(_) => true
   }

@@ -3,7 +3,7 @@ import ./meaning {
   are_true_of, is_tie, meets_tie, spoken_among, spoken_at, steps_of, steps_reading, whole_reading,
 }
 import ./outline { Part, Passage, content, summaries }
-import ./phrasing { Child, Step, plain_steps, rule_steps }
+import ./phrasing { Child, Context, Step, plain_steps, rule_steps }
 import ./place { Place }
 import ./pronounce
 import ./rule { Rule, best_rules }
@@ -32,15 +32,15 @@ pub fn add_ties(edit ties: Ties, later: Ties) {
 }
 
 // Each tree gets a narrator of its own, so its parts can't depend on what was read before it.
-pub fn read_tree(book: Rulebook, tree: Tree, mode: Str) -> Reading {
-  claim content(result.parts) == whole_reading(book, tree, mode)
-  claim if place.is_numbered(tree) { are_true_of(summaries(result.parts), book, tree, mode) }
+pub fn read_tree(book: Rulebook, tree: Tree, context: Context) -> Reading {
+  claim content(result.parts) == whole_reading(book, tree, context)
+  claim if place.is_numbered(tree) { are_true_of(summaries(result.parts), book, tree, context) }
   claim every tie: List<Int> {
-    if meets_tie(book, tree, mode, tie) { result.ties.has(tie) }
+    if meets_tie(book, tree, context, tie) { result.ties.has(tie) }
   }
 
   var narrator = Narrator { book }
-  parts = narrator.read_top(tree, mode)
+  parts = narrator.read_top(tree, context)
   Reading { parts, ties: narrator.ties }
 }
 
@@ -51,27 +51,27 @@ pub fn read_place(book: Rulebook, trees: [Tree], wanted: Place) -> Reading? {
   Reading { parts: whole.parts.split_off(wanted.skipped), ties: take whole.ties }
 }
 
-// The ties include those above the node, since they may decide its mode.
+// The ties include those above the node, since they may decide its context.
 fn read_node(book: Rulebook, trees: [Tree], first_mode: Str, number: Int) -> Reading? {
   claim (result is none) == (place.uses(trees, number) == 0)
   claim if place.are_numbered(trees)
       and spoken_among(book, trees, first_mode, number) is some(spoken) {
-    read_tree(book, spoken.tree, spoken.mode) returns _
+    read_tree(book, spoken.tree, spoken.context) returns _
       and result is some(found)
-      and found.parts == read_tree(book, spoken.tree, spoken.mode).parts
-      and has_all(found.ties, read_tree(book, spoken.tree, spoken.mode).ties)
+      and found.parts == read_tree(book, spoken.tree, spoken.context).parts
+      and has_all(found.ties, read_tree(book, spoken.tree, spoken.context).ties)
   }
 
   path = try place.path_to(trees, number)
   node = path[path.size - 1]
   proof meaning.path_ends_at_spoken(book, trees, first_mode, path)
   var narrator = Narrator { book }
-  mode = narrator.spoken_mode(path, first_mode) else {
-    parts = narrator.read_top(node, narrator.pin_modes(path, first_mode))
+  context = narrator.spoken_context(path, first_mode) else {
+    parts = narrator.read_top(node, narrator.pin_contexts(path, first_mode))
     return Reading { parts, ties: narrator.ties }
   }
 
-  inner = read_tree(book, node, mode)
+  inner = read_tree(book, node, context)
   add_ties(edit narrator.ties, inner.ties)
   Reading { parts: take inner.parts, ties: narrator.ties }
 }
@@ -80,55 +80,55 @@ type Narrator {
   book: read Rulebook,
   ties: Ties = Map(),
 
-  // The mode of each node by its number, whatever the phrase that speaks it says. It's only filled
-  // to expand a node that the rules don't speak.
-  pinned: Map<Int, Text> = Map(),
+  // The context of each node by its number, whatever the phrase that speaks it says. It's only
+  // filled to expand a node that the rules don't speak.
+  pinned: Map<Int, Context> = Map(),
 
-  // What a label says for a node, by its number and mode, or none if that's too long. Without it,
-  // each label in a chain would read the whole chain below it.
-  quotes: Map<(Int, Text), List<Token>?> = Map(),
+  // What a label says for a node, by its number and context, or none if that's too long. Without
+  // it, each label in a chain would read the whole chain below it.
+  quotes: Map<(Int, Context), List<Token>?> = Map(),
 }
 
 // The top of a reading is never summarized, but a sample has to show any tie on its label too.
-fn Narrator.read_top(edit self, tree: Tree, mode: Str) -> List<Part> {
-  parts = @read_tree(tree, mode)
-  _ = @own_label(tree, mode)
+fn Narrator.read_top(edit self, tree: Tree, context: Context) -> List<Part> {
+  parts = @read_tree(tree, context)
+  _ = @own_label(tree, context.mode)
   parts
 }
 
 // Returns the node's own words, with a passage for each subtree that's worth summarizing.
-fn Narrator.read_tree(edit self, tree: Tree, mode: Str) -> List<Part> {
-  claim if @pinned.is_empty() { content(result) == whole_reading(@book, tree, mode) }
+fn Narrator.read_tree(edit self, tree: Tree, context: Context) -> List<Part> {
+  claim if @pinned.is_empty() { content(result) == whole_reading(@book, tree, context) }
   claim if @pinned.is_empty() and place.is_numbered(tree) {
-    are_true_of(summaries(result), @book, tree, mode)
+    are_true_of(summaries(result), @book, tree, context)
   }
 
   claim has_all(@ties, old @ties)
   claim if @pinned.is_empty() {
     every tie: List<Int> {
-      if meets_tie(@book, tree, mode, tie) {
-        @ties.has(tie) or is_tie(@book.summaries, tree, mode, tie)
+      if meets_tie(@book, tree, context, tie) {
+        @ties.has(tie) or is_tie(@book.summaries, tree, context.mode, tie)
       }
     }
   }
 
   var parts = List<Part>()
-  steps = @steps(tree, mode)
+  steps = @steps(tree, context)
   for at, step in steps {
     invariant if @pinned.is_empty() and place.is_numbered(tree) {
-      are_true_of(summaries(parts), @book, tree, mode)
+      are_true_of(summaries(parts), @book, tree, context)
     }
 
     invariant has_all(@ties, old @ties)
     invariant every tie: List<Int> {
-      if is_tie(@book.rules, tree, mode, tie) { @ties.has(tie) }
+      if is_tie(@book.rules, tree, context.mode, tie) { @ties.has(tie) }
     }
 
     invariant if @pinned.is_empty() {
       every done in steps[..at] {
         if done is :child(child) {
           every tie: List<Int> {
-            if meets_tie(@book, child.tree, child.mode, tie) { @ties.has(tie) }
+            if meets_tie(@book, child.tree, child.context, tie) { @ties.has(tie) }
           }
         }
       }
@@ -139,9 +139,9 @@ fn Narrator.read_tree(edit self, tree: Tree, mode: Str) -> List<Part> {
     match step {
       :token(token) => parts.push(:token(token))
       :child(child) => {
-        its_mode = @pinned.get(child.tree.number) else child.mode
-        inner = @read_child(child.tree, its_mode)
-        proof meaning.true_of_parent(summaries(inner), @book, tree, mode, child)
+        its_context = @pinned.get(child.tree.number) else child.context
+        inner = @read_child(child.tree, its_context)
+        proof meaning.true_of_parent(summaries(inner), @book, tree, context, child)
         spec before = parts
         for done, part in inner {
           invariant content(parts) == content(before) + content(inner[..done])
@@ -156,27 +156,28 @@ fn Narrator.read_tree(edit self, tree: Tree, mode: Str) -> List<Part> {
   parts
 }
 
-// Returns the mode that the rules along a path speak its last node in, or none if they don't.
-fn Narrator.spoken_mode(edit self, path: [read Tree], first_mode: Str) -> Text? {
+// Returns the context that the rules along a path speak its last node in, or none if they don't.
+fn Narrator.spoken_context(edit self, path: [read Tree], first_mode: Str) -> Context? {
   proved require path.size > 0
 
   spec number = path[path.size - 1].number
   spec is_sound = place.is_numbered(path[0]) and place.is_path(path, number)
-  claim if is_sound and spoken_at(@book, path[0], first_mode, number) is some(node) {
-    result == node.mode
+  claim if is_sound
+      and spoken_at(@book, path[0], Context { mode: first_mode }, number) is some(node) {
+    result == node.context
   }
 
   on_path = Set.of(path.map(tree => tree.number))
-  var current = Child { tree: path[0], mode: first_mode }
+  var current = Child { tree: path[0], context: Context { mode: first_mode } }
   while current.tree.number != path[path.size - 1].number {
     invariant if is_sound {
       path[0].has_node(current.tree)
-        and spoken_at(@book, current.tree, current.mode, number)
-          == spoken_at(@book, path[0], first_mode, number)
+        and spoken_at(@book, current.tree, current.context, number)
+          == spoken_at(@book, path[0], Context { mode: first_mode }, number)
     }
 
-    steps = @steps(current.tree, current.mode)
-    proof meaning.steps_on_path(@book, current.tree, current.mode, path, number)
+    steps = @steps(current.tree, current.context)
+    proof meaning.steps_on_path(@book, current.tree, current.context, path, number)
     next = steps.first_where(step => step is :child(child) and on_path.has(child.tree.number))
     prove if is_sound {
       next == steps.first_where(step => meaning.leads_to(step, number))
@@ -186,50 +187,50 @@ fn Narrator.spoken_mode(edit self, path: [read Tree], first_mode: Str) -> Text? 
     current = below
   }
 
-  current.mode
+  current.context
 }
 
-// A place number doesn't say where it was heard, so a node can have only one mode. But if a rule
-// reaches into a list, then both that rule and the list's own give modes to what's inside it. The
-// outer one wins. Returns the mode of the path's last node.
-fn Narrator.pin_modes(edit self, path: [read Tree], first_mode: Str) -> Text {
+// A place number doesn't say where it was heard, so a node can have only one context. But if a rule
+// reaches into a list, then both that rule and the list's own give contexts to what's inside it.
+// The outer one wins. Returns the context of the path's last node.
+fn Narrator.pin_contexts(edit self, path: [read Tree], first_mode: Str) -> Context {
   var needed = Set.of(path.map(tree => tree.number))
   place.add_numbers(edit needed, path[path.size - 1])
 
   // A node that nothing above it speaks has its parent's mode.
   var mode = copy first_mode
   for tree in path {
-    @pin(tree, mode, needed)
-    mode = @pinned[tree.number]
+    @pin(tree, Context { mode }, needed)
+    mode = @pinned[tree.number].mode
   }
 
-  mode
+  @pinned[path[path.size - 1].number]
 }
 
-// Pins the modes of a node and of all that it speaks, apart from those that already have one.
-fn Narrator.pin(edit self, tree: Tree, mode: Str, needed: Set<Int>) {
+// Pins the contexts of a node and of all that it speaks, apart from those that already have one.
+fn Narrator.pin(edit self, tree: Tree, context: Context, needed: Set<Int>) {
   if @pinned.has(tree.number) or not needed.has(tree.number) { return }
-  @pinned[tree.number] = mode
-  for step in @steps(tree, mode) {
-    if step is :child(child) { @pin(child.tree, child.mode, needed) }
+  @pinned[tree.number] = context
+  for step in @steps(tree, context) {
+    if step is :child(child) { @pin(child.tree, child.context, needed) }
   }
 }
 
-fn Narrator.read_child(edit self, tree: Tree, mode: Str) -> List<Part> {
-  claim if @pinned.is_empty() { content(result) == whole_reading(@book, tree, mode) }
+fn Narrator.read_child(edit self, tree: Tree, context: Context) -> List<Part> {
+  claim if @pinned.is_empty() { content(result) == whole_reading(@book, tree, context) }
   claim if @pinned.is_empty() and place.is_numbered(tree) {
-    are_true_of(summaries(result), @book, tree, mode)
+    are_true_of(summaries(result), @book, tree, context)
   }
 
   claim has_all(@ties, old @ties)
   claim if @pinned.is_empty() {
     every tie: List<Int> {
-      if meets_tie(@book, tree, mode, tie) { @ties.has(tie) }
+      if meets_tie(@book, tree, context, tie) { @ties.has(tie) }
     }
   }
 
-  parts = @read_tree(tree, mode)
-  label = @own_label(tree, mode)
+  parts = @read_tree(tree, context)
+  label = @own_label(tree, context.mode)
 
   // A wrapper that adds no words of its own is summarized as what it wraps.
   if label is none and parts is [:passage(_)] { return parts }
@@ -267,8 +268,8 @@ fn Narrator.label_of(edit self, steps: [Step]) -> List<Token>? {
 fn Narrator.quote(edit self, child: Child) -> List<Token>? {
   claim has_all(@ties, old @ties)
 
-  key = (child.tree.number, copy child.mode)
-  if not @quotes.has(key) { @quotes[key] = @label_of(@steps(child.tree, child.mode)) }
+  key = (child.tree.number, copy child.context)
+  if not @quotes.has(key) { @quotes[key] = @label_of(@steps(child.tree, child.context)) }
   @quotes[key]
 }
 
@@ -282,12 +283,12 @@ fn plain_label(tree: Tree) -> List<Token> {
   pronounce.words(name).map(word => Token.word(word))
 }
 
-fn Narrator.steps(edit self, tree: Tree, mode: Str) -> List<Step> {
+fn Narrator.steps(edit self, tree: Tree, context: Context) -> List<Step> {
   from tree
 
-  claim result == steps_of(@book, tree, mode)
+  claim result == steps_of(@book, tree, context)
 
-  @apply_best(@book.rules, tree, mode) else plain_steps(tree, mode)
+  @apply_best(@book.rules, tree, context.mode) else plain_steps(tree, context.mode)
 }
 
 // Phrases the node by the best of the rules, and records any tie. Returns none if no rule matches.

@@ -4,7 +4,7 @@ import ./speech
 
 fn said(rules: Str, tree: Str, budget: outline.Budget = 1000) -> Text {
   book = rulebook.parse(rules)
-  parts = read_tree(book, notation.read_trees(tree)[0], "default").parts
+  parts = read_tree(book, notation.read_trees(tree)[0], Context { mode: "default" }).parts
   speech.render(outline.spoken(outline.show(parts, Place { node: 1 }, :within(budget))))
 }
 
@@ -62,6 +62,6 @@ test "two labels can quote one node in different modes" {
 
 test "a tie between summary rules is recorded too" {
   book = rulebook.parse("summaries\n(g a _) => left\n(g _ b) => right")
-  ties = read_tree(book, notation.read_trees("(f\n(g a b))")[0], "default").ties
+  ties = read_tree(book, notation.read_trees("(f\n(g a b))")[0], Context { mode: "default" }).ties
   expect ties.keys() == [[2, 3]] and ties.values() == [2]
 }

@@ -3,6 +3,7 @@ part proofs/report
 
 import ./meaning { meets_tie, spoken_among, whole_reading }
 import ./outline { Detail, Part }
+import ./phrasing { Context }
 import ./place { Place, are_numbered }
 import ./reading { Ties }
 import ./rulebook { Rulebook }
@@ -20,7 +21,7 @@ pub fn speak(book: Rulebook, trees: [Tree], mode: Str, detail: Detail) -> Report
   claim every line in result.lines { is_within(line, detail) }
   claim every at, tree in trees {
     result.lines[at] == line_of(
-      reading.read_tree(book, tree, mode).parts,
+      reading.read_tree(book, tree, Context { mode }).parts,
       place_in(book, mode, tree.number),
       detail,
     )
@@ -28,37 +29,39 @@ pub fn speak(book: Rulebook, trees: [Tree], mode: Str, detail: Detail) -> Report
 
   claim if detail is :everything {
     every at, tree in trees {
-      speech.says(result.lines[at].bytes, whole_reading(book, tree, mode))
+      speech.says(result.lines[at].bytes, whole_reading(book, tree, Context { mode }))
     }
   }
 
   claim every tree in trees {
     every tie: List<Int> {
-      if meets_tie(book, tree, mode, tie) { warns_of(result.warnings, tie) }
+      if meets_tie(book, tree, Context { mode }, tie) { warns_of(result.warnings, tie) }
     }
   }
 
   claim every clash: sound.Clash {
     if clash.is_due(
       trees,
-      trees.map(tree => book.homophones.sound_of(whole_reading(book, tree, mode))),
+      trees.map(tree => book.homophones.sound_of(whole_reading(book, tree, Context { mode }))),
     ) {
       result.warnings.has(clash_warning(trees[clash.first], trees[clash.other]))
     }
   }
 
+  context = Context { mode }
   var ties = Ties(), lines = List<Text>(), sounds = List<Text>()
   for done, tree in trees {
     invariant lines.size == done
-    invariant sounds
-      == trees[..done].map(earlier => book.homophones.sound_of(whole_reading(book, earlier, mode)))
+    invariant sounds == trees[..done].map(
+      earlier => book.homophones.sound_of(whole_reading(book, earlier, context))
+    )
     invariant every earlier in trees[..done] {
       every tie: List<Int> {
-        if meets_tie(book, earlier, mode, tie) { ties.has(tie) }
+        if meets_tie(book, earlier, context, tie) { ties.has(tie) }
       }
     }
 
-    whole = reading.read_tree(book, tree, mode)
+    whole = reading.read_tree(book, tree, context)
     reading.add_ties(edit ties, whole.ties)
     place = place_in(book, mode, tree.number)
     lines.push(line_of(whole.parts, place, detail))
@@ -97,14 +100,14 @@ pub fn expand(book: Rulebook, trees: [Tree], mode: Str, detail: Detail, asked: P
       and asked.skipped == 0
       and spoken_among(book, trees, mode, asked.node) is some(node) {
     result is some(said)
-      and speech.says(said.lines[0].bytes, whole_reading(book, node.tree, node.mode))
+      and speech.says(said.lines[0].bytes, whole_reading(book, node.tree, node.context))
   }
 
   claim if result is some(said)
       and book.modes.get(place_meant(book, mode, asked).mode) is some(first_mode)
       and spoken_among(book, trees, first_mode, asked.node) is some(node) {
     every tie: List<Int> {
-      if meets_tie(book, node.tree, node.mode, tie) { warns_of(said.warnings, tie) }
+      if meets_tie(book, node.tree, node.context, tie) { warns_of(said.warnings, tie) }
     }
   }
 
@@ -167,7 +170,7 @@ pub proof fn a_summary_expands_to_what_it_hid(
       if shown.get(at) is some(:passage(summary))
           and spoken_among(book, trees, mode, place.node) is some(node) {
         meaning.spoken_below(book, trees, mode, place.node, summary.place.node)
-        whole = reading.read_tree(book, node.tree, node.mode).parts
+        whole = reading.read_tree(book, node.tree, node.context).parts
         prove found.parts == whole[place.skipped..]
         if summary.value.summary().is_rest_of(found.parts, place) {
           prove found.parts[summary.place.skipped - place.skipped..]

@@ -104,11 +104,12 @@ proof fn slots_are_apart(items: [Item], tree: Tree, number: Int) {
   }
 }
 
-proof fn children_are_apart(book: Rulebook, tree: Tree, mode: Str, number: Int) {
+proof fn children_are_apart(book: Rulebook, tree: Tree, context: Context, number: Int) {
   require place.uses(tree.items(), number) <= 1
-  claim place.uses(children(steps_of(book, tree, mode)), number) <= place.uses(tree.items(), number)
+  claim place.uses(children(steps_of(book, tree, context)), number)
+    <= place.uses(tree.items(), number)
 
-  if winners(book.rules, mode, tree).first() is some(winner) {
+  if winners(book.rules, context.mode, tree).first() is some(winner) {
     slots_are_apart(book.rules[winner].phrase, tree, number)
   }
 }
@@ -121,62 +122,75 @@ proof fn only_one_step_leads(steps: [Step], number: Int) {
 }
 
 // A node is spoken by way of the one child that holds it.
-pub proof fn spoken_through(book: Rulebook, tree: Tree, mode: Str, child: Child, number: Int) {
+pub proof fn spoken_through(
+  book: Rulebook,
+  tree: Tree,
+  context: Context,
+  child: Child,
+  number: Int,
+) {
   require is_numbered(tree),
-    steps_of(book, tree, mode).has(:child(child)),
+    steps_of(book, tree, context).has(:child(child)),
     uses_in(child.tree, number) > 0
   claim tree.number != number
-  claim spoken_at(book, tree, mode, number) == spoken_at(book, child.tree, child.mode, number)
+  claim spoken_at(book, tree, context, number) == spoken_at(book, child.tree, child.context, number)
 
-  steps = steps_of(book, tree, mode)
+  steps = steps_of(book, tree, context)
 
   // Only one node has the number, so only one step can lead to it.
   prove uses_in(tree, number) == Int(tree.number == number) + place.uses(tree.items(), number) <= 1
-  children_are_apart(book, tree, mode, number)
+  children_are_apart(book, tree, context, number)
   only_one_step_leads(steps, number)
 }
 
-pub proof fn child_is_inside(book: Rulebook, tree: Tree, mode: Str, child: Child) {
-  require steps_of(book, tree, mode).has(:child(child))
+pub proof fn child_is_inside(book: Rulebook, tree: Tree, context: Context, child: Child) {
+  require steps_of(book, tree, context).has(:child(child))
   claim tree.has_node(child.tree)
 
-  prove children(steps_of(book, tree, mode)).has(child.tree)
+  prove children(steps_of(book, tree, context)).has(child.tree)
 }
 
-pub proof fn spoken_is_inside(book: Rulebook, tree: Tree, mode: Str, number: Int) {
+pub proof fn spoken_is_inside(book: Rulebook, tree: Tree, context: Context, number: Int) {
   decreases tree.node_count()
-  claim if spoken_at(book, tree, mode, number) is some(node) {
+  claim if spoken_at(book, tree, context, number) is some(node) {
     node.tree.number == number and tree.has_node(node.tree) and uses_in(tree, number) > 0
   }
 
-  if steps_of(book, tree, mode).first_where(step => leads_to(step, number)) is some(:child(child)) {
-    spoken_is_inside(book, child.tree, child.mode, number)
-    child_is_inside(book, tree, mode, child)
+  if steps_of(book, tree, context).first_where(step => leads_to(step, number))
+      is some(:child(child)) {
+    spoken_is_inside(book, child.tree, child.context, number)
+    child_is_inside(book, tree, context, child)
     place.uses_inside(tree, child.tree, number)
-    if spoken_at(book, child.tree, child.mode, number) is some(node) {
+    if spoken_at(book, child.tree, child.context, number) is some(node) {
       tree.has_inner_nodes(child.tree, node.tree)
     }
   }
 }
 
 // A child is on the path to a node exactly if it holds that node.
-pub proof fn steps_on_path(book: Rulebook, tree: Tree, mode: Str, path: [read Tree], number: Int) {
+pub proof fn steps_on_path(
+  book: Rulebook,
+  tree: Tree,
+  context: Context,
+  path: [read Tree],
+  number: Int,
+) {
   claim if place.is_path(path, number) and is_numbered(path[0]) and path[0].has_node(tree) {
-    every step in steps_of(book, tree, mode) {
+    every step in steps_of(book, tree, context) {
       if step is :child(child) {
         path[0].has_node(child.tree)
           and path.map(node => node.number).has(child.tree.number) == leads_to(step, number)
       }
     }
   } by {
-    prove every step in steps_of(book, tree, mode) {
+    prove every step in steps_of(book, tree, context) {
       if step is :child(child) {
         path[0].has_node(child.tree)
           and path.map(node => node.number).has(child.tree.number) == leads_to(step, number)
       }
     } by {
       if step is :child(inner) {
-        child_is_inside(book, tree, mode, inner)
+        child_is_inside(book, tree, context, inner)
         path[0].has_inner_nodes(tree, inner.tree)
         place.is_on_path(path, inner.tree, number)
       }
@@ -199,7 +213,7 @@ pub proof fn path_ends_at_spoken(book: Rulebook, trees: [Tree], mode: Str, path:
 
   if place.are_numbered(trees) and spoken_among(book, trees, mode, last.number) is some(spoken) {
     place.each_is_numbered(trees, path[0])
-    spoken_is_inside(book, path[0], mode, last.number)
+    spoken_is_inside(book, path[0], Context { mode }, last.number)
     place.same_number_same_node(path[0], spoken.tree, last)
   }
 }
@@ -208,51 +222,51 @@ pub proof fn true_of_parent(
   summaries: [Summary],
   book: Rulebook,
   tree: Tree,
-  mode: Str,
+  context: Context,
   child: Child,
 ) {
-  require steps_of(book, tree, mode).has(:child(child))
+  require steps_of(book, tree, context).has(:child(child))
   claim if is_numbered(tree) { is_numbered(child.tree) }
-  claim if is_numbered(tree) and are_true_of(summaries, book, child.tree, child.mode) {
-    are_true_of(summaries, book, tree, mode)
+  claim if is_numbered(tree) and are_true_of(summaries, book, child.tree, child.context) {
+    are_true_of(summaries, book, tree, context)
   }
 
   if is_numbered(tree) {
-    child_is_inside(book, tree, mode, child)
-    if are_true_of(summaries, book, child.tree, child.mode) {
+    child_is_inside(book, tree, context, child)
+    if are_true_of(summaries, book, child.tree, child.context) {
       prove every summary in summaries {
-        spoken_at(book, tree, mode, summary.place.node)
-          == spoken_at(book, child.tree, child.mode, summary.place.node)
+        spoken_at(book, tree, context, summary.place.node)
+          == spoken_at(book, child.tree, child.context, summary.place.node)
       } by {
-        spoken_is_inside(book, child.tree, child.mode, summary.place.node)
-        spoken_through(book, tree, mode, child, summary.place.node)
+        spoken_is_inside(book, child.tree, child.context, summary.place.node)
+        spoken_through(book, tree, context, child, summary.place.node)
       }
     }
   }
 }
 
-// What's spoken inside a spoken node is spoken in the whole tree, and in the same mode.
-proof fn spoken_inside(book: Rulebook, tree: Tree, mode: Str, outer: Int, inner: Int) {
+// What's spoken inside a spoken node is spoken in the whole tree, and in the same context.
+proof fn spoken_inside(book: Rulebook, tree: Tree, context: Context, outer: Int, inner: Int) {
   require is_numbered(tree)
   decreases tree.node_count()
-  claim if spoken_at(book, tree, mode, outer) is some(node)
-      and spoken_at(book, node.tree, node.mode, inner) is some(found) {
-    spoken_at(book, tree, mode, inner) == found
+  claim if spoken_at(book, tree, context, outer) is some(node)
+      and spoken_at(book, node.tree, node.context, inner) is some(found) {
+    spoken_at(book, tree, context, inner) == found
   }
 
   if tree.number != outer
-      and steps_of(book, tree, mode).first_where(step => leads_to(step, outer))
+      and steps_of(book, tree, context).first_where(step => leads_to(step, outer))
         is some(:child(child)) {
-    child_is_inside(book, tree, mode, child)
+    child_is_inside(book, tree, context, child)
 
     // The child's nodes are among the tree's, so none of them share a number either.
     prove every number: Int { uses_in(child.tree, number) <= 1 } by {
       place.uses_inside(tree, child.tree, number)
     }
 
-    spoken_inside(book, child.tree, child.mode, outer, inner)
-    spoken_is_inside(book, child.tree, child.mode, inner)
-    if uses_in(child.tree, inner) > 0 { spoken_through(book, tree, mode, child, inner) }
+    spoken_inside(book, child.tree, child.context, outer, inner)
+    spoken_is_inside(book, child.tree, child.context, inner)
+    if uses_in(child.tree, inner) > 0 { spoken_through(book, tree, context, child, inner) }
   }
 }
 
@@ -260,13 +274,13 @@ pub proof fn spoken_below(book: Rulebook, trees: [Tree], mode: Str, outer: Int, 
   require place.are_numbered(trees)
   claim if spoken_among(book, trees, mode, outer) is some(node) {
     is_numbered(node.tree)
-      and if spoken_at(book, node.tree, node.mode, inner) is some(found) {
+      and if spoken_at(book, node.tree, node.context, inner) is some(found) {
         spoken_among(book, trees, mode, inner) == found
       }
   }
 
   if place.tree_with(trees, outer) is some(tree) {
-    spoken_inside(book, tree, mode, outer, inner)
-    spoken_is_inside(book, tree, mode, outer)
+    spoken_inside(book, tree, Context { mode }, outer, inner)
+    spoken_is_inside(book, tree, Context { mode }, outer)
   }
 }
