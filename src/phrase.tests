@@ -17,6 +17,21 @@ test "the rest of a list can be counted" {
     == [:count(Count { variable: rest, singular: [:word("input")], plural: [:word("inputs")] })]
 }
 
+test "operand can stand anywhere among a slot's options" {
+  var options: List<Text> = ["in m", "folded", `join ""`, `last ""`]
+  options.insert(each(0..5), "operand")
+  slot = Slot {
+    variable: rest,
+    mode: "m",
+    is_folded: true,
+    is_operand: true,
+    join: [],
+    last_join: [],
+  }
+
+  expect parse("\{args {options.join(" ")}}", [rest]) == [:slot(slot)]
+}
+
 test "each mistake in a phrase is explained" {
   (text, message) = each(
     (" ", "the phrase is missing. To say nothing, write empty braces"),
@@ -31,6 +46,9 @@ test "each mistake in a phrase is explained" {
     (`{args join "and}`, "a quote is never closed"),
     (`{args join "a" join "b"}`, "join is given twice for args"),
     (`{args count "a"}`, "expected words in quotes after the singular, for the plural"),
+    (`{f operand operand}`, "operand is given twice for f"),
+    (`{args operand count "a" "b"}`, "count needs a pair of braces to itself"),
+    (`{args count "a" "b" operand}`, "count needs a pair of braces to itself"),
     (`{args join "" count "a" "b"}`, "count needs a pair of braces to itself"),
   )
   expect parse(text, [one, rest]) fails BadPhrase(e) and e.message == message

@@ -3,6 +3,7 @@ part proofs/rule
 
 import ./pattern { Pattern }
 import ./phrase
+import ./rank { Rank }
 import ./tree { Tree }
 
 // The rules of this mode apply in every other mode too.
@@ -12,13 +13,18 @@ pub type Rule {
   pub readonly line: Int,
   pub readonly mode: Text,
   pub readonly pattern: Pattern,
+  pub readonly rank: Rank?,
   pub readonly phrase: List<phrase.Item>,
 }
   claim phrase.has_separate_slots(@phrase)
 
-pub fn Rule.new(line: Int, mode: Str, take pattern: Pattern, text: Str) -> Rule {
+pub fn Rule.new(line: Int, mode: Str, take pattern: Pattern, rank: Rank?, text: Str) -> Rule {
   items = phrase.parse(text, pattern.variables)
-  Rule { line, mode, pattern, phrase: items }
+  if rank is none and items.any(item => item is :slot(slot) and slot.is_operand) {
+    fail phrase.BadPhrase { message: "only a rule with a rank can have an operand" }
+  }
+
+  Rule { line, mode, pattern, rank, phrase: items }
 }
 
 // Returns the positions of the most specific rules that match, in the order they were written. The

@@ -1,10 +1,11 @@
-// Reads a file of rules. A rule is a pattern, an arrow, and a phrase that runs to the end of the
-// line. Any other line is a setting, such as `mode overview`.
+// Reads a file of rules. A rule is a pattern, perhaps a rank, an arrow, and a phrase that runs to
+// the end of the line. Any other line is a setting, such as `mode overview`.
 import ./notation { Mistake }
 import ./outline { Budget }
 import ./pattern { Pattern }
 import ./phrase
 import ./pronounce
+import ./rank { Level, Rank, Side }
 import ./rule { Rule, default_mode }
 import ./sound { Homophones }
 import ./tree { Tree }
@@ -37,8 +38,11 @@ pub fn parse(source: Str) -> Rulebook {
   while reader.has_more() {
     start = reader.tree()
     rest = reader.rest_of_line().trim()
-    if rest.strip_prefix("=>") is some(text) {
-      parser.add_rule(start, text)
+    (before, after) = rest.cut_text("=>")
+    if after is some(text) and before.is_empty() {
+      parser.add_rule(start, none, text)
+    } else if after is some(text) and rank_values(before) is some(values) {
+      parser.add_rule(start, parser.parse_rank(start.line, values), text)
     } else {
       parser.apply_setting(start, rest.cut(';').0.words().list())
     }
@@ -50,9 +54,32 @@ pub fn parse(source: Str) -> Rulebook {
   parser.book
 }
 
-fn Parser.add_rule(edit self, written: Tree, text: Str) {
+// Returns the words between `rank` and an arrow. An arrow in a comment makes no rule, since
+// `mode rank ; a => b` names a mode.
+fn rank_values(before_arrow: Str) -> List<Str>? {
+  words = before_arrow.words().list()
+  if words.first() != "rank" or before_arrow.has(';') { none } else { words[1..] }
+}
+
+fn Parser.parse_rank(self, line: Int, values: [Str]) -> Rank {
+  if @is_in_summaries {
+    fail Mistake { line, message: "a summary rule can't have a rank" }
+  }
+
+  level = parse_level(values)
+    else fail Mistake { line, message: "a rank is a whole number from 1 to 999" }
+  match values {
+    [_] => Rank { level }
+    [_, word] if Side.from_name(word) is some(side) => Rank { level, spared_side: side }
+    else => fail Mistake { line, message: "only left or right can follow a rank's number" }
+  }
+}
+
+fn parse_level(values: [Str]) -> Level? { Level.of(try (try values.first()).to_u64()) }
+
+fn Parser.add_rule(edit self, written: Tree, rank: Rank?, text: Str) {
   pattern = Pattern.new(written)
-  rule = Rule.new(written.line, @mode, pattern, text) catch e {
+  rule = Rule.new(written.line, @mode, pattern, rank, text) catch e {
     fail Mistake { line: written.line, message: e.message }
   }
 

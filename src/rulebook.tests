@@ -6,7 +6,7 @@ test "a pattern can span lines, and a semicolon in a phrase is a pause" {
 }
 
 test "a mistake is reported with its line" {
-  rule = each("(f _) say f", "(f _)\n=> f", "(f ?x) => f", "(f => f", "?x => x")
+  rule = each("(f _) say f", "(f _)\n=> f", "(f ?x) => f", "(f => f", "?x => x", "(f _) rank 5 f")
   expect parse("a => b\n{rule}") fails Mistake { line: 2, .. }
 }
 
@@ -24,6 +24,39 @@ test "a mode with no budget has the default mode's" {
   expect book.budget("brief") == 10 and book.budget("other") == 40
   expect parse("").budget("default") is none
   expect parse(each("budget", "budget 4", "budget ten", "budget 9\nbudget 9")) fails Mistake { .. }
+}
+
+test "a rank stands between the pattern and the arrow" {
+  expect parse("(f _) => rank 5").rules[0].rank is none
+  expect parse("(f _) rank 1 => f").rules[0].rank == Rank { level: 1 }
+  expect parse("(f _)rank\t999 left=> f; g").rules[0].rank
+    == Rank { level: 999, spared_side: :left }
+  expect parse("{each("mode", "rank", "summaries")} rank 5 right => a => b").rules[0].rank
+    == Rank { level: 5, spared_side: :right }
+}
+
+test "rank is still a word like any other in a setting" {
+  comment = each("", " ; a => b", " ;=>")
+  book = parse("mode rank{comment}\nhomophones rank 5{comment}")
+  expect book.modes == ["default", "rank"] and book.rules.is_empty()
+  expect book.sound_of("rank") == book.sound_of("5")
+}
+
+fn mistake_in(source: Str) -> Mistake? {
+  _ = parse(source) catch mistake { return mistake }
+  none
+}
+
+test "each mistake in a rank is explained" {
+  number = each("", "0", "1000", "-1", "+5", "1.5", "five", "left", "99999999999999999999")
+  expect mistake_in("\n(f _) rank {number} => f")
+    == Mistake { line: 2, message: "a rank is a whole number from 1 to 999" }
+  expect mistake_in("\n(f _) rank 5 {each("up", "Left", "6", "left right", "rank 5")} => f")
+    == Mistake { line: 2, message: "only left or right can follow a rank's number" }
+  expect mistake_in("\n(f ?x) => \{x operand}")
+    == Mistake { line: 2, message: "only a rule with a rank can have an operand" }
+  expect mistake_in("summaries\n(f _) rank 5 => f")
+    == Mistake { line: 2, message: "a summary rule can't have a rank" }
 }
 
 type ModeName = default | brief | other
