@@ -397,6 +397,25 @@ test "a budget among the summaries is refused" with scenarios {
   })
 }
 
+test "grouping words count toward a tree's sound" with scenarios {
+  with_tool(() => {
+    rules = [
+      `(+ ?a ?b) rank 5 left => {a operand} plus {b operand}`,
+      `(* ?a ?b) rank 6 left => {a operand} times {b operand}`,
+    ]
+    write_file("rules", rules.join("\n"))
+    write_file("trees", "(* (+ a b) c)\n(+ a (* b c))\n(+ open_a (* b_close c))\n")
+    expect run_command("check rules trees") == CommandResult {
+      exit_code: 1,
+      stdout: """
+        1 warning for 3 trees.
+        warning: trees, line 3: tree 3 sounds the same as tree 1, on line 1.
+
+        """,
+    }
+  })
+}
+
 test "a reader that goes away ends the tool with 141" with scenarios {
   with_tool(() => {
     write_file("trees", each("(a b)", "(a b) (A b)"))

@@ -1,14 +1,24 @@
 // Decides how one node is phrased: its own words, and where its parts are spoken among them.
 import ./phrase { Item }
 import ./pronounce
+import ./rank { Operand, Rank }
 import ./speech { Token }
 import ./tree { Tree }
 
 // All that the rules above a node decide about its reading.
-pub data Context { mode: Text }
+pub data Context { mode: Text, operand: Operand? = none }
+
+pub fn Context.groups(self, rank: Rank) -> Bool {
+  @operand is some(operand) and operand.needs_group(rank)
+}
 
 // A subtree that a phrase speaks.
-pub data Child { tree: read Tree, context: Context, is_folded: Bool = false }
+pub data Child {
+  tree: read Tree,
+  context: Context,
+  is_folded: Bool = false,
+  is_in_operand_slot: Bool = false,
+}
 
 pub type Step = token(Token) | child(Child)
 
@@ -39,6 +49,7 @@ pub fn rule_steps(items: [Item], tree: Tree, mode: Str) -> List<Step> {
               tree: earlier,
               context: Context { mode: slot.mode else mode },
               is_folded: slot.is_folded,
+              is_in_operand_slot: slot.is_operand,
             }))
           }
 
@@ -47,6 +58,7 @@ pub fn rule_steps(items: [Item], tree: Tree, mode: Str) -> List<Step> {
             tree: node,
             context: Context { mode: slot.mode else mode },
             is_folded: slot.is_folded,
+            is_in_operand_slot: slot.is_operand,
           }))
         }
       }
@@ -109,6 +121,7 @@ spec fn is_spoken_in(steps: [Step], item: Item, tree: Tree, mode: Str) -> Bool {
         tree: node,
         context: Context { mode: slot.mode else mode },
         is_folded: slot.is_folded,
+        is_in_operand_slot: slot.is_operand,
       }))
     }
     :count(_) => true

@@ -1,4 +1,5 @@
 // Reads a whole tree, by phrasing each of its nodes.
+import ./grouping
 import ./meaning {
   are_true_of, is_tie, meets_tie, spoken_among, spoken_at, steps_of, steps_reading, whole_reading,
 }
@@ -243,7 +244,8 @@ fn Narrator.read_child(edit self, tree: Tree, context: Context) -> List<Part> {
 
 // Returns none if no rule gives the node a label, or if that label is too long.
 fn Narrator.own_label(edit self, tree: Tree, mode: Str) -> List<Token>? {
-  @label_of(try @apply_best(@book.summaries, tree, mode))
+  winner = try @choose(@book.summaries, tree, mode)
+  @label_of(rule_steps(@book.summaries[winner].phrase, tree, mode))
 }
 
 // Returns none as soon as the label is too long.
@@ -288,13 +290,13 @@ fn Narrator.steps(edit self, tree: Tree, context: Context) -> List<Step> {
 
   claim result == steps_of(@book, tree, context)
 
-  @apply_best(@book.rules, tree, context.mode) else plain_steps(tree, context.mode)
+  winner = @choose(@book.rules, tree, context.mode) else return plain_steps(tree, context.mode)
+  rule = @book.rules[winner]
+  grouping.apply_rank(rule_steps(rule.phrase, tree, context.mode), rule.rank, context)
 }
 
-// Phrases the node by the best of the rules, and records any tie. Returns none if no rule matches.
-fn Narrator.apply_best(edit self, rules: [Rule], tree: Tree, mode: Str) -> List<Step>? {
-  from tree
-
+// Returns the position of the best of the rules, or none if no rule matches.
+fn Narrator.choose(edit self, rules: [Rule], tree: Tree, mode: Str) -> Int? {
   // It records this node's tie, and no other.
   claim every tie: List<Int> {
     @ties.has(tie) == ((old @ties).has(tie) or is_tie(rules, tree, mode, tie))
@@ -306,5 +308,5 @@ fn Narrator.apply_best(edit self, rules: [Rule], tree: Tree, mode: Str) -> List<
     _ = @ties.get_or_insert(best.map(at => rules[at].line), tree.line)
   }
 
-  rule_steps(rules[winner].phrase, tree, mode)
+  winner
 }

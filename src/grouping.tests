@@ -1,0 +1,123 @@
+import ./notation
+import ./outline { Detail }
+import ./place { Place }
+import ./report
+import ./rulebook
+
+const arithmetic: List<Text> = [
+  `(+ ?a ?b) rank 5 left => {a operand} plus {b operand}`,
+  `(- ?a ?b) rank 5 left => {a operand} minus {b operand}`,
+  `(* ?a ?b) rank 6 left => {a operand} times {b operand}`,
+  `(expr ?e) => {e}`,
+]
+
+// Speaks a tree by the rules for arithmetic, and these.
+fn said(rules: [Text], tree: Str, detail: Detail = :all_but_folded) -> Text {
+  book = rulebook.parse((arithmetic + rules).join("\n"))
+  report.speak(book, notation.read_trees(tree), "default", detail).lines[0]
+}
+
+fn expanded(rules: [Text], tree: Str, place: Str, detail: Detail = :everything) -> Text? {
+  book = rulebook.parse((arithmetic + rules).join("\n"))
+  trees = notation.read_trees(tree)
+  (try report.expand(book, trees, "default", detail, try Place.read(place))).lines[0]
+}
+
+test "an operand is grouped if its rank is lower" {
+  expect said([], "(* (+ a b) c)") == "open a plus b close times c."
+  expect said([], "(+ a (* b c))") == "a plus b times c."
+}
+
+test "an operand of equal rank is grouped, unless its side is spared" {
+  rules: List<Text> = [
+    `(pow ?a ?b) rank 8 right => {a operand} to the {b operand}`,
+    `(lt ?a ?b) rank 4 => {a operand} is below {b operand}`,
+  ]
+  expect said(rules, "(- (- a b) c)") == "a minus b minus c."
+  expect said(rules, "(- a (+ b c))") == "a minus open b plus c close."
+  expect said(rules, "(pow (pow a b) (pow c d))") == "open a to the b close to the c to the d."
+  expect said(rules, "(lt (lt a b) (lt c d))")
+    == "open a is below b close is below open c is below d close."
+}
+
+test "a lone operand is both first and last" {
+  expect said(["(not ?a) rank 3 {each("left", "right")} => not \{a operand}"], "(not (not a))")
+    == "not not a."
+  expect said([`(not ?a) rank 3 => not {a operand}`], "(not (not a))") == "not open not a close."
+}
+
+test "first and last go by the order in which the operands are spoken" {
+  rules: List<Text> = [
+    `(or ?xs...) rank 1 left => {xs operand join "or"}`,
+    `(and ?xs...) rank 2 left => {xs join "and" operand}`,
+    `(sub ?a ?b) rank 5 left => {b operand} taken from {a operand}`,
+    `(f ?a ?b ?xs...) rank 5 left => {a} then {xs operand} {b operand}`,
+  ]
+  expect said(rules, `["and", ["and", "a", "b"], ["or", "c", "d"], ["and", "e", "f"]]`)
+    == "a and b and open c or d close and open e and f close."
+  expect said(rules, "(or (and a b) c)") == "a and b or c."
+  expect said(rules, "(sub (sub a b) (sub c d))")
+    == "d taken from c taken from open b taken from a close."
+  expect said(rules, "(f a (+ b c))") == "a then b plus c."
+  expect said(rules, "(f a (+ b c) d)") == "a then d open b plus c close."
+}
+
+test "a node with no rank, or in an ordinary slot, is never grouped" {
+  rules: List<Text> = [`(at ?a ?i) rank 9 left => {a operand} at {i}, end index`]
+  expect said(rules, "(at (+ a b) (+ i 1))") == "open a plus b close at i plus 1, end index."
+  expect said(rules, "(* (max (+ a b) c) d)") == "max of a plus b and c, end max, times d."
+}
+
+test "a leaf can be grouped, and so can a node that says nothing" {
+  expect said(["tau rank 6 => 2 times pi"], "(* r tau)") == "r times open 2 times pi close."
+  expect said([`(skip _) rank 1 => {}`], "(* a (skip b))") == "a times open close."
+}
+
+test "only an unranked rule that says just one node is a wrapper" {
+  expect said([], "(* (expr (expr (+ a b))) c)") == "open a plus b close times c."
+  expect said([`(w ?e ?xs...) => {xs} {} {e}`], "(* (w (+ a b)) c)")
+    == "open a plus b close times c."
+  expect said([`(w ?xs...) => {xs join ""}`], "(* (w (+ a b) d) c)") == "a plus b d times c."
+  expect said([`(await ?e) => await {e}`], "(* (await (+ a b)) c)") == "await a plus b times c."
+  expect said([`(w ?e) => {e},`], "(* (w (+ a b)) c)") == "a plus b, times c."
+  expect said([`(w ?e) rank 9 => {e}`], "(* (w (+ a b)) c)") == "a plus b times c."
+}
+
+test "a node has the rank of the rule that speaks it in its mode" {
+  rules: List<Text> = [
+    `(boxed ?e) => {e in closed}`,
+    "mode closed",
+    `(+ ?a ?b) => sum of {a} and {b}, end sum,`,
+  ]
+  expect said(rules, "(* (boxed (+ a b)) c)") == "sum of a and b, end sum, times c."
+  expect said(rules, "(* a (boxed (* b c)))") == "a times open b times c close."
+}
+
+test "a group's words count toward the budget, and its summary hides them" {
+  rules: List<Text> = ["summaries", "(+ _ _) => sum"]
+  expect said(rules, "(* (+ a b) c)", :within(6)) == "sum place 2, times c."
+  expect said(rules, "(* (expr (+ a b)) c)", :within(6)) == "sum place 3, times c."
+  expect said(rules, "(* (+ a b) (* c d))", :within(10))
+    == "open a plus b close times star place 3."
+}
+
+test "expanding a grouped node speaks its group, across more places if need be" {
+  expect expanded([], "(* (expr (+ a b)) c)", each("2", "3"), :within(5)) == "open a plus b close."
+  expect expanded([], "(* (+ a_b c) d)", "2", :within(5)) == "open a, more place 2.2."
+  expect expanded([], "(* (+ a_b c) d)", "2.2", :within(5)) == "b plus c close."
+}
+
+test "a label speaks the grouping inside a part that it quotes, and none around it" {
+  rules: List<Text> = [
+    `(show ?x ?y) rank 9 => show {x operand} in large letters on {y}`,
+    `(do ?x) => do {x folded}`,
+    "summaries",
+    `(show ?x _) => {x}`,
+  ]
+  expect said(rules, "(do (show (* (+ a b) c) the_big_screen))")
+    == "do open a plus b close times c place 2."
+
+  // This label quotes the sum first, and not as an operand.
+  expect said(rules + [`(* ?x _) => {x}`], "(do (show (* (+ a b) c) the_big_screen))")
+    == "do open a plus b close times c place 2."
+}
