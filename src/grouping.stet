@@ -1,14 +1,22 @@
 // Applies a rule's rank to its filled-in phrase. The rule tells its operands what they're operands
 // of, and each then groups itself. That's why its summary hides the words, and its place has them.
+import ./phrase { GroupWords }
 import ./phrasing { Context, Step }
 import ./rank { Operand, Rank }
+import ./rulebook { Rulebook }
+import ./speech { Token }
 
-pub fn apply_rank(take steps: List<Step>, rule_rank: Rank?, context: Context) -> List<Step> {
+pub fn apply_rank(
+  take steps: List<Step>,
+  rule_rank: Rank?,
+  context: Context,
+  book: Rulebook,
+) -> List<Step> {
   from steps
 
   rank = rule_rank else return pass_on(steps, context.operand)
   marked = mark_operands(steps, rank)
-  if context.groups(rank) { enclose(marked) } else { marked }
+  if context.groups(rank) { enclose(marked, book.group_words(context.mode)) } else { marked }
 }
 
 // If the steps are a wrapper's, the node that it wraps becomes the operand in its place.
@@ -31,6 +39,10 @@ fn mark_operands(take steps: List<Step>, rank: Rank) -> List<Step> {
 
 fn is_operand(step: Step) -> Bool { step is :child(child) and child.is_in_operand_slot }
 
-fn enclose(take steps: List<Step>) -> List<Step> {
-  [Step.token(:word("open"))] + steps + [:token(:word("close"))]
+fn enclose(take steps: List<Step>, words: GroupWords) -> List<Step> {
+  from steps
+
+  token_steps(words.opening) + steps + token_steps(words.closing)
 }
+
+fn token_steps(take tokens: List<Token>) -> List<Step> { tokens.map(token => Step.token(token)) }

@@ -121,3 +121,20 @@ test "a label speaks the grouping inside a part that it quotes, and none around 
   expect said(rules + [`(* ?x _) => {x}`], "(do (show (* (+ a b) c) the_big_screen))")
     == "do open a plus b close times c place 2."
 }
+
+test "a grouped node has the words of its own mode, or else the default mode's" {
+  rules: List<Text> = [
+    `grouping "the quantity" "; end quantity," ; mine`,
+    `(brief ?e) => {e in terse}`,
+    `(boxed ?e) => {e in closed}`,
+    "mode terse",
+    `grouping "in" "out"`,
+    "mode closed",
+  ]
+  expect said(rules, "(* (expr (expr (+ a b))) c)")
+    == "the quantity a plus b; end quantity, times c."
+  expect said(rules, "(* (brief (+ a b)) c)") == "in a plus b out times c."
+  expect said(rules, each("(* a (boxed (* b c)))", "(brief (* a (boxed (* b c))))"))
+    == "a times the quantity b times c; end quantity."
+  expect said(rules[1..], "(* (boxed (+ a b)) c)") == "open a plus b close times c."
+}

@@ -3,7 +3,7 @@ import scan
 import unicode
 import ./pattern { Variable }
 import ./pronounce
-import ./speech { Pause, Token }
+import ./speech { Pause, Token, word_count }
 
 pub type Item = token(Token) | slot(Slot) | count(Count)
 
@@ -24,6 +24,12 @@ pub fn Slot.join_before(self, at: Int, node_count: Int) -> [Token] {
 
 // Says how many nodes a variable stands for, as in "2 parameters".
 pub data Count { variable: Variable, singular: List<Token>, plural: List<Token> }
+
+// What a grouped node's reading begins and ends with.
+pub data GroupWords {
+  opening: List<Token> = [:word("open")],
+  closing: List<Token> = [:word("close")],
+}
 
 pub data BadPhrase { message: Text }
 
@@ -159,6 +165,22 @@ fn parse_braces(edit input: scan.Scanner, variables: [Variable]) -> Item {
   }
 
   :slot(slot)
+}
+
+// Reads the rest of a `grouping` line. A semicolon only begins a comment outside the quotes.
+pub fn parse_group_words(text: Str) -> GroupWords {
+  var input = scan.new(text)
+  opening = quoted(edit input, "grouping")
+  closing = quoted(edit input, "the opening, for the closing")
+  if input.skip_to_token() is not none | some(';') {
+    fail bad("only a comment can follow a grouping's two quoted parts")
+  }
+
+  if word_count(opening) == 0 or word_count(closing) == 0 {
+    fail bad("each part of a grouping needs a word")
+  }
+
+  GroupWords { opening, closing }
 }
 
 fn next_name(edit input: scan.Scanner) -> Str {

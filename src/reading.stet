@@ -292,7 +292,7 @@ fn Narrator.steps(edit self, tree: Tree, context: Context) -> List<Step> {
 
   winner = @choose(@book.rules, tree, context.mode) else return plain_steps(tree, context.mode)
   rule = @book.rules[winner]
-  grouping.apply_rank(rule_steps(rule.phrase, tree, context.mode), rule.rank, context)
+  grouping.apply_rank(rule_steps(rule.phrase, tree, context.mode), rule.rank, context, @book)
 }
 
 // Returns the position of the best of the rules, or none if no rule matches.

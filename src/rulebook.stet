@@ -3,7 +3,7 @@
 import ./notation { Mistake }
 import ./outline { Budget }
 import ./pattern { Pattern }
-import ./phrase
+import ./phrase { GroupWords }
 import ./pronounce
 import ./rank { Level, Rank, Side }
 import ./rule { Rule, default_mode }
@@ -16,11 +16,17 @@ pub type Rulebook {
   pub readonly modes: List<Text> = [default_mode],
   pub readonly homophones: Homophones = Homophones.new(),
   budgets: Map<Text, Budget> = Map(),
+  groupings: Map<Text, GroupWords> = Map(),
 }
 
 // Returns the budget for a tree that starts in this mode.
 pub fn Rulebook.budget(self, mode: Str) -> Budget? {
   @budgets.get(mode) else @budgets.get(default_mode)
+}
+
+// Returns the words for a grouped node that's spoken in this mode.
+pub fn Rulebook.group_words(self, mode: Str) -> GroupWords {
+  @groupings.get(mode) else @groupings.get(default_mode) else GroupWords {}
 }
 
 // `mode` and `is_in_summaries` say which section of the file is being read.
@@ -44,7 +50,7 @@ pub fn parse(source: Str) -> Rulebook {
     } else if after is some(text) and rank_values(before) is some(values) {
       parser.add_rule(start, parser.parse_rank(start.line, values), text)
     } else {
-      parser.apply_setting(start, rest.cut(';').0.words().list())
+      parser.apply_setting(start, rest)
     }
   }
 
@@ -87,8 +93,9 @@ fn Parser.add_rule(edit self, written: Tree, rank: Rank?, text: Str) {
   section.push(rule)
 }
 
-fn Parser.apply_setting(edit self, start: Tree, values: [Str]) {
+fn Parser.apply_setting(edit self, start: Tree, rest: Str) {
   line = start.line
+  values = rest.cut(';').0.words().list()
   match start.form {
     :leaf(:symbol("mode")) => {
       [name] = values else fail Mistake { line, message: "a mode needs a name of one word" }
@@ -125,10 +132,25 @@ fn Parser.apply_setting(edit self, start: Tree, values: [Str]) {
       @book.budgets[@mode] = parse_budget(values)
         else fail Mistake { line, message: "a budget is a number of words, at least 5" }
     }
+    :leaf(:symbol("grouping")) => @set_grouping(line, rest)
     else => fail Mistake {
       line,
       message: "expected an arrow, equals greater than, after the pattern",
     }
+  }
+}
+
+fn Parser.set_grouping(edit self, line: Int, text: Str) {
+  if @is_in_summaries {
+    fail Mistake { line, message: "a grouping belongs under a mode, not among the summaries" }
+  }
+
+  if @book.groupings.has(@mode) {
+    fail Mistake { line, message: "mode {@mode} already has a grouping" }
+  }
+
+  @book.groupings[@mode] = phrase.parse_group_words(text) catch e {
+    fail Mistake { line, message: e.message }
   }
 }
 

@@ -59,6 +59,33 @@ test "each mistake in a rank is explained" {
     == Mistake { line: 2, message: "a summary rule can't have a rank" }
 }
 
+test "a grouping's quotes can hold a semicolon or an arrow, and so can its comment" {
+  book = parse(`grouping "=> in" "; out" ; "a" => b`)
+  expect book.group_words(default_mode) == GroupWords {
+    opening: [:word("equals"), :word("greater"), :word("than"), :word("in")],
+    closing: [:pause(:semicolon), :word("out")],
+  }
+}
+
+expect parse("summaries\ngrouping => brackets").summaries.size == 1
+
+test "each mistake in a grouping is explained" {
+  (before, values, message) = each(
+    ("", each("", "a b", `; "a" "b"`), "expected words in quotes after grouping"),
+    ("", `"a" ; "b"`, "expected words in quotes after the opening, for the closing"),
+    ("", `"a" "b`, "a quote is never closed"),
+    ("", `"a" "b" "c"`, "only a comment can follow a grouping's two quoted parts"),
+    ("", `"" "b"`, "each part of a grouping needs a word"),
+    ("", `"a" ", ;"`, "each part of a grouping needs a word"),
+    (`grouping "a" "b"`, `"a" "b"`, "mode default already has a grouping"),
+    ("summaries", `"a" "b"`, "a grouping belongs under a mode, not among the summaries"),
+  )
+  expect mistake_in("{before}\ngrouping {values}") == Mistake { line: 2, message }
+}
+
+expect mistake_in("mode m\ngrouping \"a\" \"b\"\nmode other\n".repeat(2))
+  == Mistake { line: 5, message: "mode m already has a grouping" }
+
 type ModeName = default | brief | other
 type Line = mode(ModeName) | summaries | budget | homophones | rule
 
