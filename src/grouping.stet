@@ -39,7 +39,7 @@ fn mark_operands(take steps: List<Step>, rank: Rank) -> List<Step> {
 
 fn is_operand(step: Step) -> Bool { step is :child(child) and child.is_in_operand_slot }
 
-fn enclose(take steps: List<Step>, words: GroupWords) -> List<Step> {
+pub fn enclose(take steps: List<Step>, words: GroupWords) -> List<Step> {
   from steps
 
   token_steps(words.opening) + steps + token_steps(words.closing)

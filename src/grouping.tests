@@ -138,3 +138,43 @@ test "a grouped node has the words of its own mode, or else the default mode's" 
     == "a times the quantity b times c; end quantity."
   expect said(rules[1..], "(* (boxed (+ a b)) c)") == "open a plus b close times c."
 }
+
+const decrease: List<Text> = [
+  `(set ?t (- ?t ?step)) => decrease {t} by {step}`,
+  `(set ?t (- ?t (w ?step))) => decrease {t} by {step in terse}`,
+  `(w ?e) => {e}`,
+  "mode terse",
+  `grouping "in" "out"`,
+  "summaries",
+  "(+ _ _) => sum",
+]
+
+test "a list that's reached into speaks a group that only its own rule needs" {
+  tree = "(set n (- n (+ first_part last_part)))"
+  expect said(decrease, tree) == "decrease n by first part plus last part."
+  expect expanded(decrease, tree, "2", :within(7)) == "n minus open sum place 3, close."
+  expect expanded(decrease, tree, "3") == "first part plus last part."
+}
+
+test "that group goes around any wrappers, whichever rule speaks them" {
+  (wrapper, line) =
+    each(("expr", "n minus open sum place 4, close."), ("w", "n minus in sum place 4, out."))
+  tree = "(set n (- n ({wrapper} (+ first_part last_part))))"
+  expect expanded(decrease, tree, "2", :within(7)) == line
+  expect expanded(decrease, tree, each("3", "4")) == "first part plus last part."
+}
+
+test "a group that the outer rule needs is heard once, and belongs to the operand" {
+  rules: List<Text> = [`(scale (_ ?a ?b)) rank 7 => {a operand} by {b operand}`]
+  (kind, word) = each(("+", "plus"), ("*", "times"))
+  tree = "(scale ({kind} (+ a b) c))"
+  expect expanded(rules, tree, "2") == "open a plus b close {word} c."
+  expect expanded(rules, tree, "2", :within(5)) == "plus place 3, {word} c."
+  expect expanded(rules, tree, "3") == "open a plus b close."
+}
+
+test "a dropped node has its own groups" {
+  rules: List<Text> = [`(comment _) => {}`]
+  expect expanded(rules, "(comment (* (+ a b) c))", "2") == "open a plus b close times c."
+  expect expanded(rules, "(comment (* (+ a b) c))", "3") == "open a plus b close."
+}

@@ -4,6 +4,7 @@ import ./meaning {
   are_true_of, is_tie, meets_tie, spoken_among, spoken_at, steps_of, steps_reading, whole_reading,
 }
 import ./outline { Part, Passage, content, summaries }
+import ./phrase { GroupWords }
 import ./phrasing { Child, Context, Step, plain_steps, rule_steps }
 import ./place { Place }
 import ./pronounce
@@ -114,7 +115,7 @@ fn Narrator.read_tree(edit self, tree: Tree, context: Context) -> List<Part> {
   }
 
   var parts = List<Part>()
-  steps = @steps(tree, context)
+  steps = @with_missing_groups(@steps(tree, context))
   for at, step in steps {
     invariant if @pinned.is_empty() and place.is_numbered(tree) {
       are_true_of(summaries(parts), @book, tree, context)
@@ -142,7 +143,10 @@ fn Narrator.read_tree(edit self, tree: Tree, context: Context) -> List<Part> {
       :child(child) => {
         its_context = @pinned.get(child.tree.number) else child.context
         inner = @read_child(child.tree, its_context)
-        proof meaning.true_of_parent(summaries(inner), @book, tree, context, child)
+        proof if @pinned.is_empty() {
+          meaning.true_of_parent(summaries(inner), @book, tree, context, child)
+        }
+
         spec before = parts
         for done, part in inner {
           invariant content(parts) == content(before) + content(inner[..done])
@@ -214,6 +218,43 @@ fn Narrator.pin(edit self, tree: Tree, context: Context, needed: Set<Int>) {
   @pinned[tree.number] = context
   for step in @steps(tree, context) {
     if step is :child(child) { @pin(child.tree, child.context, needed) }
+  }
+}
+
+// An operand that an outer rule has pinned may not group itself where the list's own rule needs
+// it to. The list then speaks that group around it.
+fn Narrator.with_missing_groups(self, take steps: List<Step>) -> List<Step> {
+  from steps
+
+  if @pinned.is_empty() { return steps }
+
+  var all = List<Step>()
+  for step in take steps {
+    if step is :child(child) and @missing_group(child) is some(words) {
+      all.append(grouping.enclose([step], words))
+    } else {
+      all.push(step)
+    }
+  }
+
+  all
+}
+
+fn Narrator.missing_group(self, child: Child) -> GroupWords? {
+  // A wrapper's own rule needs no group, so that's left to the list with the operand slot.
+  if not child.is_in_operand_slot { return none }
+
+  var tree: read Tree = child.tree
+  loop {
+    pinned = @pinned[tree.number]
+    rule = @book.rules[try best_rules(@book.rules, pinned.mode, tree).first()]
+    if rule.rank is some(rank) {
+      is_missing = child.context.groups(rank) and not pinned.groups(rank)
+      return if is_missing { @book.group_words(pinned.mode) } else { none }
+    }
+
+    [:child(wrapped)] = rule_steps(rule.phrase, tree, pinned.mode) else return none
+    tree = wrapped.tree
   }
 }
 
