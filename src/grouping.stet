@@ -4,7 +4,6 @@ import ./phrase { GroupWords }
 import ./phrasing { Context, Step }
 import ./rank { Operand, Rank }
 import ./rulebook { Rulebook }
-import ./speech { Token }
 
 pub fn apply_rank(
   take steps: List<Step>,
@@ -42,7 +41,5 @@ fn is_operand(step: Step) -> Bool { step is :child(child) and child.is_in_operan
 pub fn enclose(take steps: List<Step>, words: GroupWords) -> List<Step> {
   from steps
 
-  token_steps(words.opening) + steps + token_steps(words.closing)
+  [Step.grouping(words.opening)] + steps + [:grouping(words.closing)]
 }
-
-fn token_steps(take tokens: List<Token>) -> List<Step> { tokens.map(token => Step.token(token)) }

@@ -178,3 +178,21 @@ test "a dropped node has its own groups" {
   expect expanded(rules, "(comment (* (+ a b) c))", "2") == "open a plus b close times c."
   expect expanded(rules, "(comment (* (+ a b) c))", "3") == "open a plus b close."
 }
+
+test "grouping words can make a label too long, but hide no tie in what it quotes" {
+  rules: List<Text> = [
+    `(do ?x) => do {x folded}`,
+    "(f _) => a reading that is longer than its summary",
+    "z => one",
+    "z => other",
+    `grouping "a long way to open it" "a long way to close it"`,
+    "summaries",
+    `(f ?x) => {x}`,
+  ]
+  book = rulebook.parse((arithmetic + rules).join("\n"))
+  heard =
+    report.speak(book, notation.read_trees("(do (f (* (+ a b) z)))"), "default", :all_but_folded)
+  expect heard.lines == ["do f place 2."]
+  expect heard.warnings.map(warning => copy warning.message)
+    == ["the rules on lines 7 and 8 tie. The first is used."]
+}

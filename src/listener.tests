@@ -18,7 +18,7 @@ fn Listener.new(seed: u32) -> Listener {
   Listener {
     sample,
     book: rulebook.parse(sample.rules_source),
-    model: Model.new(sample.rules, sample.summaries, sample.trees, sample.mode),
+    model: Model.new(sample.rules, sample.summaries, sample.groupings, sample.trees, sample.mode),
     rng,
   }
 }
@@ -156,7 +156,7 @@ test "a tree is reported just if it differs from the first that has the same wor
   // The subtrees of one sample are alike, so some of them often sound the same.
   sources = nodes_of(sample.trees).first_items(30).map(node => written(node))
   trees = notation.read_trees(sources.join("\n"))
-  model = Model.new(sample.rules, sample.summaries, trees, sample.mode)
+  model = Model.new(sample.rules, sample.summaries, sample.groupings, trees, sample.mode)
   words = trees.map(tree => model.words(tree.number))
   var expected = List<Text>()
   for at, source in sources {
@@ -169,4 +169,36 @@ test "a tree is reported just if it differs from the first that has the same wor
   warnings = report.speak(listener.book, trees, sample.mode, :within(5)).warnings
   expect warnings.map(warning => copy warning.message).filter(text => text.starts_with("tree"))
     == expected
+}
+
+fn without_ranks(rules_source: Str) -> Text {
+  rules_source.lines()
+    .map(line => {
+      (start, some(phrase)) = line.cut_text("=>") else return copy line
+      "{start.cut_text(" rank ").0} =>{phrase.replace(" operand", "")}"
+    })
+    .join("\n")
+}
+
+test "ranks only add grouping words, and each opening has its closing" (seed: u32) {
+  listener = Listener.new(seed)
+  sample = listener.sample
+  ranked = listener.speak(:everything)
+  book = rulebook.parse(without_ranks(sample.rules_source))
+  unranked = report.speak(book, sample.trees, sample.mode, :everything)
+  expect ties_in(ranked) == ties_in(unranked)
+  for at, line in ranked.lines {
+    var others = List<Text>(), depth = 0
+    for word in words_in(line) {
+      match word {
+        "open" => depth += 1
+        "close" => depth -= 1
+        else => if not samples.modes.has(word) { others.push(word) }
+      }
+
+      expect depth >= 0
+    }
+
+    expect depth == 0 and others == words_in(unranked.lines[at])
+  }
 }

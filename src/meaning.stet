@@ -44,6 +44,7 @@ pub spec fn steps_reading(book: Rulebook, tree: Tree, steps: [Step]) -> [Token] 
   last = steps.last() else return []
   steps_reading(book, tree, steps[..steps.size - 1]) + match last {
     :token(token) => [token]
+    :grouping(tokens) => tokens
     :child(child) => whole_reading(book, child.tree, child.context)
   }
 }

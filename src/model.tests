@@ -1,10 +1,15 @@
 // A slow, plain model of the rule language, written from README.md. It takes trees from the
-// program's reader, and shares no other code with it. It leaves out pauses and budgets.
+// program's reader, and shares no other code with it. It leaves out budgets, and only uses pauses
+// to tell whether a rule is a wrapper.
 import ./tree { Tree }
 
-pub data Slot { name: Text, mode: Text?, is_folded: Bool, is_joined: Bool }
-pub type Piece = word(Text) | slot(Slot) | count(Text)
-pub data ModelRule { line: Int, mode: Text, pattern: Tree, phrase: List<Piece> }
+pub data Slot { name: Text, mode: Text?, is_folded: Bool, is_joined: Bool, is_operand: Bool }
+pub type Piece = word(Text) | pause(Text) | slot(Slot) | count(Text)
+pub data Rank { level: Int, side: Text }
+pub data ModelRule { line: Int, mode: Text, pattern: Tree, rank: Rank?, phrase: List<Piece> }
+
+// The opening and closing words of each mode that has its own.
+pub type Groupings = Map<Text, (Text, Text)>
 
 pub fn nodes_of(trees: [Tree]) -> List<Tree> {
   var nodes = List<Tree>()
@@ -104,7 +109,8 @@ pub fn tie(rules: [ModelRule], tree: Tree, mode: Str) -> List<Int>? {
   if lines.size > 1 { lines } else { none }
 }
 
-type Said = word(Text) | node(tree: Tree, mode: Text)
+// A node is grouped if it has a rank of at most `limit`, which is 0 in an ordinary slot.
+type Said = word(Text) | pause | node(tree: Tree, mode: Text, limit: Int)
 
 fn said(text: Str) -> List<Said> { text.words().map(word => Said.word(word)) }
 
@@ -112,18 +118,33 @@ fn by_rule(rules: [ModelRule], tree: Tree, mode: Str) -> List<Said>? {
   winners = best(rules, tree, mode)
   rule = try winners.first()
   found = try bindings(rule.pattern, tree)
-  var all = List<Said>()
+  var all = List<Said>(), operands = List<Int>()
   for piece in rule.phrase {
     match piece {
       :word(word) => all.push(:word(word))
+      :pause(_) => all.push(:pause)
       :count(name) => all += said(found[name].size.with_noun("item", "items"))
       :slot(slot) => for at, node in found[slot.name] {
         if slot.is_joined and at > 0 {
           all += said(if at + 1 == found[slot.name].size { "and last" } else { "then" })
         }
 
-        all.push(:node(node, slot.mode else mode))
+        if slot.is_operand { operands.push(all.size) }
+        all.push(:node(node, slot.mode else mode, 0))
       }
+    }
+  }
+
+  rank = rule.rank else return all
+  spared = match rank.side {
+    "left" => operands.first()
+    "right" => operands.last()
+    else => none
+  }
+
+  for at in operands {
+    if edit all[at] is :node(_, _, limit) {
+      limit = if at == spared { rank.level - 1 } else { rank.level }
     }
   }
 
@@ -152,7 +173,7 @@ fn plainly(tree: Tree, mode: Str) -> List<Said> {
       var all = said("{name} of")
       for at, part in parts {
         if at > 0 { all.push(:word("and")) }
-        all.push(:node(part, mode))
+        all.push(:node(part, mode, 0))
       }
 
       all + said("end {name}")
@@ -163,13 +184,21 @@ fn plainly(tree: Tree, mode: Str) -> List<Said> {
 pub type Model {
   rules: List<ModelRule>,
   summaries: List<ModelRule>,
+  groupings: Groupings,
   nodes: Map<Int, Tree>,
-  modes: Map<Int, Text> = Map(),  // by place number
+  modes: Map<Int, Text> = Map(),    // by place number
+  speakers: Map<Int, Int> = Map(),  // the place whose rule decided each one's mode, if any did
 }
 
-pub fn Model.new(rules: [ModelRule], summaries: [ModelRule], trees: [Tree], mode: Str) -> Model {
+pub fn Model.new(
+  rules: [ModelRule],
+  summaries: [ModelRule],
+  groupings: Groupings,
+  trees: [Tree],
+  mode: Str,
+) -> Model {
   nodes = Map.of(nodes_of(trees), node => (node.number, node))
-  var model = Model { rules, summaries, nodes }
+  var model = Model { rules, summaries, groupings, nodes }
   for tree in trees { model.set_all_modes(tree, mode) }
   model
 }
@@ -186,7 +215,10 @@ fn Model.set_mode(edit self, tree: Tree, mode: Str) {
   if @modes.has(tree.number) { return }
   @modes[tree.number] = mode
   for piece in @phrase(tree, mode) {
-    if piece is :node(node, its_mode) { @set_mode(node, its_mode) }
+    if piece is :node(node, its_mode, _) and not @modes.has(node.number) {
+      @speakers[node.number] = tree.number
+      @set_mode(node, its_mode)
+    }
   }
 }
 
@@ -194,12 +226,59 @@ fn Model.phrase(self, tree: Tree, mode: Str) -> List<Said> {
   by_rule(@rules, tree, mode) else plainly(tree, mode)
 }
 
+fn Model.rank(self, tree: Tree, mode: Str) -> Int? {
+  winners = best(@rules, tree, mode)
+  (try (try winners.first()).rank).level
+}
+
+fn Model.wrapped(self, tree: Tree, mode: Str) -> (Tree, Text)? {
+  [:node(node, its_mode, _)] = @phrase(tree, mode) else return none
+  if @rank(tree, mode) is none { (node, its_mode) } else { none }
+}
+
+// Returns the node that becomes an operand in this one's place, and its mode.
+fn Model.unwrap(self, tree: Tree, mode: Str) -> (Tree, Text) {
+  (node, its_mode) = @wrapped(tree, mode) else return (tree, mode)
+  @unwrap(node, its_mode)
+}
+
+// The same, with each node in the mode of its place.
+fn Model.unwrap_place(self, place: Int) -> Int {
+  (node, _) = @wrapped(@nodes[place], @modes[place]) else return place
+  @unwrap_place(node.number)
+}
+
+// Looks up through any wrappers, for the slot that decides whether a place is grouped.
+fn Model.limit(self, place: Int) -> Int {
+  above = @speakers.get(place) else return 0
+  if @wrapped(@nodes[above], @modes[above]) is not none { return @limit(above) }
+  for piece in @phrase(@nodes[above], @modes[above]) {
+    if piece is :node(node, _, limit) and node.number == place { return limit }
+  }
+
+  panic("its speaker speaks it")
+}
+
+fn Model.is_grouped(self, tree: Tree, mode: Str, limit: Int) -> Bool {
+  @rank(tree, mode) is some(rank) and rank <= limit
+}
+
+fn Model.grouped(self, words: [Text], tree: Tree, mode: Str, limit: Int) -> List<Text> {
+  if not @is_grouped(tree, mode, limit) { return words }
+  (opening, closing) = @groupings.get(mode) else @groupings.get("default") else ("open", "close")
+  "{opening} {words.join(" ")} {closing}".words().map(word => copy word)
+}
+
 fn Model.in_full(self, phrase: [Said]) -> List<Text> {
   var words = List<Text>()
   for piece in phrase {
     match piece {
       :word(word) => words.push(word)
-      :node(node, mode) => words += @in_full(@phrase(node, mode))
+      :pause => {}
+      :node(node, mode, limit) => {
+        (operand, its_mode) = @unwrap(node, mode)
+        words += @grouped(@in_full(@phrase(node, mode)), operand, its_mode, limit)
+      }
     }
   }
 
@@ -208,10 +287,20 @@ fn Model.in_full(self, phrase: [Said]) -> List<Text> {
 
 // Returns the whole reading of a place.
 pub fn Model.words(self, place: Int) -> List<Text> {
-  @phrase(@nodes[place], @modes[place]).flat_map(piece => match piece {
+  words = @phrase(@nodes[place], @modes[place]).flat_map(piece => match piece {
     :word(word) => [word]
-    :node(node, _) => @words(node.number)
+    :pause => []
+    :node(node, _, limit) => @slot_words(node.number, limit)
   })
+
+  @grouped(words, @nodes[place], @modes[place], @limit(place))
+}
+
+// A group that the slot needs is heard, even if the operand's own place doesn't have it.
+fn Model.slot_words(self, place: Int, limit: Int) -> List<Text> {
+  operand = @unwrap_place(place)
+  if @is_grouped(@nodes[operand], @modes[operand], @limit(operand)) { return @words(place) }
+  @grouped(@words(place), @nodes[operand], @modes[operand], limit)
 }
 
 pub fn Model.label(self, place: Int) -> List<Text> {
@@ -233,7 +322,7 @@ pub fn Model.ties(self, place: Int) -> List<List<Int>> {
   if tie(@rules, @nodes[place], @modes[place]) is some(lines) { ties.push(lines) }
   if tie(@summaries, @nodes[place], @modes[place]) is some(lines) { ties.push(lines) }
   for piece in @phrase(@nodes[place], @modes[place]) {
-    if piece is :node(node, _) { ties += @ties(node.number) }
+    if piece is :node(node, _, _) { ties += @ties(node.number) }
   }
 
   ties

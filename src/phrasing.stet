@@ -20,7 +20,10 @@ pub data Child {
   is_in_operand_slot: Bool = false,
 }
 
-pub type Step = token(Token) | child(Child)
+pub type Step =
+  | token(Token)
+  | child(Child)
+  | grouping(List<Token>)  // the opening or the closing of a group
 
 // Fills in the phrase of a rule that matches the tree.
 pub fn rule_steps(items: [Item], tree: Tree, mode: Str) -> List<Step> {

@@ -16,6 +16,11 @@ import ./tree { Tree }
 // A label can quote a part of its node, which may be of any size. Past this, it's no summary.
 const max_label_words = 12
 
+// A label, or a piece of one. It only has all of its tokens if it fits.
+data Label { tokens: List<Token>, phrase_words: Int = 0, group_words: Int = 0 }
+
+fn Label.fits(self) -> Bool { @phrase_words + @group_words <= max_label_words }
+
 // The lines of each set of rules that has tied, with the line of the first node that they tied on.
 pub type Ties = Map<List<Int>, Int>
 
@@ -88,7 +93,7 @@ type Narrator {
 
   // What a label says for a node, by its number and context, or none if that's too long. Without
   // it, each label in a chain would read the whole chain below it.
-  quotes: Map<(Int, Context), List<Token>?> = Map(),
+  quotes: Map<(Int, Context), Label?> = Map(),
 }
 
 // The top of a reading is never summarized, but a sample has to show any tie on its label too.
@@ -140,6 +145,7 @@ fn Narrator.read_tree(edit self, tree: Tree, context: Context) -> List<Part> {
 
     match step {
       :token(token) => parts.push(:token(token))
+      :grouping(tokens) => for token in tokens { parts.push(:token(token)) }
       :child(child) => {
         its_context = @pinned.get(child.tree.number) else child.context
         inner = @read_child(child.tree, its_context)
@@ -286,29 +292,33 @@ fn Narrator.read_child(edit self, tree: Tree, context: Context) -> List<Part> {
 // Returns none if no rule gives the node a label, or if that label is too long.
 fn Narrator.own_label(edit self, tree: Tree, mode: Str) -> List<Token>? {
   winner = try @choose(@book.summaries, tree, mode)
-  @label_of(rule_steps(@book.summaries[winner].phrase, tree, mode))
+  label = try @label_of(rule_steps(@book.summaries[winner].phrase, tree, mode))
+  if label.fits() { take label.tokens } else { none }
 }
 
-// Returns none as soon as the label is too long.
-fn Narrator.label_of(edit self, steps: [Step]) -> List<Token>? {
+// Returns none as soon as the phrases' own words are too many. Grouping words don't stop it, or a
+// rank could hide a tie in the rest of what's quoted.
+fn Narrator.label_of(edit self, steps: [Step]) -> Label? {
   claim has_all(@ties, old @ties)
 
-  var label = List<Token>(), words = 0
+  var label = Label { tokens: [] }
   for step in steps {
-    tokens: List<Token> = match step {
-      :token(token) => [token]
+    piece = match step {
+      :token(token) => Label { tokens: [token], phrase_words: Int(token is :word(_)) }
+      :grouping(tokens) => Label { tokens, group_words: word_count(tokens) }
       :child(child) => try @quote(child)
     }
 
-    words += word_count(tokens)
-    if words > max_label_words { return none }
-    label.append(tokens)
+    label.phrase_words += piece.phrase_words
+    label.group_words += piece.group_words
+    if label.phrase_words > max_label_words { return none }
+    if label.fits() { label.tokens.append(piece.tokens) }
   }
 
   label
 }
 
-fn Narrator.quote(edit self, child: Child) -> List<Token>? {
+fn Narrator.quote(edit self, child: Child) -> Label? {
   claim has_all(@ties, old @ties)
 
   key = (child.tree.number, copy child.context)

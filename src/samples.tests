@@ -1,7 +1,7 @@
 // Makes up trees, and rules that often match them, for the tests that compare with the model.
 import random
 import ./helpers { tree_of }
-import ./model { ModelRule, Piece, nodes_of, written }
+import ./model { Groupings, ModelRule, Piece, Rank, nodes_of, written }
 import ./notation
 import ./tree { Tree }
 
@@ -13,6 +13,7 @@ pub data Sample {
   rules_source: Text,
   rules: List<ModelRule>,
   summaries: List<ModelRule>,
+  groupings: Groupings,
   mode: Text,  // the one that each tree starts in
 }
 
@@ -22,15 +23,18 @@ pub fn draw(edit rng: random.Rng) -> Sample {
   nodes = nodes_of(trees)
   var lines: List<Text> = ["mode first", "mode second"]
   var rules = List<ModelRule>(), summaries = List<ModelRule>()
+  groupings = add_groupings(edit rng, edit lines)
+  has_ranks = rng.below(5) > 0
   for _ in 0..rng.below(12) {
     mode = pick(edit rng, modes)
     lines.push("mode {mode}")
-    rules.push(add_rule(edit rng, edit lines, mode, nodes))
+    rank = if has_ranks { draw_rank(edit rng) } else { none }
+    rules.push(add_rule(edit rng, edit lines, mode, rank, nodes))
   }
 
   lines.push("summaries")
   for _ in 0..rng.below(4) {
-    summaries.push(add_rule(edit rng, edit lines, "default", nodes))
+    summaries.push(add_rule(edit rng, edit lines, "default", none, nodes))
   }
 
   Sample {
@@ -39,11 +43,29 @@ pub fn draw(edit rng: random.Rng) -> Sample {
     rules_source: lines.join("\n"),
     rules,
     summaries,
+    groupings,
     mode: pick(edit rng, modes),
   }
 }
 
 fn pick(edit rng: random.Rng, choices: [Text]) -> Text { choices[rng.below(choices.size)] }
+
+fn add_groupings(edit rng: random.Rng, edit lines: List<Text>) -> Groupings {
+  var groupings = Groupings()
+  for mode in modes {
+    if rng.below(2) == 0 { continue }
+    lines += ["mode {mode}", "grouping \"open {mode}\" \", close {mode},\""]
+    groupings[mode] = ("open {mode}", "close {mode}")
+  }
+
+  groupings
+}
+
+// There are few levels, so that ranks are often equal.
+fn draw_rank(edit rng: random.Rng) -> Rank? {
+  if rng.below(4) == 0 { return none }
+  Rank { level: 1 + rng.below(3), side: pick(edit rng, ["", "left", "right"]) }
+}
 
 // Items are often doubled, so that a pattern with a repeated variable can match.
 fn draw_tree(edit rng: random.Rng, depth: Int) -> Text {
@@ -65,7 +87,13 @@ fn draw_tree(edit rng: random.Rng, depth: Int) -> Text {
 data Variable { name: Text, code: Text? }
 
 // Makes a rule that matches one of the nodes.
-fn add_rule(edit rng: random.Rng, edit lines: List<Text>, mode: Str, nodes: [Tree]) -> ModelRule {
+fn add_rule(
+  edit rng: random.Rng,
+  edit lines: List<Text>,
+  mode: Str,
+  rank: Rank?,
+  nodes: [Tree],
+) -> ModelRule {
   line = lines.size + 1
   lists = nodes.filter(node => node.form is :list(_))
   choices = if lists.is_empty() or rng.below(6) == 0 { nodes } else { lists }
@@ -83,16 +111,21 @@ fn add_rule(edit rng: random.Rng, edit lines: List<Text>, mode: Str, nodes: [Tre
       mode: if rng.below(2) == 0 { pick(edit rng, modes) } else { none },
       is_folded: rng.below(6) == 0,
       is_joined: is_rest and rng.below(2) == 0,
+      is_operand: rank is not none and rng.below(4) > 0,
     }))
   }
 
   // With no words, the rule is a wrapper, or drops its node.
   for at in 0..rng.below(3) { phrase.push(:word("rule{line}word{at}")) }
   rng.shuffle(edit phrase)
+  for at in reverse 0..phrase.size {
+    if rng.below(2) == 0 { phrase.insert(at + 1, :pause(pick(edit rng, [",", "."]))) }
+  }
 
-  text = phrase.map(piece => piece_text(piece) + pick(edit rng, ["", "", ",", "."])).join(" ")
-  lines.push("{pattern} => \{} {text}")
-  ModelRule { line, mode, pattern: tree_of(pattern), phrase }
+  text = phrase.map(piece => piece_text(piece)).join(" ").replace(" ,", ",").replace(" .", ".")
+  rank_text = rank.map(its => "rank {its.level} {its.side}") else ""
+  lines.push("{pattern} {rank_text} => \{} {text}")
+  ModelRule { line, mode, pattern: tree_of(pattern), rank, phrase }
 }
 
 fn draw_pattern(
@@ -142,10 +175,12 @@ fn draw_pattern(
 fn piece_text(piece: Piece) -> Text {
   match piece {
     :word(word) => word
+    :pause(mark) => mark
     :count(name) => "\{{name} count \"item\" \"items\"}"
     :slot(slot) => {
       var text = "\{{slot.name}"
       if slot.mode is some(mode) { text.add(" in {mode}") }
+      if slot.is_operand { text.add(" operand") }
       if slot.is_folded { text.add(" folded") }
       if slot.is_joined { text.add(` join ", then" last "and last"`) }
       text + "}"
