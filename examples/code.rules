@@ -15,25 +15,25 @@ homophones for four 4
 (set ?target (+ ?target ?step)) => increase {target} by {step}
 (set ?target (+ ?target 1)) => increment {target}
 
-; Expressions
+; Expressions. A higher rank binds tighter.
 (name ?name) => {name}
-(field ?owner ?field) => {owner} dot {field}
+(field ?owner ?field) rank 9 left => {owner operand} dot {field operand}
 (call ?function) => call {function in default}
 (call ?function ?args...) => {function in default} of {args in arguments last "and"},
-(+ ?a ?b) => {a} plus {b}
-(- ?a ?b) => {a} minus {b}
-(* ?a ?b) => {a} times {b}
-(not ?a) => not {a}
+(+ ?a ?b) rank 5 left => {a operand} plus {b operand}
+(- ?a ?b) rank 5 left => {a operand} minus {b operand}
+(* ?a ?b) rank 6 left => {a operand} times {b operand}
+(not ?a) rank 3 right => not {a operand}
 
 mode condition
 (name ?name) => {name} is true
-(not (name ?name)) => {name} is false
-(and ?a ?b) => both {a} and {b}
-(or ?a ?b) => either {a} or {b}
-(== ?a ?b) => {a in default} is {b in default}
-(< ?a ?b) => {a in default} is below {b in default}
-(> ?a ?b) => {a in default} is above {b in default}
-(field ?owner ?field) => {owner in default} dot {field} is true
+(not (name ?name)) rank 3 => {name} is false
+(and ?a ?b) rank 2 left => both {a operand} and {b operand}
+(or ?a ?b) rank 1 left => either {a operand} or {b operand}
+(== ?a ?b) rank 4 => {a operand in default} is {b operand in default}
+(< ?a ?b) rank 4 => {a operand in default} is below {b operand in default}
+(> ?a ?b) rank 4 => {a operand in default} is above {b operand in default}
+(field ?owner ?field) rank 9 left => {owner operand in default} dot {field operand} is true
 
 mode arguments
 (= ?keyword ?value) => {value} as {keyword}

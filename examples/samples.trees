@@ -1,4 +1,8 @@
-; code.rules never says where a sum ends, so check finds that the first two sound the same.
+; The ranks in code.rules tell the first two apart.
 (* (+ a b) c)
 (+ a (* b c))
 ["set", "n", ["+", "n", 1]]
+
+; It has no word for where a call ends, so check finds that these two sound the same.
+(call f (+ a b))
+(+ (call f a) b)

@@ -443,6 +443,23 @@ test "the examples" with scenarios {
       == "for each item in items: increase total by product place 20. end loop.\n"
     expect run_command("expand rules cart 20").stdout == "item dot price times item dot count.\n"
     expect run_command("check rules samples").stdout
-      == "1 warning for 3 trees.\nwarning: samples, line 3: tree 2 sounds the same as tree 1, on line 2.\n"
+      == "1 warning for 5 trees.\nwarning: samples, line 8: tree 5 sounds the same as tree 4, on line 7.\n"
+  })
+}
+
+test "the example rules rank their operators" with scenarios {
+  with_tool(() => {
+    write_file("rules", code_rules)
+    (tree, line) = each(
+      ("(* (+ a b) c)", "open a plus b close times c."),
+      ("(- a (- b c))", "a minus open b minus c close."),
+      ("(not (< (+ a 1) b))", "not a plus 1 is below b."),
+      ("(== (not a) b)", "open not a close is b."),
+      ("(not (and a b))", "not open both a and b close."),
+      ("(and a (or b c))", "both a and open either b or c close."),
+      ("(or (and a b) c)", "either both a and b or c."),
+      ("(field (field (+ a b) c) d)", "open a plus b close dot c dot d is true."),
+    )
+    expect run_command("speak rules - --mode condition", input: tree).stdout == "{line}\n"
   })
 }
