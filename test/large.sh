@@ -59,3 +59,30 @@ for last in name:1 list:10003 string:5003; do
     expect_words $((50 * (3999 * per_link + ${last#*:})))
   done
 done
+
+# A group at every level, a group under the longest chain of wrappers, and very many operands. The
+# rules only reach into place 2, so there the groups belong to that list.
+cat > rules <<'END'
+(not ?x) rank 3 => not {x operand}
+(all ?xs...) rank 3 left => {xs operand}
+(wrap ?x) => {x}
+(do (all ?xs...)) => {xs}
+summaries
+(not ?x) => {x}
+(wrap ?x) => {x}
+END
+
+timeout 20 "$PROGRAM" speak rules deep > out
+expect_words $((2 * (4001 + 2 * 3999)))
+"$PROGRAM" expand rules deep 8000 > out
+echo 'open not x close.' | diff - out
+
+{ printf '(do (all y '; repeat 3997 '(wrap '; printf '(not x'; repeat 4000 ')'; } > wrapped
+timeout 20 "$PROGRAM" expand rules wrapped 2 > out
+echo 'y, open not x close.' | diff - out
+sed 's/^(do/(wrap/' wrapped | timeout 20 "$PROGRAM" speak rules - > out
+echo 'y, open not x close.' | diff - out
+
+{ printf '(do (all '; repeat 200000 '(not x)'; printf '))'; } > operands
+timeout 20 "$PROGRAM" expand rules operands 2 > out
+expect_words $((4 * 200000 - 2))
