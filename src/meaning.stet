@@ -2,32 +2,51 @@
 // this module.
 part proofs/meaning
 
+import ./grouping
 import ./outline { Summary }
 import ./pattern
 import ./phrase { Item }
 import ./phrasing { Child, Context, Step, children, plain_steps, rule_steps, slot_nodes }
 import ./place { is_numbered, uses_in }
+import ./rank { Rank }
 import ./rule { Rule, winners }
 import ./rulebook { Rulebook }
 import ./speech { Token }
 import ./tree { Tree }
 
 // How a node is phrased: by the first of the rules that win, or plainly if there are none.
+pub spec fn unranked_steps(book: Rulebook, tree: Tree, mode: Str) -> [Step] {
+  opaque
+
+  claim are_inside(result, tree)
+  claim every node in children(result) { tree.has_node(node) }
+
+  proof tree.items_are_smaller()
+
+  if winners(book.rules, mode, tree).first() is some(winner) {
+    phrase = book.rules[winner].phrase
+    if not (rule_steps(phrase, tree, mode) returns _) { return [] }
+    rule_steps(phrase, tree, mode)
+  } else {
+    if not (plain_steps(tree, mode) returns _) { return [] }
+    plain_steps(tree, mode)
+  }
+}
+
+// A node has the rank of the rule that speaks it.
+pub spec fn rank_of(book: Rulebook, tree: Tree, mode: Str) -> Rank? {
+  book.rules[try winners(book.rules, mode, tree).first()].rank
+}
+
+// The node's phrasing once its rank has been applied.
 pub spec fn steps_of(book: Rulebook, tree: Tree, context: Context) -> [Step] {
   opaque
 
   claim are_inside(result, tree)
+  claim children(result) == children(unranked_steps(book, tree, context.mode))
 
-  proof tree.items_are_smaller()
-
-  if winners(book.rules, context.mode, tree).first() is some(winner) {
-    phrase = book.rules[winner].phrase
-    if not (rule_steps(phrase, tree, context.mode) returns _) { return [] }
-    rule_steps(phrase, tree, context.mode)
-  } else {
-    if not (plain_steps(tree, context.mode) returns _) { return [] }
-    plain_steps(tree, context.mode)
-  }
+  steps = unranked_steps(book, tree, context.mode)
+  grouping.ranked(steps, rank_of(book, tree, context.mode), context, book)
 }
 
 // The node's own words and pauses, with the whole reading of each part in its place.

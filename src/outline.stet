@@ -108,6 +108,12 @@ pub fn show(parts: [Part], place: Place, detail: Detail) -> List<Part> {
   }
 }
 
+pub fn token_parts(tokens: [Token]) -> List<Part> {
+  claim content(result) == tokens and summaries(result).is_empty()
+
+  tokens.map(token => Part.token(token))
+}
+
 pub fn Part.folded(self) -> Part {
   claim part_summaries(result) == part_summaries(self)
   claim part_content(result) == part_content(self)

@@ -145,7 +145,7 @@ fn Narrator.read_tree(edit self, tree: Tree, context: Context) -> List<Part> {
 
     match step {
       :token(token) => parts.push(:token(token))
-      :grouping(tokens) => for token in tokens { parts.push(:token(token)) }
+      :grouping(tokens) => parts.append(outline.token_parts(tokens))
       :child(child) => {
         its_context = @pinned.get(child.tree.number) else child.context
         inner = @read_child(child.tree, its_context)

@@ -282,5 +282,8 @@ pub proof fn spoken_below(book: Rulebook, trees: [Tree], mode: Str, outer: Int, 
   if place.tree_with(trees, outer) is some(tree) {
     spoken_inside(book, tree, Context { mode }, outer, inner)
     spoken_is_inside(book, tree, Context { mode }, outer)
+    spoken_is_inside(book, tree, Context { mode }, inner)
+    prove place.uses(trees, inner) <= 1
+    prove if uses_in(tree, inner) > 0 { place.tree_with(trees, inner) == tree }
   }
 }
