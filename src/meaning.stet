@@ -19,6 +19,7 @@ pub spec fn unranked_steps(book: Rulebook, tree: Tree, mode: Str) -> [Step] {
   opaque
 
   claim are_inside(result, tree)
+  claim phrasing.are_unranked(result)
   claim every node in children(result) { tree.has_node(node) }
 
   proof tree.items_are_smaller()
@@ -68,7 +69,7 @@ pub spec fn steps_reading(book: Rulebook, tree: Tree, steps: [Step]) -> [Token] 
   }
 }
 
-spec fn are_inside(steps: [Step], tree: Tree) -> Bool {
+pub spec fn are_inside(steps: [Step], tree: Tree) -> Bool {
   every step in steps {
     if step is :child(child) { child.tree.node_count() < tree.node_count() }
   }

@@ -32,6 +32,7 @@ pub fn rule_steps(items: [Item], tree: Tree, mode: Str) -> List<Step> {
   // Every node of each slot is spoken, once and in order.
   claim children(result) == items.flat_map(item => slot_nodes(item, tree))
   claim every item in items { is_spoken_in(result, item, tree, mode) }
+  claim are_unranked(result)
 
   var steps = List<Step>()
   for item in items {
@@ -78,6 +79,8 @@ pub fn plain_steps(tree: Tree, mode: Str) -> List<Step> {
   // Each item is spoken once and in order, apart from the kind, which is spoken as the name.
   claim children(result) == if tree.kind() is none { tree.items() } else { tree.items()[1..] }
 
+  claim are_unranked(result)
+
   // Even a leaf or an empty list makes a sound.
   claim result.first() is some(:token(:word(_)))
 
@@ -103,6 +106,17 @@ pub fn plain_steps(tree: Tree, mode: Str) -> List<Step> {
   }
 
   steps + [:token(:pause(:comma)), word("end")] + name + [:token(:pause(:comma))]
+}
+
+// Only a rank can add a group, or make a node an operand.
+pub spec fn are_unranked(steps: [Step]) -> Bool {
+  every step in steps {
+    match step {
+      :token(_) => true
+      :child(child) => child.context.operand is none
+      :grouping(_) => false
+    }
+  }
 }
 
 pub spec fn children(steps: [Step]) -> [Tree] {
@@ -134,6 +148,7 @@ spec fn is_spoken_in(steps: [Step], item: Item, tree: Tree, mode: Str) -> Bool {
 fn add_tokens(edit steps: List<Step>, tokens: [Token]) {
   claim children(steps) == children(old steps)
   claim every step in old steps { steps.has(step) }
+  claim if are_unranked(old steps) { are_unranked(steps) }
 
   for token in tokens { steps.push(:token(token)) }
 }
