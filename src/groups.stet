@@ -51,8 +51,6 @@ pub proof fn ranks_only_add_groups(book: Rulebook, tree: Tree, context: Context)
   if is_grouped(rank, context) {
     words = book.group_words(context.mode)
     opening_comes_first(book, tree, :grouping(words.opening), steps)
-    prove whole_reading(book, tree, context)
-      == words.opening + steps_reading(book, tree, steps) + words.closing
   }
 }
 

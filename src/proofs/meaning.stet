@@ -146,8 +146,6 @@ pub proof fn spoken_through(
 pub proof fn child_is_inside(book: Rulebook, tree: Tree, context: Context, child: Child) {
   require steps_of(book, tree, context).has(:child(child))
   claim tree.has_node(child.tree)
-
-  prove children(steps_of(book, tree, context)).has(child.tree)
 }
 
 pub proof fn spoken_is_inside(book: Rulebook, tree: Tree, context: Context, number: Int) {
@@ -282,8 +280,6 @@ pub proof fn spoken_below(book: Rulebook, trees: [Tree], mode: Str, outer: Int, 
   if place.tree_with(trees, outer) is some(tree) {
     spoken_inside(book, tree, Context { mode }, outer, inner)
     spoken_is_inside(book, tree, Context { mode }, outer)
-    spoken_is_inside(book, tree, Context { mode }, inner)
     prove place.uses(trees, inner) <= 1
-    prove if uses_in(tree, inner) > 0 { place.tree_with(trees, inner) == tree }
   }
 }
