@@ -1,9 +1,10 @@
 # Notes
 
 ## Open questions
-- When a group's words belong to a list that an outer rule only reaches into, and the list and its
-  operand are in different modes, whose `grouping` line applies? For now it's the operand's, so a
-  node's group has the same words wherever it's heard.
+- If an outer rule reaches into a list without spelling a part, and the list's own rule spells it,
+  what should I hear when I expand that list? For now the part is spelled, and so nothing in it is
+  summarized, even if it's folded: its own place isn't spelled, and a summary would break rule 5.
+  The other choice is to let the outer rule decide, as it does for the mode.
 
 ## Rules that must always hold
 1. The most specific rule that matches is the one I hear, wherever it is in my file.
@@ -18,6 +19,8 @@
 9. I hear grouping words around every operand that my ranks say needs them, and around nothing else.
    In a whole reading, each opening has its closing.
 10. Ranks only add grouping words: every other word of a whole reading is the same without them.
+11. Spelling speaks every character, once and in order, and marks just the capitals.
+12. Nothing is spelled unless one of my rules asks for it.
 
 ## Other rules
 - A rule for a name doesn't rename a kind. With `strlen => string length`, `(strlen s)` is still
@@ -39,7 +42,8 @@
 - Inside a node that the rules don't speak, the rule that decides a node's mode also decides whether
   it's grouped. If the own rule of a list that's reached into needs a group that the outer rule
   doesn't, I still hear it. Its words belong to that list, and not to the operand or a wrapper
-  between them. If both rules need the group, I hear it once.
+  between them. They come from the `grouping` line of the operand's mode. If both rules need the
+  group, I hear it once.
 - An operand that says nothing still counts as the first or the last, and is still grouped if its
   rank calls for it.
 - A label speaks the grouping inside a part that it quotes, but none around that part.
@@ -47,6 +51,12 @@
 - A sign that has no name, such as a hyphen or a dash outside ASCII, is spoken by its Unicode number.
   A capital after a small letter begins a new word. An accent that follows no letter or digit is a
   sign.
+- In spelling, a title-case letter such as ǅ is a capital. Ⅷ and Ⓐ aren't letters, so they're signs,
+  with no "cap".
+- The label of a spelled node spells the parts that it quotes, and those words count toward its 12.
+  Spelling never changes which ties I'm told of.
+- A node that no rule above it speaks is spelled if its parent is. A part that an outer rule spells
+  is still spelled when I expand a list that the rule reached into.
 - Where pauses meet, only the longest is printed.
 - A tie is only found on a tree that meets it, and each set of tied rules is reported once.
 - Sounds are compared between whole trees in one file, read in full. Capitals, apostrophes and
