@@ -59,7 +59,7 @@ pub fn words(text: Str, is_string: Bool = false) -> List<Text> {
         add_connector(spaced.bytes, connectors_end, chars[..at], c)
       }
 
-      spaced.add(" {sign_name(c) else "unicode {Int(c).hex(4)}"} ")
+      spaced.add(" {sign_text(c)} ")
       if c is '-' | '_' {
         spec connectors_end = spaced.size
       }
@@ -70,6 +70,33 @@ pub fn words(text: Str, is_string: Bool = false) -> List<Text> {
 
   proof if is_string { whole_line_speaks_them(spaced.bytes, connectors_end, chars) }
   spaced.words().map(word => copy word)
+}
+
+pub fn spelled_leaf_words(leaf: Leaf) -> List<Text> {
+  match leaf {
+    :symbol(name) => spell(name)
+    :string("") => ["empty", "string"]
+    :string(text) => ["quote"] + spell(text) + ["unquote"]
+  }
+}
+
+// Each letter or digit is a word, with any accents that sit on it. All else is spoken as signs.
+fn spell(text: Str) -> List<Text> {
+  var said = List<Text>(), can_take_accent = false
+  for c in text.char_list() {
+    if is_accent(c) and can_take_accent {
+      said[said.size - 1].push_char(c)
+    } else if is_letter(c) or unicode.is_digit(c) {
+      if is_capital(c) { said.push("cap") }
+      said.push("{c}")
+      can_take_accent = true
+    } else {
+      said.append(sign_words(c))
+      can_take_accent = false
+    }
+  }
+
+  said
 }
 
 // A connector is a hyphen or an underscore. Each has a word of its own that names it, and those
@@ -99,6 +126,13 @@ fn is_accent(c: Char) -> Bool {
     and unicode.category(c) is :nonspacing_mark | :spacing_mark
     and not unicode.is_default_ignorable(c)
 }
+
+// A Greek capital with an iota below it is title case if it's written as one character.
+fn is_capital(c: Char) -> Bool { unicode.category(c) is :uppercase_letter | :titlecase_letter }
+
+fn sign_words(c: Char) -> List<Text> { sign_text(c).words().map(word => copy word) }
+
+fn sign_text(c: Char) -> Text { sign_name(c) else "unicode {Int(c).hex(4)}" }
 
 table sign_name(c: Char) -> Str? {
   ' '  => "space"

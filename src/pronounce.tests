@@ -90,3 +90,73 @@ test "every character by itself is spoken in words that have a letter or a digit
     }
   }
 }
+
+test "spelling gives each letter, digit and sign its own words" {
+  (text, expected) = each(
+    ("maxA_1", "m a x cap A underscore 1"),
+    ("-3.14", "minus 3 dot 1 4"),
+    ("It's a-b", "cap I t apostrophe s space a minus b"),
+    ("<\r\n", "less than carriage return newline"),
+    ("ΔxЖß字٣", "cap Δ x cap Ж ß 字 ٣"),
+    ("ǅ\u{1f88}ⅧⒶ", "cap ǅ cap \u{1f88} unicode 2167 unicode 24b6"),
+    ("E\u{323}\u{302}t1\u{301}", "cap E\u{323}\u{302} t 1\u{301}"),
+    ("\u{301}a_\u{301}\u{302}", "unicode 0301 a underscore unicode 0301 unicode 0302"),
+    ("a\u{3164}\u{301}", "a unicode 3164 unicode 0301"),
+  )
+  expect spelled_leaf_words(:symbol(text)).join(" ") == expected
+  expect spelled_leaf_words(:string(text)).join(" ") == "quote {expected} unquote"
+}
+
+expect spelled_leaf_words(:string("")) == ["empty", "string"]
+
+// Types what's spelled, as a listener would. Returns none if a "cap" is missing or out of place, or
+// if a word isn't one letter or digit with its accents.
+fn typed(heard: [Text]) -> Text? {
+  var text = "", at = 0
+  while at < heard.size {
+    pair = heard[at..].first_items(2).join(" ")
+    if pair.strip_prefix("unicode ") is some(digits) {
+      text.push_char(try Char.of(u32(try digits.parse_digits(16))))
+      at += 2
+    } else if (signs_by_name.get(pair) else signs_by_name.get(heard[at])) is some(sign) {
+      text.push_char(sign)
+      at += words("{sign}").size
+    } else {
+      has_cap = heard[at] == "cap"
+      word = try heard.get(at + Int(has_cap))
+      chars = word.char_list()
+      if not (unicode.is_letter(chars[0]) or unicode.is_digit(chars[0])) { return none }
+      if not chars[1..].all(is_accent) { return none }
+      if has_cap != (unicode.is_upper(chars[0]) or unicode.lower_char(chars[0]) != chars[0]) {
+        return none
+      }
+
+      text.add(word)
+      at += 1 + Int(has_cap)
+    }
+  }
+
+  text
+}
+
+const signs_by_name: Map<Text, Char> = Map.of(
+  (" \n\r\t`" + `!"#$%&'()*+,-./:;<=>?@[\]^_{|}~`).char_list(),
+  sign => (said("{sign}"), sign),
+)
+
+test "any text can be typed back from its spelling" (text: Text) {
+  expect typed(spell(text)) == text
+}
+
+test "letters, accents and signs can be typed back in any order" {
+  for text in texts_of_size(4, "xB1É\u{301}_-' <".char_list()) { expect typed(spell(text)) == text }
+}
+
+test "every character can be typed back, alone or after a letter" {
+  start = each("", "x")
+  for code in 0..=0x10ffff {
+    c = Char.of(u32(code)) else continue
+    if unicode.category(c) is :unassigned | :private_use { continue }
+    expect typed(spell("{start}{c}")) == "{start}{c}"
+  }
+}
