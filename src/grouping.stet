@@ -100,14 +100,16 @@ spec fn has_no_operand(steps: [Step]) -> Bool {
 }
 
 spec fn as_operand(child: Child, operand: Operand?) -> Step {
-  :child(Child { ..child, context: Context { mode: child.context.mode, operand } })
+  :child(Child { ..child, context: Context { ..child.context, operand } })
 }
 
-// The steps have the same words and pauses, and the same nodes in the same modes.
+// The steps have the same words and pauses, and the same nodes in the same modes, spelled alike.
 pub spec fn are_alike(steps: [Step], others: [Step]) -> Bool {
   steps.size == others.size and every at in 0..steps.size {
     if steps[at] is :child(a) and others[at] is :child(b) {
-      a.tree == b.tree and a.context.mode == b.context.mode
+      a.tree == b.tree
+        and a.context.mode == b.context.mode
+        and a.context.is_spelled == b.context.is_spelled
     } else {
       steps[at] == others[at]
     }

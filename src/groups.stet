@@ -38,12 +38,14 @@ pub proof fn ranks_only_add_groups(book: Rulebook, tree: Tree, context: Context)
   decreases (tree.node_count(), 1, 0)
 
   claim whole_reading(book, tree, context) == with_groups(pieces_of(book, tree, context))
-  claim unranked_reading(book, tree, context.mode) == without_groups(pieces_of(book, tree, context))
+  claim unranked_reading(book, tree, context.mode, context.is_spelled)
+    == without_groups(pieces_of(book, tree, context))
   claim if book.rules.all(rule => rule.rank is none) {
-    whole_reading(book, tree, context) == unranked_reading(book, tree, context.mode)
+    whole_reading(book, tree, context)
+      == unranked_reading(book, tree, context.mode, context.is_spelled)
   }
 
-  unranked = unranked_steps(book, tree, context.mode)
+  unranked = unranked_steps(book, tree, context.mode, context.is_spelled)
   rank = rank_of(book, tree, context.mode)
   steps = with_operands(unranked, rank, context)
   steps_only_add_groups(book, tree, steps, unranked)
@@ -55,10 +57,10 @@ pub proof fn ranks_only_add_groups(book: Rulebook, tree: Tree, context: Context)
 }
 
 // The whole reading, with no regard to ranks.
-spec fn unranked_reading(book: Rulebook, tree: Tree, mode: Str) -> [Token] {
+spec fn unranked_reading(book: Rulebook, tree: Tree, mode: Str, is_spelled: Bool) -> [Token] {
   decreases (tree.node_count(), 1, 0)
 
-  unranked_steps_reading(book, tree, unranked_steps(book, tree, mode))
+  unranked_steps_reading(book, tree, unranked_steps(book, tree, mode, is_spelled))
 }
 
 spec fn unranked_steps_reading(book: Rulebook, tree: Tree, steps: [Step]) -> [Token] {
@@ -69,7 +71,8 @@ spec fn unranked_steps_reading(book: Rulebook, tree: Tree, steps: [Step]) -> [To
   unranked_steps_reading(book, tree, steps[..steps.size - 1]) + match last {
     :token(token) => [token]
     :grouping(_) => []
-    :child(child) => unranked_reading(book, child.tree, child.context.mode)
+    :child(child) =>
+      unranked_reading(book, child.tree, child.context.mode, child.context.is_spelled)
   }
 }
 
@@ -78,7 +81,7 @@ spec fn pieces_of(book: Rulebook, tree: Tree, context: Context) -> [Piece] {
   decreases (tree.node_count(), 1, 0)
 
   rank = rank_of(book, tree, context.mode)
-  steps = with_operands(unranked_steps(book, tree, context.mode), rank, context)
+  steps = with_operands(unranked_steps(book, tree, context.mode, context.is_spelled), rank, context)
   inside = steps_pieces(book, tree, steps)
   if is_grouped(rank, context) {
     [Piece.group(book.group_words(context.mode), inside)]

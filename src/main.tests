@@ -416,6 +416,28 @@ test "grouping words count toward a tree's sound" with scenarios {
   })
 }
 
+test "spelling tells apart names that otherwise sound the same" with scenarios {
+  with_tool(() => {
+    write_file("trees", "(def B_CRLF 1)\n(def bCRLF 1)\n")
+    expect run_command("check rules trees").exit_code == 1
+
+    write_file("rules", `(def ?name ?value) => define {name spelled} as {value}`)
+    expect run_command("check rules trees") == CommandResult { stdout: "0 warnings for 2 trees.\n" }
+  })
+}
+
+test "spelled is refused twice in a slot, or with count" with scenarios {
+  with_tool(() => {
+    write_file("rules", "; names\n(say ?s) => say \{s spelled spelled}\n")
+    expect run_command("speak rules -", input: "(say a)")
+      == refusal("rules, line 2: spelled is given twice for s")
+
+    write_file("rules", `(use ?names...) => use {names spelled count "name" "names"}`)
+    expect run_command("speak rules -", input: "(use a)")
+      == refusal("rules, line 1: count needs a pair of braces to itself")
+  })
+}
+
 test "a reader that goes away ends the tool with 141" with scenarios {
   with_tool(() => {
     write_file("trees", each("(a b)", "(a b) (A b)"))

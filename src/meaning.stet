@@ -15,7 +15,7 @@ import ./speech { Token }
 import ./tree { Tree }
 
 // How a node is phrased: by the first of the rules that win, or plainly if there are none.
-pub spec fn unranked_steps(book: Rulebook, tree: Tree, mode: Str) -> [Step] {
+pub spec fn unranked_steps(book: Rulebook, tree: Tree, mode: Str, is_spelled: Bool) -> [Step] {
   opaque
 
   claim are_inside(result, tree)
@@ -26,11 +26,11 @@ pub spec fn unranked_steps(book: Rulebook, tree: Tree, mode: Str) -> [Step] {
 
   if winners(book.rules, mode, tree).first() is some(winner) {
     phrase = book.rules[winner].phrase
-    if not (rule_steps(phrase, tree, mode) returns _) { return [] }
-    rule_steps(phrase, tree, mode)
+    if not (rule_steps(phrase, tree, mode, is_spelled) returns _) { return [] }
+    rule_steps(phrase, tree, mode, is_spelled)
   } else {
-    if not (plain_steps(tree, mode) returns _) { return [] }
-    plain_steps(tree, mode)
+    if not (plain_steps(tree, mode, is_spelled) returns _) { return [] }
+    plain_steps(tree, mode, is_spelled)
   }
 }
 
@@ -44,9 +44,9 @@ pub spec fn steps_of(book: Rulebook, tree: Tree, context: Context) -> [Step] {
   opaque
 
   claim are_inside(result, tree)
-  claim children(result) == children(unranked_steps(book, tree, context.mode))
+  claim children(result) == children(unranked_steps(book, tree, context.mode, context.is_spelled))
 
-  steps = unranked_steps(book, tree, context.mode)
+  steps = unranked_steps(book, tree, context.mode, context.is_spelled)
   grouping.ranked(steps, rank_of(book, tree, context.mode), context, book)
 }
 

@@ -13,6 +13,7 @@ pub data Slot {
   mode: Text? = none,       // if there's none, the current mode carries on
   is_folded: Bool = false,  // summarize the nodes even if the budget has room for them
   is_operand: Bool = false,
+  is_spelled: Bool = false,
   join: List<Token> = [:pause(:comma)],
   last_join: List<Token>? = none,  // takes the place of `join` before the last node
 }
@@ -147,6 +148,7 @@ fn parse_braces(edit input: scan.Scanner, variables: [Variable]) -> Item {
       "in" => slot.mode = next_name(edit input)
       "folded" => slot.is_folded = true
       "operand" => slot.is_operand = true
+      "spelled" => slot.is_spelled = true
       "join" => slot.join = quoted(edit input, option)
       "last" => slot.last_join = quoted(edit input, option)
       "count" => {

@@ -17,14 +17,16 @@ test "the rest of a list can be counted" {
     == [:count(Count { variable: rest, singular: [:word("input")], plural: [:word("inputs")] })]
 }
 
-test "operand can stand anywhere among a slot's options" {
+test "operand and spelled can stand anywhere among a slot's options" {
   var options: List<Text> = ["in m", "folded", `join ""`, `last ""`]
   options.insert(each(0..5), "operand")
+  options.insert(each(0..6), "spelled")
   slot = Slot {
     variable: rest,
     mode: "m",
     is_folded: true,
     is_operand: true,
+    is_spelled: true,
     join: [],
     last_join: [],
   }
@@ -49,6 +51,9 @@ test "each mistake in a phrase is explained" {
     (`{f operand operand}`, "operand is given twice for f"),
     (`{args operand count "a" "b"}`, "count needs a pair of braces to itself"),
     (`{args count "a" "b" operand}`, "count needs a pair of braces to itself"),
+    (`{f spelled folded spelled}`, "spelled is given twice for f"),
+    (`{args spelled count "a" "b"}`, "count needs a pair of braces to itself"),
+    (`{args count "a" "b" spelled}`, "count needs a pair of braces to itself"),
     (`{args join "" count "a" "b"}`, "count needs a pair of braces to itself"),
   )
   expect parse(text, [one, rest]) fails BadPhrase(e) and e.message == message

@@ -6,7 +6,7 @@ import ./speech { Token }
 import ./tree { Tree }
 
 // All that the rules above a node decide about its reading.
-pub data Context { mode: Text, operand: Operand? = none }
+pub data Context { mode: Text, is_spelled: Bool = false, operand: Operand? = none }
 
 pub fn Context.groups(self, rank: Rank) -> Bool {
   @operand is some(operand) and operand.needs_group(rank)
@@ -26,12 +26,12 @@ pub type Step =
   | grouping(List<Token>)  // the opening or the closing of a group
 
 // Fills in the phrase of a rule that matches the tree.
-pub fn rule_steps(items: [Item], tree: Tree, mode: Str) -> List<Step> {
+pub fn rule_steps(items: [Item], tree: Tree, mode: Str, is_spelled: Bool) -> List<Step> {
   from tree
 
   // Every node of each slot is spoken, once and in order.
   claim children(result) == items.flat_map(item => slot_nodes(item, tree))
-  claim every item in items { is_spoken_in(result, item, tree, mode) }
+  claim every item in items { is_spoken_in(result, item, tree, mode, is_spelled) }
   claim are_unranked(result)
 
   var steps = List<Step>()
@@ -51,7 +51,10 @@ pub fn rule_steps(items: [Item], tree: Tree, mode: Str) -> List<Step> {
           invariant every earlier in nodes[..at] {
             steps.has(:child(Child {
               tree: earlier,
-              context: Context { mode: slot.mode else mode },
+              context: Context {
+                mode: slot.mode else mode,
+                is_spelled: is_spelled or slot.is_spelled,
+              },
               is_folded: slot.is_folded,
               is_in_operand_slot: slot.is_operand,
             }))
@@ -60,7 +63,10 @@ pub fn rule_steps(items: [Item], tree: Tree, mode: Str) -> List<Step> {
           add_tokens(edit steps, slot.join_before(at, nodes.size))
           steps.push(:child(Child {
             tree: node,
-            context: Context { mode: slot.mode else mode },
+            context: Context {
+              mode: slot.mode else mode,
+              is_spelled: is_spelled or slot.is_spelled,
+            },
             is_folded: slot.is_folded,
             is_in_operand_slot: slot.is_operand,
           }))
@@ -73,7 +79,7 @@ pub fn rule_steps(items: [Item], tree: Tree, mode: Str) -> List<Step> {
 }
 
 // Speaks every item of a list, and where the list ends, as in "max of a and b, end max".
-pub fn plain_steps(tree: Tree, mode: Str) -> List<Step> {
+pub fn plain_steps(tree: Tree, mode: Str, is_spelled: Bool) -> List<Step> {
   from tree
 
   // Each item is spoken once and in order, apart from the kind, which is spoken as the name.
@@ -85,13 +91,17 @@ pub fn plain_steps(tree: Tree, mode: Str) -> List<Step> {
   claim result.first() is some(:token(:word(_)))
 
   claim if tree.form is :leaf(leaf) {
-    result.size == pronounce.leaf_words(leaf).size
-      and every at, text in pronounce.leaf_words(leaf) {
-        result[at] is :token(:word(said)) and said == text
-      }
+    if is_spelled {
+      are_words(result, pronounce.spelled_leaf_words(leaf))
+    } else {
+      are_words(result, pronounce.leaf_words(leaf))
+    }
   }
 
-  if tree.form is :leaf(leaf) { return word_steps(pronounce.leaf_words(leaf)) }
+  if tree.form is :leaf(leaf) {
+    words = if is_spelled { pronounce.spelled_leaf_words(leaf) } else { pronounce.leaf_words(leaf) }
+    return word_steps(words)
+  }
 
   name = word_steps(pronounce.words(tree.kind() else "group"))
   parts = if tree.kind() is none { tree.items() } else { tree.items()[1..] }
@@ -102,10 +112,15 @@ pub fn plain_steps(tree: Tree, mode: Str) -> List<Step> {
     invariant children(steps) == parts[..at]
 
     steps.push(word(if at == 0 { "of" } else { "and" }))
-    steps.push(:child(Child { tree: part, context: Context { mode } }))
+    steps.push(:child(Child { tree: part, context: Context { mode, is_spelled } }))
   }
 
   steps + [:token(:pause(:comma)), word("end")] + name + [:token(:pause(:comma))]
+}
+
+spec fn are_words(steps: [Step], words: [Text]) -> Bool {
+  steps.size == words.size
+    and every at, text in words { steps[at] is :token(:word(said)) and said == text }
 }
 
 // Only a rank can add a group, or make a node an operand.
@@ -129,14 +144,14 @@ pub spec fn slot_nodes(item: Item, tree: Tree) -> [Tree] {
 }
 
 // The steps have the phrase's own word or pause, or each node of its slot in the mode that it
-// names.
-spec fn is_spoken_in(steps: [Step], item: Item, tree: Tree, mode: Str) -> Bool {
+// names. A node is spelled if its slot says so, or if the whole tree is.
+spec fn is_spoken_in(steps: [Step], item: Item, tree: Tree, mode: Str, is_spelled: Bool) -> Bool {
   match item {
     :token(token) => steps.has(:token(token))
     :slot(slot) => every node in slot_nodes(item, tree) {
       steps.has(:child(Child {
         tree: node,
-        context: Context { mode: slot.mode else mode },
+        context: Context { mode: slot.mode else mode, is_spelled: is_spelled or slot.is_spelled },
         is_folded: slot.is_folded,
         is_in_operand_slot: slot.is_operand,
       }))

@@ -99,7 +99,7 @@ type Narrator {
 // The top of a reading is never summarized, but a sample has to show any tie on its label too.
 fn Narrator.read_top(edit self, tree: Tree, context: Context) -> List<Part> {
   parts = @read_tree(tree, context)
-  _ = @own_label(tree, context.mode)
+  _ = @own_label(tree, context)
   parts
 }
 
@@ -208,11 +208,11 @@ fn Narrator.pin_contexts(edit self, path: [read Tree], first_mode: Str) -> Conte
   var needed = Set.of(path.map(tree => tree.number))
   place.add_numbers(edit needed, path[path.size - 1])
 
-  // A node that nothing above it speaks has its parent's mode.
-  var mode = copy first_mode
+  // A node that nothing above it speaks has its parent's mode and spelling.
+  var inherited = Context { mode: first_mode }
   for tree in path {
-    @pin(tree, Context { mode }, needed)
-    mode = @pinned[tree.number].mode
+    @pin(tree, inherited, needed)
+    inherited = Context { ..@pinned[tree.number], operand: none }
   }
 
   @pinned[path[path.size - 1].number]
@@ -259,7 +259,8 @@ fn Narrator.missing_group(self, child: Child) -> GroupWords? {
       return if is_missing { @book.group_words(pinned.mode) } else { none }
     }
 
-    [:child(wrapped)] = rule_steps(rule.phrase, tree, pinned.mode) else return none
+    [:child(wrapped)] =
+      rule_steps(rule.phrase, tree, pinned.mode, pinned.is_spelled) else return none
     tree = wrapped.tree
   }
 }
@@ -278,7 +279,7 @@ fn Narrator.read_child(edit self, tree: Tree, context: Context) -> List<Part> {
   }
 
   parts = @read_tree(tree, context)
-  label = @own_label(tree, context.mode)
+  label = @own_label(tree, context)
 
   // A wrapper that adds no words of its own is summarized as what it wraps.
   if label is none and parts is [:passage(_)] { return parts }
@@ -290,9 +291,10 @@ fn Narrator.read_child(edit self, tree: Tree, context: Context) -> List<Part> {
 }
 
 // Returns none if no rule gives the node a label, or if that label is too long.
-fn Narrator.own_label(edit self, tree: Tree, mode: Str) -> List<Token>? {
-  winner = try @choose(@book.summaries, tree, mode)
-  label = try @label_of(rule_steps(@book.summaries[winner].phrase, tree, mode))
+fn Narrator.own_label(edit self, tree: Tree, context: Context) -> List<Token>? {
+  winner = try @choose(@book.summaries, tree, context.mode)
+  steps = rule_steps(@book.summaries[winner].phrase, tree, context.mode, context.is_spelled)
+  label = try @label_of(steps)
   if label.fits() { take label.tokens } else { none }
 }
 
@@ -341,9 +343,11 @@ fn Narrator.steps(edit self, tree: Tree, context: Context) -> List<Step> {
 
   claim result == steps_of(@book, tree, context)
 
-  winner = @choose(@book.rules, tree, context.mode) else return plain_steps(tree, context.mode)
+  winner = @choose(@book.rules, tree, context.mode)
+    else return plain_steps(tree, context.mode, context.is_spelled)
   rule = @book.rules[winner]
-  grouping.apply_rank(rule_steps(rule.phrase, tree, context.mode), rule.rank, context, @book)
+  steps = rule_steps(rule.phrase, tree, context.mode, context.is_spelled)
+  grouping.apply_rank(steps, rule.rank, context, @book)
 }
 
 // Returns the position of the best of the rules, or none if no rule matches.

@@ -1,0 +1,94 @@
+import ./notation
+import ./outline { Detail }
+import ./place { Place }
+import ./report { Report }
+import ./rulebook
+
+const say: List<Text> = [`(say ?x) => say {x spelled}`]
+
+// Speaks a tree by the rule for `say`, and these.
+fn heard(rules: [Text], tree: Str, detail: Detail = :all_but_folded) -> Report {
+  book = rulebook.parse((say + rules).join("\n"))
+  report.speak(book, notation.read_trees(tree), "default", detail)
+}
+
+fn said(rules: [Text], tree: Str, detail: Detail = :all_but_folded) -> Text {
+  heard(rules, tree, detail).lines[0]
+}
+
+fn expanded(rules: [Text], tree: Str, place: Str, detail: Detail = :everything) -> Text? {
+  book = rulebook.parse((say + rules).join("\n"))
+  trees = notation.read_trees(tree)
+  (try report.expand(book, trees, "default", detail, try Place.read(place))).lines[0]
+}
+
+test "only the slot that says so is spelled" {
+  rules: List<Text> = [`(def ?name ?value) => define {name spelled} as {value}`]
+  expect said(rules, "(def maxA_1 old_age)") == "define m a x cap A underscore 1 as old age."
+  expect said(rules, `["def", "max-age", 30]`) == "define m a x minus a g e as 30."
+}
+
+test "strings, accents and other alphabets are spelled" {
+  expect said([], `(say "It's a-b")`) == "say quote cap I t apostrophe s space a minus b unquote."
+  expect said([], `(say "")`) == "say empty string."
+  expect said([], "(say Éte\u{301})") == "say cap É t e\u{301}."
+  expect said([], "(say Δx)") == "say cap Δ x."
+}
+
+test "spelling reaches through plain readings, rules and modes, but a name keeps its own rule" {
+  rules: List<Text> = [
+    `(show ?x ?y) => show {x spelled} beside {y}`,
+    "strlen => string length",
+    `(not ?x) => not {x in test}`,
+    "mode test",
+    `(flag ?f) => {f} is set`,
+  ]
+  expect said(rules, "(show (max strlen (not (flag ok))) ok)")
+    == "show max of string length and not o k is set, end max, beside ok."
+}
+
+test "counts, joining words and grouping words aren't spelled" {
+  rules: List<Text> = [
+    `(use ?names...) => use {names last "and then" spelled}`,
+    `(size ?xs...) => {xs count "item" "items"}`,
+    `(+ ?a ?b) rank 5 left => {a operand} plus {b operand}`,
+    `(* ?a ?b) rank 6 left => {a spelled operand} times {b operand}`,
+    `(expr ?e) => {e spelled}`,
+  ]
+  expect said(rules, "(use os x12 3.14)") == "use o s, x 1 2 and then 3 dot 1 4."
+  expect said(rules, "(say (size a b c d e f g h i j))") == "say 10 items."
+  expect said(rules, "(* (+ dx 10) dy)") == "open d x plus 1 0 close times dy."
+  expect said(rules, "(* a (expr (+ dx 10)))") == "a times open d x plus 1 0 close."
+}
+
+test "a kind is only spelled if a slot speaks it" {
+  expect said([], "(say (maxOf ab))") == "say max Of of a b, end max Of."
+  expect said([`(?f ?x) => {f} on {x}`], "(say (abs ab))") == "say a b s on a b."
+}
+
+test "spelled words count toward the budget, and are spelled when their place is expanded" {
+  expect said([], "(say maxAge)", :within(5)) == "say name place 3."
+  expect expanded([], "(say maxAge)", "3") == "m a x cap A g e."
+  expect expanded([], "(say maxAge)", "3", :within(5)) == "m a, more place 3.2."
+  expect expanded([], "(say maxAge)", "3.2", :within(5)) == "x cap A g e."
+}
+
+test "a label spells a part if its own slot says so, or its node is spelled" {
+  rules: List<Text> = [
+    `(do ?x) => {x folded}`,
+    "summaries",
+    `(call ?f _...) => call to {f}`,
+    `(set ?name _...) => change {name spelled}`,
+  ]
+  expect said(rules, "(do (set dX a b))") == "change d cap X place 2."
+  expect expanded(rules, "(do (set dX a b))", "2") == "set of d X and a and b, end set."
+  expect said(rules, "(say (do (call abs a b)))") == "say call to a b s place 3."
+  expect said(rules, "(say (do (call abcdefghijk a b)))") == "say call place 3."
+}
+
+test "a node that's dropped or reached into is spelled if the rules above it say so" {
+  rules: List<Text> = [`(comment _) => {}`, `(def (body ?x ?y)) => {x spelled} {y}`]
+  expect expanded(rules, "(say (comment (f ab)))", "3") == "f of a b, end f."
+  expect expanded(rules, "(def (body ab cd))", "2") == "body of a b and cd, end body."
+  expect expanded(rules, "(comment (say ab))", "2") == "say a b."
+}
