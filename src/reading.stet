@@ -16,10 +16,11 @@ import ./tree { Tree }
 // A label can quote a part of its node, which may be of any size. Past this, it's no summary.
 const max_label_words = 12
 
-// A label, or a piece of one. It only has all of its tokens if it fits.
-data Label { tokens: List<Token>, phrase_words: Int = 0, group_words: Int = 0 }
+// A label, or a piece of one. It only has all of its tokens if it fits. The added words are
+// those that it wouldn't have without grouping and spelling.
+data Label { tokens: List<Token>, phrase_words: Int = 0, added_words: Int = 0 }
 
-fn Label.fits(self) -> Bool { @phrase_words + @group_words <= max_label_words }
+fn Label.fits(self) -> Bool { @phrase_words + @added_words <= max_label_words }
 
 // The lines of each set of rules that has tied, with the line of the first node that they tied on.
 pub type Ties = Map<List<Int>, Int>
@@ -298,8 +299,8 @@ fn Narrator.own_label(edit self, tree: Tree, context: Context) -> List<Token>? {
   if label.fits() { take label.tokens } else { none }
 }
 
-// Returns none as soon as the phrases' own words are too many. Grouping words don't stop it, or a
-// rank could hide a tie in the rest of what's quoted.
+// Returns none as soon as the phrases' own words are too many. Added words don't stop it, or a rank
+// or `spelled` could hide a tie in the rest of what's quoted.
 fn Narrator.label_of(edit self, steps: [Step]) -> Label? {
   claim has_all(@ties, old @ties)
 
@@ -307,12 +308,12 @@ fn Narrator.label_of(edit self, steps: [Step]) -> Label? {
   for step in steps {
     piece = match step {
       :token(token) => Label { tokens: [token], phrase_words: Int(token is :word(_)) }
-      :grouping(tokens) => Label { tokens, group_words: word_count(tokens) }
+      :grouping(tokens) => Label { tokens, added_words: word_count(tokens) }
       :child(child) => try @quote(child)
     }
 
     label.phrase_words += piece.phrase_words
-    label.group_words += piece.group_words
+    label.added_words += piece.added_words
     if label.phrase_words > max_label_words { return none }
     if label.fits() { label.tokens.append(piece.tokens) }
   }
@@ -324,8 +325,22 @@ fn Narrator.quote(edit self, child: Child) -> Label? {
   claim has_all(@ties, old @ties)
 
   key = (child.tree.number, copy child.context)
-  if not @quotes.has(key) { @quotes[key] = @label_of(@steps(child.tree, child.context)) }
+  if not @quotes.has(key) { @quotes[key] = @new_quote(child) }
   @quotes[key]
+}
+
+fn Narrator.new_quote(edit self, child: Child) -> Label? {
+  claim has_all(@ties, old @ties)
+
+  if child.context.is_spelled
+      and child.tree.form is :leaf(leaf)
+      and best_rules(@book.rules, child.context.mode, child.tree).is_empty() {
+    tokens = pronounce.spelled_leaf_words(leaf).map(word => Token.word(word))
+    phrase_words = pronounce.leaf_words(leaf).size
+    return Label { added_words: tokens.size - phrase_words, phrase_words, tokens }
+  }
+
+  @label_of(@steps(child.tree, child.context))
 }
 
 fn plain_label(tree: Tree) -> List<Token> {

@@ -92,3 +92,18 @@ test "a node that's dropped or reached into is spelled if the rules above it say
   expect expanded(rules, "(def (body ab cd))", "2") == "body of a b and cd, end body."
   expect expanded(rules, "(comment (say ab))", "2") == "say a b."
 }
+
+test "spelling can make a label too long, but hides no tie in what it quotes" {
+  rules: List<Text> = [
+    `(do ?x) => do {x folded}`,
+    "(f _ _) => a reading that is longer than its summary",
+    "z => one",
+    "z => other",
+    "summaries",
+    `(f ?name ?x) => {name spelled} {x}`,
+  ]
+  spoken = heard(rules, "(do (f internationalization z))")
+  expect spoken.lines == ["do f place 2."]
+  expect spoken.warnings.map(warning => copy warning.message)
+    == ["the rules on lines 4 and 5 tie. The first is used."]
+}
