@@ -147,6 +147,7 @@ fn Narrator.read_tree(edit self, tree: Tree, context: Context) -> List<Part> {
     match step {
       :token(token) => parts.push(:token(token))
       :grouping(tokens) => parts.append(outline.token_parts(tokens))
+      :child(child) if @is_missing_spelling(child) => @add_spelled(edit parts, child.tree)
       :child(child) => {
         its_context = @pinned.get(child.tree.number) else child.context
         inner = @read_child(child.tree, its_context)
@@ -264,6 +265,28 @@ fn Narrator.missing_group(self, child: Child) -> GroupWords? {
       rule_steps(rule.phrase, tree, pinned.mode, pinned.is_spelled) else return none
     tree = wrapped.tree
   }
+}
+
+// An outer rule may have pinned a node unspelled, where the list's own rule spells it.
+fn Narrator.is_missing_spelling(self, child: Child) -> Bool {
+  child.context.is_spelled and @pinned.get(child.tree.number)?.is_spelled == false
+}
+
+// The list then speaks all of that node's words as its own. There can be no summary among them,
+// since its place wouldn't be spelled.
+fn Narrator.add_spelled(edit self, edit parts: List<Part>, tree: Tree) {
+  claim has_all(@ties, old @ties)
+
+  context = Context { ..@pinned[tree.number], is_spelled: true }
+  for step in @with_missing_groups(@steps(tree, context)) {
+    match step {
+      :token(token) => parts.push(:token(token))
+      :grouping(tokens) => parts.append(outline.token_parts(tokens))
+      :child(child) => @add_spelled(edit parts, child.tree)
+    }
+  }
+
+  _ = @own_label(tree, context)  // for any ties on it
 }
 
 fn Narrator.read_child(edit self, tree: Tree, context: Context) -> List<Part> {

@@ -107,3 +107,13 @@ test "spelling can make a label too long, but hides no tie in what it quotes" {
   expect spoken.warnings.map(warning => copy warning.message)
     == ["the rules on lines 4 and 5 tie. The first is used."]
 }
+
+test "a list that's reached into spells what only its own rule spells, with no summary" {
+  rules: List<Text> = [`(def (say ?x)) => define {x}`]
+  tree = "(def (say (f maxAge)))"
+  expect said(rules, tree) == "define f of max Age, end f."
+  expect expanded(rules, tree, "3") == "f of max Age, end f."
+  expect expanded(rules, tree, "2") == "say f of m a x cap A g e, end f."
+  expect expanded(rules, tree, "2", :within(8)) == "say f of m a, more place 2.5."
+  expect expanded(rules, tree, "2.5", :within(8)) == "x cap A g e, end f."
+}
