@@ -202,3 +202,15 @@ test "ranks only add grouping words, and each opening has its closing" (seed: u3
     expect depth == 0 and others == words_in(unranked.lines[at])
   }
 }
+
+fn pauses_in(line: Str) -> List<Char> { line.char_list().filter(c => c is ',' | '.') }
+
+test "spelling changes no tie and no pause" (seed: u32) {
+  listener = Listener.new(seed)
+  sample = listener.sample
+  spelled = listener.speak(:everything)
+  book = rulebook.parse(sample.rules_source.replace(" spelled", ""))
+  unspelled = report.speak(book, sample.trees, sample.mode, :everything)
+  expect ties_in(spelled) == ties_in(unspelled)
+  for at, line in spelled.lines { expect pauses_in(line) == pauses_in(unspelled.lines[at]) }
+}

@@ -1,9 +1,17 @@
 // A slow, plain model of the rule language, written from README.md. It takes trees from the
 // program's reader, and shares no other code with it. It leaves out budgets, and only uses pauses
 // to tell whether a rule is a wrapper.
-import ./tree { Tree }
+import ./tree { Leaf, Tree }
 
-pub data Slot { name: Text, mode: Text?, is_folded: Bool, is_joined: Bool, is_operand: Bool }
+pub data Slot {
+  name: Text,
+  mode: Text?,
+  is_folded: Bool,
+  is_joined: Bool,
+  is_operand: Bool,
+  is_spelled: Bool,
+}
+
 pub type Piece = word(Text) | pause(Text) | slot(Slot) | count(Text)
 pub data Rank { level: Int, side: Text }
 pub data ModelRule { line: Int, mode: Text, pattern: Tree, rank: Rank?, phrase: List<Piece> }
@@ -109,8 +117,9 @@ pub fn tie(rules: [ModelRule], tree: Tree, mode: Str) -> List<Int>? {
   if lines.size > 1 { lines } else { none }
 }
 
-// A node is grouped if it has a rank of at most `limit`, which is 0 in an ordinary slot.
-type Said = word(Text) | pause | node(tree: Tree, mode: Text, limit: Int)
+// A node is grouped if it has a rank of at most `limit`, which is 0 in an ordinary slot. `spells`
+// is whether its own slot says `spelled`.
+type Said = word(Text) | pause | leaf(Leaf) | node(tree: Tree, mode: Text, limit: Int, spells: Bool)
 
 fn said(text: Str) -> List<Said> { text.words().map(word => Said.word(word)) }
 
@@ -130,7 +139,7 @@ fn by_rule(rules: [ModelRule], tree: Tree, mode: Str) -> List<Said>? {
         }
 
         if slot.is_operand { operands.push(all.size) }
-        all.push(:node(node, slot.mode else mode, 0))
+        all.push(:node(node, slot.mode else mode, 0, slot.is_spelled))
       }
     }
   }
@@ -143,7 +152,7 @@ fn by_rule(rules: [ModelRule], tree: Tree, mode: Str) -> List<Said>? {
   }
 
   for at in operands {
-    if edit all[at] is :node(_, _, limit) {
+    if edit all[at] is :node(_, _, limit, _) {
       limit = if at == spared { rank.level - 1 } else { rank.level }
     }
   }
@@ -155,16 +164,37 @@ fn by_rule(rules: [ModelRule], tree: Tree, mode: Str) -> List<Said>? {
 fn kind(tree: Tree) -> Text? {
   :list(items) = tree.form else return none
   first = written(try items.first())
-  if first is "a" | "b" | "f" | "g" { first } else { none }
+  if first is "a" | "b" | "Cd" | "f" | "g" { first } else { none }
+}
+
+fn leaf_words(leaf: Leaf, is_spelled: Bool) -> List<Text> {
+  line = match leaf {
+    :symbol(name) => sounded(name, is_spelled)
+    :string(text) => "quote {sounded(text, is_spelled)} unquote"
+  }
+
+  line.words().map(word => copy word)
+}
+
+// The samples have no other signs or capitals.
+fn sounded(text: Str, is_spelled: Bool) -> Text {
+  var line = ""
+  for c in text.chars {
+    line.add(match c {
+      '-' => " minus "
+      '_' => " underscore "
+      ' ' if is_spelled => " space "
+      'A'..='Z' if is_spelled => " cap {c} "
+      else => if is_spelled { " {c} " } else { "{c}" }
+    })
+  }
+
+  line
 }
 
 fn plainly(tree: Tree, mode: Str) -> List<Said> {
   match tree.form {
-    :leaf(:symbol(name)) => said(name)
-    :leaf(:string(text)) => {
-      spelled = text.replace("-", " minus ").replace("_", " underscore ")
-      said("quote {spelled} unquote")
-    }
+    :leaf(leaf) => [:leaf(leaf)]
     :list(items) => {
       name = kind(tree) else "group"
       parts = items[(if kind(tree) is none { 0 } else { 1 })..]
@@ -173,7 +203,7 @@ fn plainly(tree: Tree, mode: Str) -> List<Said> {
       var all = said("{name} of")
       for at, part in parts {
         if at > 0 { all.push(:word("and")) }
-        all.push(:node(part, mode, 0))
+        all.push(:node(part, mode, 0, false))
       }
 
       all + said("end {name}")
@@ -188,6 +218,7 @@ pub type Model {
   nodes: Map<Int, Tree>,
   modes: Map<Int, Text> = Map(),    // by place number
   speakers: Map<Int, Int> = Map(),  // the place whose rule decided each one's mode, if any did
+  spelled: Set<Int> = Set(),
 }
 
 pub fn Model.new(
@@ -199,25 +230,28 @@ pub fn Model.new(
 ) -> Model {
   nodes = Map.of(nodes_of(trees), node => (node.number, node))
   var model = Model { rules, summaries, groupings, nodes }
-  for tree in trees { model.set_all_modes(tree, mode) }
+  for tree in trees { model.set_all_modes(tree, mode, false) }
   model
 }
 
-// A node that nothing above it speaks has its parent's mode.
-fn Model.set_all_modes(edit self, tree: Tree, parent_mode: Str) {
-  @set_mode(tree, parent_mode)
+// A node that nothing above it speaks has its parent's mode and spelling.
+fn Model.set_all_modes(edit self, tree: Tree, parent_mode: Str, is_spelled: Bool) {
+  @set_mode(tree, parent_mode, is_spelled)
   if tree.form is :list(items) {
-    for item in items { @set_all_modes(item, @modes[tree.number]) }
+    for item in items {
+      @set_all_modes(item, @modes[tree.number], @spelled.has(tree.number))
+    }
   }
 }
 
-fn Model.set_mode(edit self, tree: Tree, mode: Str) {
+fn Model.set_mode(edit self, tree: Tree, mode: Str, is_spelled: Bool) {
   if @modes.has(tree.number) { return }
   @modes[tree.number] = mode
+  if is_spelled { @spelled.add(tree.number) }
   for piece in @phrase(tree, mode) {
-    if piece is :node(node, its_mode, _) and not @modes.has(node.number) {
+    if piece is :node(node, its_mode, _, spells) and not @modes.has(node.number) {
       @speakers[node.number] = tree.number
-      @set_mode(node, its_mode)
+      @set_mode(node, its_mode, is_spelled or spells)
     }
   }
 }
@@ -232,7 +266,7 @@ fn Model.rank(self, tree: Tree, mode: Str) -> Int? {
 }
 
 fn Model.wrapped(self, tree: Tree, mode: Str) -> (Tree, Text)? {
-  [:node(node, its_mode, _)] = @phrase(tree, mode) else return none
+  [:node(node, its_mode, _, _)] = @phrase(tree, mode) else return none
   if @rank(tree, mode) is none { (node, its_mode) } else { none }
 }
 
@@ -253,7 +287,7 @@ fn Model.limit(self, place: Int) -> Int {
   above = @speakers.get(place) else return 0
   if @wrapped(@nodes[above], @modes[above]) is not none { return @limit(above) }
   for piece in @phrase(@nodes[above], @modes[above]) {
-    if piece is :node(node, _, limit) and node.number == place { return limit }
+    if piece is :node(node, _, limit, _) and node.number == place { return limit }
   }
 
   panic("its speaker speaks it")
@@ -269,15 +303,17 @@ fn Model.grouped(self, words: [Text], tree: Tree, mode: Str, limit: Int) -> List
   "{opening} {words.join(" ")} {closing}".words().map(word => copy word)
 }
 
-fn Model.in_full(self, phrase: [Said]) -> List<Text> {
+fn Model.in_full(self, phrase: [Said], is_spelled: Bool) -> List<Text> {
   var words = List<Text>()
   for piece in phrase {
     match piece {
       :word(word) => words.push(word)
       :pause => {}
-      :node(node, mode, limit) => {
+      :leaf(leaf) => words += leaf_words(leaf, is_spelled)
+      :node(node, mode, limit, spells) => {
         (operand, its_mode) = @unwrap(node, mode)
-        words += @grouped(@in_full(@phrase(node, mode)), operand, its_mode, limit)
+        inside = @in_full(@phrase(node, mode), is_spelled or spells)
+        words += @grouped(inside, operand, its_mode, limit)
       }
     }
   }
@@ -285,28 +321,32 @@ fn Model.in_full(self, phrase: [Said]) -> List<Text> {
   words
 }
 
-// Returns the whole reading of a place.
-pub fn Model.words(self, place: Int) -> List<Text> {
+// Returns the whole reading of a place, or what's heard for it inside a slot that says `spelled`.
+pub fn Model.words(self, place: Int, is_in_spelled_slot: Bool = false) -> List<Text> {
+  is_spelled = is_in_spelled_slot or @spelled.has(place)
   words = @phrase(@nodes[place], @modes[place]).flat_map(piece => match piece {
     :word(word) => [word]
     :pause => []
-    :node(node, _, limit) => @slot_words(node.number, limit)
+    :leaf(leaf) => leaf_words(leaf, is_spelled)
+    :node(node, _, limit, spells) => @slot_words(node.number, limit, is_spelled or spells)
   })
 
   @grouped(words, @nodes[place], @modes[place], @limit(place))
 }
 
 // A group that the slot needs is heard, even if the operand's own place doesn't have it.
-fn Model.slot_words(self, place: Int, limit: Int) -> List<Text> {
+fn Model.slot_words(self, place: Int, limit: Int, is_spelled: Bool) -> List<Text> {
+  words = @words(place, is_spelled)
   operand = @unwrap_place(place)
-  if @is_grouped(@nodes[operand], @modes[operand], @limit(operand)) { return @words(place) }
-  @grouped(@words(place), @nodes[operand], @modes[operand], limit)
+  if @is_grouped(@nodes[operand], @modes[operand], @limit(operand)) { return words }
+  @grouped(words, @nodes[operand], @modes[operand], limit)
 }
 
 pub fn Model.label(self, place: Int) -> List<Text> {
   node = @nodes[place]
-  if by_rule(@summaries, node, @modes[place]) is some(phrase) and @in_full(phrase).size <= 12 {
-    return @in_full(phrase)
+  if by_rule(@summaries, node, @modes[place]) is some(phrase) {
+    words = @in_full(phrase, @spelled.has(place))
+    if words.size <= 12 { return words }
   }
 
   match node.form {
@@ -322,7 +362,7 @@ pub fn Model.ties(self, place: Int) -> List<List<Int>> {
   if tie(@rules, @nodes[place], @modes[place]) is some(lines) { ties.push(lines) }
   if tie(@summaries, @nodes[place], @modes[place]) is some(lines) { ties.push(lines) }
   for piece in @phrase(@nodes[place], @modes[place]) {
-    if piece is :node(node, _, _) { ties += @ties(node.number) }
+    if piece is :node(node, _, _, _) { ties += @ties(node.number) }
   }
 
   ties

@@ -70,7 +70,7 @@ fn draw_rank(edit rng: random.Rng) -> Rank? {
 // Items are often doubled, so that a pattern with a repeated variable can match.
 fn draw_tree(edit rng: random.Rng, depth: Int) -> Text {
   if depth == 0 or rng.below(7) == 0 {
-    return pick(edit rng, ["a", "b", "7", `"s t u v"`, `"s-t u_v"`])
+    return pick(edit rng, ["a", "b", "Cd", "7", `"s t u v"`, `"s-t u_v"`])
   }
 
   var items = List<Text>()
@@ -112,6 +112,7 @@ fn add_rule(
       is_folded: rng.below(6) == 0,
       is_joined: is_rest and rng.below(2) == 0,
       is_operand: rank is not none and rng.below(4) > 0,
+      is_spelled: rng.below(5) == 0,
     }))
   }
 
@@ -181,6 +182,7 @@ fn piece_text(piece: Piece) -> Text {
       var text = "\{{slot.name}"
       if slot.mode is some(mode) { text.add(" in {mode}") }
       if slot.is_operand { text.add(" operand") }
+      if slot.is_spelled { text.add(" spelled") }
       if slot.is_folded { text.add(" folded") }
       if slot.is_joined { text.add(` join ", then" last "and last"`) }
       text + "}"
