@@ -86,3 +86,21 @@ echo 'y, open not x close.' | diff - out
 { printf '(do (all '; repeat 200000 '(not x)'; printf '))'; } > operands
 timeout 20 "$PROGRAM" expand rules operands 2 > out
 expect_words $((4 * 200000 - 2))
+
+# Spelling at the bottom of the deepest tree, under labels that all quote it, and in a very long
+# name. The rules only reach into place 2 of the second tree, so that list has all the words.
+cat > rules <<'END'
+(say ?x) => {x spelled}
+(do (say ?x)) => {x}
+(not ?x) => not {x}
+summaries
+(not ?x) => {x}
+END
+
+{ printf '(say '; repeat 3998 '(not '; repeat 250000 'aB_'; repeat 3999 ')'; } > spelled
+timeout 20 "$PROGRAM" speak rules spelled > out
+expect_words $((3998 + 4 * 250000))
+timeout 20 "$PROGRAM" check rules spelled > out
+echo '0 warnings for 1 tree.' | diff - out
+{ printf '(do '; cat spelled; printf ')'; } | timeout 20 "$PROGRAM" expand rules - 2 > out
+expect_words $((3998 + 4 * 250000))
