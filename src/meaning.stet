@@ -103,6 +103,23 @@ pub spec fn spoken_at(book: Rulebook, tree: Tree, context: Context, number: Int)
   spoken_at(book, child.tree, child.context, number)
 }
 
+// All that's spoken inside a spelled node is spelled, however deep and whatever its mode. Nothing
+// else is, if no rule asks for it.
+pub proof fn spelling_is_inherited(book: Rulebook, tree: Tree, context: Context, number: Int) {
+  require context.is_spelled or every rule in book.rules { not phrasing.asks_to_spell(rule.phrase) }
+  decreases tree.node_count()
+
+  claim if spoken_at(book, tree, context, number) is some(node) {
+    node.context.is_spelled == context.is_spelled
+  }
+
+  steps_inherit_spelling(book, tree, context)
+  if steps_of(book, tree, context).first_where(step => leads_to(step, number))
+      is some(:child(child)) {
+    spelling_is_inherited(book, child.tree, child.context, number)
+  }
+}
+
 pub spec fn leads_to(step: Step, number: Int) -> Bool {
   step is :child(child) and uses_in(child.tree, number) > 0
 }

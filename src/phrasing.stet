@@ -33,6 +33,7 @@ pub fn rule_steps(items: [Item], tree: Tree, mode: Str, is_spelled: Bool) -> Lis
   claim children(result) == items.flat_map(item => slot_nodes(item, tree))
   claim every item in items { is_spoken_in(result, item, tree, mode, is_spelled) }
   claim are_unranked(result)
+  claim if is_spelled or not asks_to_spell(items) { have_spelling(result, is_spelled) }
 
   var steps = List<Step>()
   for item in items {
@@ -86,6 +87,7 @@ pub fn plain_steps(tree: Tree, mode: Str, is_spelled: Bool) -> List<Step> {
   claim children(result) == if tree.kind() is none { tree.items() } else { tree.items()[1..] }
 
   claim are_unranked(result)
+  claim have_spelling(result, is_spelled)
 
   // Even a leaf or an empty list makes a sound.
   claim result.first() is some(:token(:word(_)))
@@ -121,6 +123,17 @@ pub fn plain_steps(tree: Tree, mode: Str, is_spelled: Bool) -> List<Step> {
 spec fn are_words(steps: [Step], words: [Text]) -> Bool {
   steps.size == words.size
     and every at, text in words { steps[at] is :token(:word(said)) and said == text }
+}
+
+pub spec fn asks_to_spell(items: [Item]) -> Bool {
+  any item in items { item is :slot(slot) and slot.is_spelled }
+}
+
+// All the nodes of the steps are spelled, or none of them is.
+pub spec fn have_spelling(steps: [Step], is_spelled: Bool) -> Bool {
+  every step in steps {
+    if step is :child(child) { child.context.is_spelled == is_spelled }
+  }
 }
 
 // Only a rank can add a group, or make a node an operand.

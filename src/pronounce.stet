@@ -73,6 +73,13 @@ pub fn words(text: Str, is_string: Bool = false) -> List<Text> {
 }
 
 pub fn spelled_leaf_words(leaf: Leaf) -> List<Text> {
+  claim not result.is_empty()
+  claim result.map(word => word.bytes) == match leaf {
+    :symbol(name) => spelling(name.char_list())
+    :string("") => ["empty".bytes, "string".bytes]
+    :string(text) => ["quote".bytes] + spelling(text.char_list()) + ["unquote".bytes]
+  }
+
   match leaf {
     :symbol(name) => spell(name)
     :string("") => ["empty", "string"]
@@ -82,8 +89,14 @@ pub fn spelled_leaf_words(leaf: Leaf) -> List<Text> {
 
 // Each letter or digit is a word, with any accents that sit on it. All else is spoken as signs.
 fn spell(text: Str) -> List<Text> {
+  claim result.map(word => word.bytes) == spelling(text.char_list())
+
+  chars = text.char_list()
   var said = List<Text>(), can_take_accent = false
-  for c in text.char_list() {
+  for at, c in chars {
+    invariant said.map(word => word.bytes) == spelling(chars[..at])
+    invariant can_take_accent == ends_in_letter_or_digit(chars[..at])
+
     if is_accent(c) and can_take_accent {
       said[said.size - 1].push_char(c)
     } else if is_letter(c) or unicode.is_digit(c) {
@@ -91,12 +104,42 @@ fn spell(text: Str) -> List<Text> {
       said.push("{c}")
       can_take_accent = true
     } else {
+      prove not ends_in_letter_or_digit(chars[..at + 1])
+      prove spelling(chars[..at + 1]) == spelling(chars[..at]) + sign_text(c).bytes.word_list()
       said.append(sign_words(c))
       can_take_accent = false
     }
   }
 
   said
+}
+
+// What README.md says that spelling is. Each character adds itself to the end of what's been said.
+spec fn spelling(chars: [Char]) -> [[u8]] {
+  decreases chars.size
+  claim result.is_empty() == chars.is_empty()
+
+  c = chars.last() else return []
+  said = spelling(chars[..chars.size - 1])
+  if not ends_in_letter_or_digit(chars) {
+    said + sign_text(c).bytes.word_list()
+  } else if is_accent(c) and ends_in_letter_or_digit(chars[..chars.size - 1]) {
+    said[..said.size - 1] + [said[said.size - 1] + "{c}".bytes]
+  } else if unicode.category(c) is :uppercase_letter | :titlecase_letter {
+    said + ["cap".bytes, "{c}".bytes]
+  } else {
+    said + ["{c}".bytes]
+  }
+}
+
+// Accents at the end don't count.
+spec fn ends_in_letter_or_digit(chars: [Char]) -> Bool {
+  decreases chars.size
+
+  c = chars.last() else return false
+  is_letter(c)
+    or unicode.is_digit(c)
+    or (is_accent(c) and ends_in_letter_or_digit(chars[..chars.size - 1]))
 }
 
 // A connector is a hyphen or an underscore. Each has a word of its own that names it, and those
@@ -130,7 +173,11 @@ fn is_accent(c: Char) -> Bool {
 // A Greek capital with an iota below it is title case if it's written as one character.
 fn is_capital(c: Char) -> Bool { unicode.category(c) is :uppercase_letter | :titlecase_letter }
 
-fn sign_words(c: Char) -> List<Text> { sign_text(c).words().map(word => copy word) }
+fn sign_words(c: Char) -> List<Text> {
+  claim result.map(word => word.bytes) == sign_text(c).bytes.word_list()
+
+  sign_text(c).words().map(word => copy word)
+}
 
 fn sign_text(c: Char) -> Text { sign_name(c) else "unicode {Int(c).hex(4)}" }
 

@@ -45,3 +45,25 @@ proof fn split_at_space(left: [u8], right: [u8]) {
   start = left.word_start(0)
   if start < left.size { split_at_space(left[left.word_end(start + 1)..], right) }
 }
+
+// Spelling loses no hyphen or underscore. An accent can't join the word for one, since it only
+// joins a last word that none of them needs.
+pub proof fn spelling_speaks_connectors(chars: [Char]) {
+  decreases chars.size
+
+  spec said = spelling(chars)
+  claim speaks_connectors(said, chars)
+  claim if ends_in_letter_or_digit(chars) { speaks_connectors(said[..said.size - 1], chars) }
+
+  if chars.last() is some(c) {
+    earlier = chars[..chars.size - 1]
+    spelling_speaks_connectors(earlier)
+    before = spelling(earlier)
+    if is_accent(c) and ends_in_letter_or_digit(earlier) {
+      add_words(before[..before.size - 1], said[said.size - 1..], earlier)
+    } else {
+      add_words(before, said[before.size..], earlier)
+      add_words(before, said[before.size..said.size - 1], earlier)
+    }
+  }
+}
