@@ -104,8 +104,6 @@ fn spell(text: Str) -> List<Text> {
       said.push("{c}")
       can_take_accent = true
     } else {
-      prove not ends_in_letter_or_digit(chars[..at + 1])
-      prove spelling(chars[..at + 1]) == spelling(chars[..at]) + sign_text(c).bytes.word_list()
       said.append(sign_words(c))
       can_take_accent = false
     }

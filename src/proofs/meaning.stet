@@ -287,9 +287,4 @@ pub proof fn spoken_below(book: Rulebook, trees: [Tree], mode: Str, outer: Int, 
 proof fn steps_inherit_spelling(book: Rulebook, tree: Tree, context: Context) {
   require context.is_spelled or every rule in book.rules { not phrasing.asks_to_spell(rule.phrase) }
   claim phrasing.have_spelling(steps_of(book, tree, context), context.is_spelled)
-
-  unranked = unranked_steps(book, tree, context.mode, context.is_spelled)
-  prove phrasing.have_spelling(unranked, context.is_spelled)
-  with_operands = grouping.with_operands(unranked, rank_of(book, tree, context.mode), context)
-  prove phrasing.have_spelling(with_operands, context.is_spelled)
 }

@@ -59,10 +59,7 @@ pub proof fn spelling_speaks_connectors(chars: [Char]) {
     earlier = chars[..chars.size - 1]
     spelling_speaks_connectors(earlier)
     before = spelling(earlier)
-    if is_accent(c) and ends_in_letter_or_digit(earlier) {
-      add_words(before[..before.size - 1], said[said.size - 1..], earlier)
-    } else {
-      add_words(before, said[before.size..], earlier)
+    if not (is_accent(c) and ends_in_letter_or_digit(earlier)) {
       add_words(before, said[before.size..said.size - 1], earlier)
     }
   }
