@@ -76,3 +76,83 @@ I saw each of these. They look deliberate, or the documents allow them, but they
 - Trees and patterns 4,000 deep, 2 million accents on one letter, 200,000 clashes and 15,000 pairs
   of homophones, each in under a second. Spelling 11 MB of Python's trees took 4 s. Time grows with
   the number of rules: reading that file with 3,000 of them took 24 s.
+
+## 2027-01-08, second review, at ba2cbf6
+
+I found three more bugs, all smaller than those above. No code has changed, so those still stand.
+
+### Bugs, worst first
+
+**1. A wrapper is sometimes summarized under its own kind.** So she hears the very word that her
+rule got rid of, in place of the code or her own label.
+
+    r:  (do ?xs...) => {xs folded}
+        (expr ?e) => {e}
+        (call ?f ?a ?b) => {f} of {a} and {b}
+        summaries
+        (call ?f _...) => call to {f}
+    t:  (do (expr (call print a b)))
+
+    $ aloud speak r t
+    expr place 2.
+
+The right answer is "print of a and b.", which it gives for `(do (call print a b))`. NOTES.md says
+that a node that only wraps another, and has no summary rule, "is summarized as the one that it
+wraps", and that a part no longer than its summary is never summarized. With `max_b` in place of
+`b`, it rightly says "call to print place 3". A budget shows the same fault without `folded`.
+
+**2. Names that differ only by a Turkish capital get no warning.** `r` is empty.
+
+    t:  (f işlem)
+        (f İşlem)
+        (f ışık)
+        (f Işık)
+
+    $ aloud check r t
+    0 warnings for 4 trees.
+
+The right answer is two warnings and exit code 1, as it gives for `şehir` and `Şehir` with `item`
+and `Item`. Each pair is one word with and without its capital. NOTES.md says that capitals don't
+count as differences, and its rule 6 is that she's warned when two trees sound the same.
+
+**3. A very large budget takes minutes on a tree that's both wide and deep.** `r` is empty, and `t`
+is 2 MB of generated code, a table and then a chain of else-ifs:
+
+    (module (table (row 0 v0) … (row 99999 v99999))
+      (if (== op 0) (return 0) (if (== op 1) (return 1) … fail)))      ; 3,900 ifs
+
+`speak r t --budget 9999999` took 136 s. It should take about as long as `--full`, which printed
+the same bytes in 0.7 s. With 50,000 rows and 2,000 ifs it took 35 s. Such a budget is the only way
+to lift the rules' budget from the command line and keep the folds. It's rare, though: a budget of
+1,000 took 0.7 s, and Python's library took 4.5 s with the large one.
+
+### For the owner to decide
+
+- **A space beside a sign in a string is silent.** `"rm -rf / tmp"` and `"rm -rf /tmp"` are both
+  "quote rm minus rf slash tmp unquote". README.md says so, and `spelled` tells them apart. Should
+  a space be spoken unless it's between letters or digits?
+- **`check` tries one mode.** With `(g ?a _)` and `(g _ ?b)` under `mode m`, a plain `check` of
+  `(g a b)` says "0 warnings", and doesn't say that `m` was never tried.
+- **Some ties can't be settled as README.md advises.** The overlap of `(== ?a ?a)` and
+  `(== (call ?f ?xs...) ?b)` needs `?xs...` twice, which is refused. It takes a rule for each
+  number of arguments.
+- **The example rules say "is true" of numbers,** under any operator that the condition mode lacks.
+  The test in `(while (!= (name n) 0) (return 1))` is "bang equals of n is true and 0". So it is
+  with `>=` and `-`.
+- **A rule for `café` misses that name if its accent is a separate character,** with no warning.
+- **A name that begins with a digit isn't a kind.** Lisp's `(1+ n)` is "group of 1 plus and n", and
+  in a spelled slot `(2dup n)` is "group of 2 d u p and n". No document says so.
+- **A comment after a rule is spoken,** though one may follow a setting. `(f ?a) => f of {a} ; TODO`
+  speaks the "TODO".
+- **Warnings that can't be written are lost with exit code 0,** as with `speak r t 2>/dev/full` on
+  a tie. README.md promises 101 for lost "output", which may mean only the standard one.
+
+### What else I tried, and found right
+
+- The rules in NOTES.md for labels, folds, ties and homophones, read against the code.
+- Phrases with marks in odd places, homophones listed over several lines, control characters and
+  form feeds in trees, a byte order mark in the middle, and a file name that isn't UTF-8.
+- Closed input and output, both outputs into one pipe, repeated options, and the largest numbers.
+- Trees 4,000 deep whose labels quote them in another mode, with ranks, folds and spelling at once,
+  inside a dropped node, and on a small stack.
+- `check` on 86 MB of Python's trees, which took 23 s and 1.3 GB.
