@@ -438,6 +438,50 @@ test "spelled is refused twice in a slot, or with count" with scenarios {
   })
 }
 
+test "a pattern that begins with a backslash matches that name" with scenarios {
+  with_tool(() => {
+    rules = [
+      `(\= ?a ?b) => {a} differs from {b}`,
+      `(= ?a ?b) => {a} equals {b}`,
+      `(\frac ?a ?b) => {a} over {b}`,
+    ]
+    write_file("rules", rules.join("\n"))
+    expect run_command("speak rules -", input: `(= x y) (\= x y) (\frac 1 2) (frac 1 2)`)
+      == CommandResult {
+        stdout: "x equals y.\nx differs from y.\n1 over 2.\nfrac of 1 and 2, end frac.\n",
+      }
+  })
+}
+
+test "a backslash only escapes what would mean something else in a pattern" with scenarios {
+  with_tool(() => {
+    rules = [
+      `(\_ ?a) => blank {a}`,
+      `(\\_ ?a) => escaped blank {a}`,
+      `(\?x ?a) => query {a}`,
+      `(\... ?a) => spread {a}`,
+      `\[] => empty list`,
+      `(\\ ?a ?b) => {a} without {b}`,
+      `(\ ?a ?b) => {a} into {b}`,
+      `(\?1 ?a) => first {a}`,
+    ]
+    write_file("rules", rules.join("\n"))
+    write_file("trees", `(_ 1) (\_ 2) (?x 3) (... []) (\\ a b) (\ a b) (\?1 4)`)
+    expect run_command("speak rules trees") == CommandResult {
+      stdout: """
+        blank 1.
+        escaped blank 2.
+        query 3.
+        spread empty list.
+        a without b.
+        a into b.
+        first 4.
+
+        """,
+    }
+  })
+}
+
 test "a reader that goes away ends the tool with 141" with scenarios {
   with_tool(() => {
     write_file("trees", each("(a b)", "(a b) (A b)"))
