@@ -1,3 +1,4 @@
+import json
 import ./helpers { tree_of }
 
 fn pattern_of(source: Str) -> Pattern { Pattern.new(tree_of(source)) }
@@ -23,6 +24,49 @@ test "a repeated variable asks for the same code" {
 test "operators and escaped symbols stand for themselves" {
   expect is_match(`(?? ? \_ \?x \... \)`, `(?? ? _ ?x ... \)`)
   expect not is_match(each(`(\_)`, `(\?x)`, "(??)", `(\...)`), "(a)")
+}
+
+// Writes a name as README.md says to.
+fn pattern_for(name: Str) -> Text {
+  (_, rest) = unicode.split_prefix_where(name, c => c == '\\')
+  is_variable = rest.char_list() is ['?', first, ..] and unicode.is_letter(first)
+  needs_escape = rest == "_" or is_variable or rest.starts_with("[") or rest.ends_with("...")
+  if needs_escape { "\\{name}" } else { name }
+}
+
+// Returns every name that's up to two backslashes and then up to three of these pieces.
+fn awkward_names() -> List<Text> {
+  pieces = ["", `\`, "_", "?", "x", "1", "[", ".", "..."]
+  var names = Set<Text>()
+  for start in ["", `\`, `\\`] {
+    for a in pieces {
+      for b in pieces {
+        for c in pieces { names.add("{start}{a}{b}{c}") }
+      }
+    }
+  }
+
+  names.keys().filter(name => not name.is_empty())
+}
+
+test "each awkward name has a pattern that matches it and no other, alone or in a list" {
+  names = awkward_names()
+  lists = names.map(name => tree_of("({name})"))
+  for name in names {
+    alone = pattern_of(pattern_for(name))
+    in_list = pattern_of("({pattern_for(name)})")
+    matched = lists.filter(list => alone.matches(list.items()[0]) or in_list.matches(list))
+    expect matched.map(list => copy list.items()[0].form) == [:leaf(:symbol(name))]
+    expect alone.matches(matched[0].items()[0]) and in_list.matches(matched[0])
+  }
+}
+
+test "any name that a tree can have has a pattern for just that name" (text: Text) {
+  written = each("", `\`, `\\`, "?", `\?`) + text + each("", "...")
+  :leaf(:symbol(name)) = tree_of("[{json.encode(written)}]").items()[0].form else return
+
+  // The space keeps a name's first character from being taken for a byte order mark.
+  expect pattern_of(" {pattern_for(name)}").shape == :leaf(:symbol(name))
 }
 
 test "variables find their nodes" {
