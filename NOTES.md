@@ -21,6 +21,7 @@
 10. Ranks only add grouping words: every other word of a whole reading is the same without them.
 11. Spelling speaks every character, once and in order, and marks just the capitals.
 12. Nothing is spelled unless one of my rules asks for it.
+13. Every name has a pattern that matches it and no other name.
 
 ## Other rules
 - A rule for a name doesn't rename a kind. With `strlen => string length`, `(strlen s)` is still

@@ -204,7 +204,7 @@ fn Pattern.compile_symbol(
   }
 
   if symbol == "_" { return :hole(none) }
-  if symbol.size > 1 and symbol.strip_prefix("\\") is some(exact) { return :leaf(:symbol(exact)) }
+  if escaped_name(symbol) is some(exact) { return :leaf(:symbol(exact)) }
   name = variable_name(symbol) else return :leaf(:symbol(symbol))
 
   if @variables.first_where(variable => variable.name == name) is some(earlier) {
@@ -218,6 +218,15 @@ fn Pattern.compile_symbol(
   }
 
   :hole(name)
+}
+
+// A first backslash is only an escape if what follows all the leading ones would be read as a hole,
+// as the rest of a list or as JSON. That leaves names such as `\=` to stand for themselves.
+fn escaped_name(symbol: Str) -> Str? {
+  name = try symbol.strip_prefix("\\")
+  (_, bare) = unicode.split_prefix_where(name, c => c == '\\')
+  is_hole = bare == "_" or variable_name(bare) is not none
+  if is_hole or bare.ends_with("...") or bare.starts_with("[") { name } else { none }
 }
 
 // A name begins with a letter, which leaves operators such as `??` to stand for themselves.
