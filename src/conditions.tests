@@ -1,4 +1,5 @@
 // Tests how examples/code.rules reads a condition.
+import random
 import ./notation
 import ./report { Report }
 import ./rulebook
@@ -39,4 +40,78 @@ test "only what's tested for truth is said to be true" {
     ("(ready)", "ready of nothing"),
   )
   expect heard("(if {condition} (return 1))").lines == ["if {line}, return 1, end if."]
+}
+
+// A shape for each rule, and some that have none. TEST is a condition of its own, PART is tested
+// for truth if the whole shape is, and VALUE never is.
+const shapes: List<Text> = [
+  "(def VALUE (a VALUE) VALUE)",
+  "(def VALUE () VALUE)",
+  "(for VALUE VALUE VALUE)",
+  "(while TEST VALUE)",
+  "(if TEST VALUE)",
+  "(if TEST VALUE VALUE)",
+  "(return VALUE)",
+  "(set VALUE VALUE)",
+  "(set (name n) (+ (name n) VALUE))",
+  "(set (name n) (+ (name n) 1))",
+  "(call VALUE)",
+  "(call VALUE VALUE (= VALUE VALUE))",
+  "(+ VALUE VALUE)",
+  "(- VALUE VALUE)",
+  "(* VALUE VALUE)",
+  "(== VALUE VALUE)",
+  "(!= VALUE VALUE)",
+  "(< VALUE VALUE)",
+  "(<= VALUE VALUE)",
+  "(> VALUE VALUE)",
+  "(>= VALUE VALUE)",
+  "(not PART)",
+  "(and PART PART)",
+  "(or PART PART)",
+  "(and PART PART PART)",
+  "(or PART)",
+  "(and)",
+  "(or)",
+  "(in VALUE VALUE)",
+  "(- VALUE)",
+  "(+ VALUE VALUE VALUE)",
+  "(< VALUE VALUE VALUE)",
+  "(VALUE VALUE)",
+  "(VALUE)",
+]
+
+// A name or a field is called "tested" just if it's tested for truth.
+fn draw_code(edit rng: random.Rng, depth: Int, is_tested: Bool) -> Text {
+  name = if is_tested { "tested" } else { "other" }
+  if depth == 0 or rng.below(4) == 0 {
+    if depth == 0 or rng.below(2) == 0 { return "(name {name})" }
+    field = if rng.below(2) == 0 { copy name } else { "(name {name})" }
+    return "(field {draw_code(edit rng, depth - 1, false)} {field})"
+  }
+
+  var code = ""
+  for piece in shapes[rng.below(shapes.size)].replace("(", "( ").replace(")", " )").words() {
+    code.add(match piece {
+      "TEST" => draw_code(edit rng, depth - 1, true)
+      "PART" => draw_code(edit rng, depth - 1, is_tested)
+      "VALUE" => draw_code(edit rng, depth - 1, false)
+      else => " {piece} "
+    })
+  }
+
+  code
+}
+
+test "in any condition, just what's tested for truth is true or false, with no tie" (seed: u32) {
+  var rng = random.new(seed)
+  for _ in 0..20 {
+    code = "(if {draw_code(edit rng, 3, true)} x)"
+    said = heard(code)
+    line = said.lines[0].replace(" is false", " is true")
+    expect line.count("tested is true") == code.count("tested")
+    expect line.count("is true") == code.count("tested")
+    expect line.count("other") - line.count("otherwise") == code.count("other")
+    expect said.warnings.is_empty()
+  }
 }
