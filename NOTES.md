@@ -5,6 +5,9 @@
   what should I hear when I expand that list? For now the part is spelled, and so nothing in it is
   summarized, even if it's folded: its own place isn't spelled, and a summary would break rule 5.
   The other choice is to let the outer rule decide, as it does for the mode.
+- With the example rules, is it all right that a kind with no rule of its own closes with just "end"
+  where it's tested for truth, as in "if in of key and table, end"? A plain reading would say "end
+  in", but it would keep its parts in the condition's mode, and a rule can't speak the kind twice.
 
 ## Rules that must always hold
 1. The most specific rule that matches is the one I hear, wherever it is in my file.
@@ -65,4 +68,7 @@
 - A name is heard in pieces, so x1 sounds like x 1. Homophones that can't be matched piece by piece
   are refused, as b4 and be4 are unless b and be are listed too.
 - A variable's name begins with a letter, so `?1` and `?_x` match only themselves.
+- The example rules say "is true" only of a name or a field that's a whole test, or is reached from
+  one through `and`, `or` and `not` alone. A comparison inside arithmetic or a kind with no rule is
+  still read as in a condition.
 - A mistake in either file stops the run before anything is spoken.
