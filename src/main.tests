@@ -123,6 +123,30 @@ test "the rest of a reading carries on where it stopped, with any --mode" with s
   })
 }
 
+fn numbers(first: Int, last: Int, separator: Str) -> Text {
+  List.filled_by(last - first + 1, at => "{first + at}").join(separator)
+}
+
+test "the rest of a reading has the budget of its own mode" with scenarios {
+  with_tool(() => {
+    write_file("trees", "(do {numbers(1, each(40, 500), " ")})")
+    write_file("rules", "(do ?xs...) => \{xs}\nmode brief\nbudget 8\n")
+    expect run_command("speak rules trees --mode brief").stdout
+      == "1, 2, 3, 4, 5, more place 1.10.1.\n"
+    expect run_command("expand rules trees 1.10.1")
+      == CommandResult { stdout: "6, 7, 8, 9, 10, more place 1.20.1.\n" }
+
+    write_file(
+      "rules",
+      "(do ?xs...) => \{xs}\nbudget 12\nmode brief\nbudget 8\nmode wide\nbudget 20\n",
+    )
+    expect run_command("expand rules trees 1.10.1 --mode wide")
+      == CommandResult { stdout: "6, 7, 8, 9, 10, more place 1.20.1.\n" }
+    expect run_command("expand rules trees 1.18 --mode wide")
+      == CommandResult { stdout: "10, 11, 12, 13, 14, 15, 16, 17, 18, more place 1.36.\n" }
+  })
+}
+
 test "a summary keeps its meaning inside a node that the rules don't speak" with scenarios {
   with_tool(() => {
     rules = [
