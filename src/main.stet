@@ -3,7 +3,7 @@ import cli
 import io
 import ./notation { Mistake }
 import ./outline { Budget, Detail }
-import ./place { Place }
+import ./place { Place, are_numbered }
 import ./report { Report, Warning }
 import ./rule { default_mode }
 import ./rulebook { Rulebook }
@@ -79,10 +79,43 @@ fn speak(rules: cli.File, trees: cli.FileOrDash, options: Options) -> u8 {
 
 fn expand(rules: cli.File, trees: cli.FileOrDash, place: Place, options: Options) -> u8 {
   book = load_rules(rules, options.mode)
-  expanded = report.expand(book, load_trees(trees), options.mode, options.detail(book), place)
+  expanded = expansion(book, load_trees(trees), place, options)
     else fail Refusal { message: "{name_of(trees)} has no place {place}" }
   print(expanded, trees)
   0
+}
+
+// Returns none if there's no such place.
+fn expansion(book: Rulebook, trees: [Tree], place: Place, options: Options) -> Report? {
+  proved require are_numbered(trees)
+
+  // She never hears more of a "more" place than its own mode's budget, unless she asks to.
+  claim if place.skipped > 0
+      and not options.full
+      and result is some(said)
+      and book.modes.get(place.mode) is some(mode)
+      and (options.budget else book.budget(mode)) is some(words) {
+    said.lines[0].bytes.word_list().size <= words
+  }
+
+  report.expand(book, trees, options.mode, options.detail(book), place)
+}
+
+// A "more" place says exactly the same whatever --mode it's expanded with.
+pub proof fn the_rest_ignores_the_mode_option(
+  book: Rulebook,
+  trees: [Tree],
+  place: Place,
+  options: Options,
+  other_mode: Text,
+) {
+  require are_numbered(trees), place.skipped > 0
+
+  claim if expansion(book, trees, place, options) returns said {
+    if expansion(book, trees, place, Options { ..options, mode: other_mode }) returns also_said {
+      also_said == said
+    }
+  }
 }
 
 fn check(rules: cli.File, trees: cli.FileOrDash, options: CheckOptions) -> u8 {

@@ -147,6 +147,42 @@ test "the rest of a reading has the budget of its own mode" with scenarios {
   })
 }
 
+type SmallBudget = Int where 5 <= it <= 20
+
+test "the rest of a reading fills the budget of the mode that it began in, with any --mode" (
+  budgets: [SmallBudget?; 3],
+  asked: SmallBudget?,
+) with scenarios {
+  with_tool(() => {
+    modes = ["default", "first", "second"]
+    var rules = "(do ?xs...) => \{xs}\n"
+    for at, mode in modes {
+      rules.add("mode {mode}\n")
+      if budgets[at] is some(words) { rules.add("budget {words}\n") }
+    }
+
+    write_file("rules", rules)
+    write_file("trees", "(do {numbers(1, 40, " ")})")
+    option = asked.map(words => "--budget {words}") else ""
+    for at, mode in modes {
+      suffix = if at == 0 { "" } else { ".{at}" }
+      rest = "{numbers(3, 40, ", ")}.\n"
+      expected = match asked else budgets[at] else budgets[0] {
+        some(words) => "{numbers(3, words - 1, ", ")}, more place 1.{2 * (words - 1)}{suffix}.\n"
+        none => copy rest
+      }
+
+      expect run_command("speak rules trees -b 5 -m {mode}").stdout
+        == "1, 2, more place 1.4{suffix}.\n"
+      for other in modes {
+        expand = "expand rules trees 1.4{suffix} -m {other}"
+        expect run_command("{expand} {option}") == CommandResult { stdout: expected }
+        expect run_command("{expand} --full") == CommandResult { stdout: rest }
+      }
+    }
+  })
+}
+
 test "a summary keeps its meaning inside a node that the rules don't speak" with scenarios {
   with_tool(() => {
     rules = [
