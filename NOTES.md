@@ -25,6 +25,7 @@
 11. Spelling speaks every character, once and in order, and marks just the capitals.
 12. Nothing is spelled unless one of my rules asks for it.
 13. Every name has a pattern that matches it and no other name.
+14. A "more" place says exactly the same whatever `--mode` I expand it with.
 
 ## Other rules
 - A rule for a name doesn't rename a kind. With `strlen => string length`, `(strlen s)` is still
@@ -71,4 +72,5 @@
 - The example rules say "is true" only of a name or a field that's a whole test, or is reached from
   one through `and`, `or` and `not` alone. A comparison inside arithmetic or a kind with no rule is
   still read as in a condition.
+- A `--mode` that my rules don't have is refused, even with a "more" place.
 - A mistake in either file stops the run before anything is spoken.

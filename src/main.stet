@@ -35,9 +35,10 @@ Options is cli.Cli {
   mode as "-m --mode MODE", budget as "-b --budget WORDS", full as "-f --full"
 }
 
-fn Options.detail(self, book: Rulebook) -> Detail {
+// Returns how much to speak of a tree that starts in this mode.
+fn Options.detail(self, book: Rulebook, mode: Str) -> Detail {
   if @full { return :everything }
-  if (@budget else book.budget(@mode)) is some(words) { :within(words) } else { :all_but_folded }
+  if (@budget else book.budget(mode)) is some(words) { :within(words) } else { :all_but_folded }
 }
 
 // Stops the run with exit code 2.
@@ -73,7 +74,8 @@ fn load_rules(file: cli.File, mode: Str) -> Rulebook {
 
 fn speak(rules: cli.File, trees: cli.FileOrDash, options: Options) -> u8 {
   book = load_rules(rules, options.mode)
-  print(report.speak(book, load_trees(trees), options.mode, options.detail(book)), trees)
+  detail = options.detail(book, options.mode)
+  print(report.speak(book, load_trees(trees), options.mode, detail), trees)
   0
 }
 
@@ -98,7 +100,8 @@ fn expansion(book: Rulebook, trees: [Tree], place: Place, options: Options) -> R
     said.lines[0].bytes.word_list().size <= words
   }
 
-  report.expand(book, trees, options.mode, options.detail(book), place)
+  mode = if place.skipped > 0 { try book.modes.get(place.mode) } else { options.mode }
+  report.expand(book, trees, mode, options.detail(book, mode), place)
 }
 
 // A "more" place says exactly the same whatever --mode it's expanded with.
