@@ -1,0 +1,46 @@
+import ./notation
+import ./outline { Detail }
+import ./place { Place }
+import ./report
+import ./rulebook
+
+const calls: List<Text> = [
+  `(fold ?xs...) => {xs folded}`,
+  `(do ?xs...) => {xs}`,
+  `(expr ?e) => {e}`,
+  `(call ?f ?a ?b) => {f} of {a} and {b}`,
+]
+
+const short_label: List<Text> = ["summaries", `(call ?f _...) => call to {f}`]
+
+// Speaks a place by the rules for calls, and these.
+fn said(rules: [Text], tree: Str, node: Int = 1, detail: Detail = :all_but_folded) -> Text? {
+  book = rulebook.parse((calls + rules).join("\n"))
+  (try report.expand(book, notation.read_trees(tree), "default", detail, Place { node })).lines[0]
+}
+
+test "a wrapped node that's no longer than its summary is spoken, even if it's folded" {
+  call = "(call print a b)"
+  expect said(short_label, each("(fold {call})", "(fold (expr {call}))")) == "print of a and b."
+
+  long_label: List<Text> = ["summaries", `(call ?f _...) => a call to the function {f}`]
+  expect said(long_label, "(fold (expr (expr (call print a (list 1 2 3)))))")
+    == "print of a and list place 5."
+}
+
+test "a budget passes over a wrapper too" {
+  tree = "(do (expr (call print a b)) (expr (call print c d)))"
+  expect said(short_label, tree, detail: :within(8)) == "print of a and b, more place 1.6."
+}
+
+test "a wrapped node keeps its label and place, and its wrappers can be expanded" {
+  tree = "(fold (expr (expr (call print a max_b))))"
+  expect said(short_label, tree) == "call to print place 4."
+  expect said(short_label, tree, each(2, 3, 4)) == "print of a and max b."
+}
+
+test "a node with a summary rule, or a word or a pause of its own, is still summarized" {
+  rules: List<Text> =
+    each([`(w ?e) => {e}`, "summaries", "(w _) => w"], [`(w ?e) => with {e}`], [`(w ?e) => {e},`])
+  expect said(rules + short_label, "(fold (w (call print a b)))") == "w place 2."
+}
