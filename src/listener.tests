@@ -73,6 +73,8 @@ fn Listener.hears(edit self, printed: [Text], budget: Budget?, expected: [Text])
       and @hears_at(place, expected[size..])
   }
 
+  if @model.is_passed_over(place.node) { return false }
+
   // A label may be left out, but only if the summary would leave no room for "more" and its place.
   inner = @model.words(place.node)
   var labels: List<List<Text>> = [@model.label(place.node)]

@@ -129,7 +129,14 @@ pub spec fn spoken_among(book: Rulebook, trees: [Tree], mode: Str, number: Int) 
   spoken_at(book, try place.tree_with(trees, number), Context { mode }, number)
 }
 
+// All that the node says is one other node, and no rule gives it a label.
+pub spec fn is_bare_wrapper(book: Rulebook, tree: Tree, context: Context) -> Bool {
+  steps_of(book, tree, context) is [:child(_)]
+    and winners(book.summaries, context.mode, tree).is_empty()
+}
+
 // Each summary has the number of a node that's spoken, and hides just that node's whole reading.
+// That node is never a bare wrapper.
 pub spec fn are_true_of(
   summaries: [Summary],
   book: Rulebook,
@@ -140,5 +147,6 @@ pub spec fn are_true_of(
     summary.place.skipped == 0
       and spoken_at(book, tree, context, summary.place.node) is some(node)
       and summary.hidden == whole_reading(book, node.tree, node.context)
+      and not is_bare_wrapper(book, node.tree, node.context)
   }
 }

@@ -270,6 +270,12 @@ fn Model.wrapped(self, tree: Tree, mode: Str) -> (Tree, Text)? {
   if @rank(tree, mode) is none { (node, its_mode) } else { none }
 }
 
+// A node that only wraps another, and has no summary rule, is never summarized.
+pub fn Model.is_passed_over(self, place: Int) -> Bool {
+  @wrapped(@nodes[place], @modes[place]) is not none
+    and best(@summaries, @nodes[place], @modes[place]).is_empty()
+}
+
 // Returns the node that becomes an operand in this one's place, and its mode.
 fn Model.unwrap(self, tree: Tree, mode: Str) -> (Tree, Text) {
   (node, its_mode) = @wrapped(tree, mode) else return (tree, mode)

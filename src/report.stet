@@ -1,7 +1,7 @@
 // What each command has to say: lines of speech, and warnings about the rules.
 part proofs/report
 
-import ./meaning { meets_tie, spoken_among, whole_reading }
+import ./meaning { is_bare_wrapper, meets_tie, spoken_among, whole_reading }
 import ./outline { Detail, Part }
 import ./phrasing { Context }
 import ./place { Place, are_numbered }
@@ -137,7 +137,8 @@ pub proof fn each_tree_is_a_place(
 }
 
 // Take any summary in the line for a place that the rules speak. Its number is another such place,
-// which has just the words that the summary hid.
+// which has just the words that the summary hid. Unless it's a "more" place, it's no bare
+// wrapper's.
 pub proof fn a_summary_expands_to_what_it_hid(
   book: Rulebook,
   trees: [Tree],
@@ -152,7 +153,8 @@ pub proof fn a_summary_expands_to_what_it_hid(
   claim if reading.read_place(book, trees, place) returns some(found) {
     if outline.show(found.parts, place, detail) returns shown {
       if shown.get(at) is some(:passage(summary)) {
-        spoken_among(book, trees, mode, summary.place.node) is not none
+        spoken_among(book, trees, mode, summary.place.node) is some(hidden)
+          and (summary.place.skipped > 0 or not is_bare_wrapper(book, hidden.tree, hidden.context))
           and if reading.read_place(
             book,
             trees,

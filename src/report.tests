@@ -121,3 +121,25 @@ test "expanding every place gives the whole reading, a budget at a time" (
     }
   }
 }
+
+// Takes out every wrapper inside the tree. The other nodes keep their numbers.
+fn without_wrappers(tree: Tree) -> Tree {
+  :list(items) = tree.form else return tree
+  Tree { ..tree, form: :list(items.map(item => without_wrappers(unwrapped(item)))) }
+}
+
+fn unwrapped(tree: Tree) -> Tree {
+  if tree.kind() == "wrap" { unwrapped(tree.items()[1]) } else { tree }
+}
+
+test "wrappers change no word, label or place that's heard" (seed: u32, budget: SmallBudget) {
+  var rng = random.new(seed)
+  book = rulebook.parse(rules.join("\n"))
+  for _ in 0..10 {
+    trees = notation.read_trees("(top {sample(edit rng, 4, false).source})")
+    for detail in [Detail.all_but_folded, :within(budget)] {
+      expect speak(book, trees, "default", detail)
+        == speak(book, [without_wrappers(trees[0])], "default", detail)
+    }
+  }
+}
