@@ -26,6 +26,7 @@
 12. Nothing is spelled unless one of my rules asks for it.
 13. Every name has a pattern that matches it and no other name.
 14. A "more" place says exactly the same whatever `--mode` I expand it with.
+15. A wrapper with no summary rule is never itself summarized.
 
 ## Other rules
 - A rule for a name doesn't rename a kind. With `strlen => string length`, `(strlen s)` is still
@@ -38,7 +39,9 @@
 - A summary's label is its node's kind, unless a summary rule gives one of at most 12 words. A label
   that leaves no room in the budget for "more" and its place is left out when space is short. A
   label quotes a part in full, even if it says `folded`.
-- A node that only wraps another, and has no summary rule, is summarized as the one that it wraps.
+- A wrapper whose summary rule gives a label that's too long is passed over, as if it had none. So is
+  a node whose ranked rule says just one other node, unless it's grouped, and any node with no label
+  that would say nothing but another's summary.
 - Any node's number can be expanded, even if the rules drop that node. The trees themselves are
   places 1, 2 and so on. A node is read in the mode that the rules above it would give it, even
   inside a dropped node. If none of them speaks it, it has its parent's mode.

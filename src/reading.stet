@@ -99,16 +99,23 @@ type Narrator {
 
 // The top of a reading is never summarized, but a sample has to show any tie on its label too.
 fn Narrator.read_top(edit self, tree: Tree, context: Context) -> List<Part> {
-  parts = @read_tree(tree, context)
+  parts = @read_tree(tree, context).parts
   _ = @own_label(tree, context)
   parts
 }
 
-// Returns the node's own words, with a passage for each subtree that's worth summarizing.
-fn Narrator.read_tree(edit self, tree: Tree, context: Context) -> List<Part> {
-  claim if @pinned.is_empty() { content(result) == whole_reading(@book, tree, context) }
+// A node's own words, with a passage for each subtree that's worth summarizing. A wrapper says one
+// other node, and adds no word or pause.
+data NodeReading { parts: List<Part>, is_wrapper: Bool }
+
+fn Narrator.read_tree(edit self, tree: Tree, context: Context) -> NodeReading {
+  claim if @pinned.is_empty() {
+    content(result.parts) == whole_reading(@book, tree, context)
+      and result.is_wrapper == (steps_of(@book, tree, context) is [:child(_)])
+  }
+
   claim if @pinned.is_empty() and place.is_numbered(tree) {
-    are_true_of(summaries(result), @book, tree, context)
+    are_true_of(summaries(result.parts), @book, tree, context)
   }
 
   claim has_all(@ties, old @ties)
@@ -166,7 +173,7 @@ fn Narrator.read_tree(edit self, tree: Tree, context: Context) -> List<Part> {
     }
   }
 
-  parts
+  NodeReading { parts, is_wrapper: steps is [:child(_)] }
 }
 
 // Returns the context that the rules along a path speak its last node in, or none if they don't.
@@ -302,11 +309,11 @@ fn Narrator.read_child(edit self, tree: Tree, context: Context) -> List<Part> {
     }
   }
 
-  parts = @read_tree(tree, context)
+  NodeReading { parts, is_wrapper } = @read_tree(tree, context)
   label = @own_label(tree, context)
 
-  // A wrapper that adds no words of its own is summarized as what it wraps.
-  if label is none and parts is [:passage(_)] { return parts }
+  // With no label, a wrapper is passed over. So is any node that says just one other's summary.
+  if label is none and (is_wrapper or parts is [:passage(_)]) { return parts }
   Passage {
     place: Place { node: tree.number },
     label: label else plain_label(tree),

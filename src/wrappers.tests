@@ -39,6 +39,24 @@ test "a wrapped node keeps its label and place, and its wrappers can be expanded
   expect said(short_label, tree, each(2, 3, 4)) == "print of a and max b."
 }
 
+test "a wrapper whose label is too long is passed over" {
+  rules: List<Text> = ["summaries", "(expr _) => a b c d e f g h i j k l m"]
+  expect said(rules + short_label, "(fold (expr (call print a b)))") == "print of a and b."
+}
+
+test "a ranked rule that says just one node is passed over, unless it's grouped" {
+  rules: List<Text> = [`(w ?e) rank 5 => {e}`, `(tight ?x) rank 6 => {x operand folded}`]
+  expect said(rules + short_label, "(fold (w (call print a b)))") == "print of a and b."
+  expect said(rules + short_label, "(tight (w (call print a b)))") == "w place 2."
+}
+
+test "a wrapper is passed over inside a node that the rules don't speak" {
+  rules: List<Text> = [`(skip _) => {}`, `(reach (fold (w ?e))) => {e}`, `(w ?e) => {e spelled}`]
+  expect said(rules + short_label, "(skip (fold (expr (call print a b))))", 2)
+    == "print of a and b."
+  expect said(rules, "(reach (fold (w print)))", 2) == "p r i n t."
+}
+
 test "a node with a summary rule, or a word or a pause of its own, is still summarized" {
   rules: List<Text> =
     each([`(w ?e) => {e}`, "summaries", "(w _) => w"], [`(w ?e) => with {e}`], [`(w ?e) => {e},`])
