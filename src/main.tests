@@ -232,6 +232,27 @@ test "different trees that sound the same get a warning, and equal ones don't" w
   })
 }
 
+test "names that differ only by a Turkish capital or dot get a warning" with scenarios {
+  with_tool(() => {
+    names = ["işlem", "İşlem", "ışık", "Işık", "I\u{307}şlem", "kır", "kir"]
+    write_file("trees", names.map(name => "(f {name})\n").join(""))
+    expect run_command("check rules trees") == CommandResult {
+      exit_code: 1,
+      stdout: """
+        4 warnings for 7 trees.
+        warning: trees, line 2: tree 2 sounds the same as tree 1, on line 1.
+        warning: trees, line 4: tree 4 sounds the same as tree 3, on line 3.
+        warning: trees, line 5: tree 5 sounds the same as tree 1, on line 1.
+        warning: trees, line 7: tree 7 sounds the same as tree 6, on line 6.
+
+        """,
+    }
+
+    expect run_command("speak rules trees").stdout
+      == names.map(name => "f of {name}, end f.\n").join("")
+  })
+}
+
 test "a homophone can mix letters and digits" with scenarios {
   with_tool(() => {
     write_file("rules", "homophones second 2nd")
