@@ -22,9 +22,26 @@ pub fn Homophones.add(edit self, a: Str, b: Str) {
 
 // Capitals and apostrophes can't be heard.
 fn Homophones.group_of(self, word: Str) -> Text {
-  heard =
-    (if word.is_ascii() { word.lower_ascii() } else { unicode.name_key(word) }).replace("'", "")
+  key = if word.is_ascii() { word.lower_ascii() } else { unicode.name_key(with_one_i(word)) }
+  heard = key.replace("'", "")
   @groups.get(heard) else heard
+}
+
+const dot_above = '\u{307}'
+
+// Turkish pairs İ with i and I with ı, while other languages pair I with i. A word doesn't tell its
+// language, so this leaves only I and i. Other accents may come between a letter and its dot.
+fn with_one_i(word: Str) -> Text {
+  if not word.chars.any(c => c is 'İ' | 'ı' or c == dot_above) { return word }
+
+  var plain = "", is_on_i = false
+  for c in unicode.nfd(word).chars {
+    if unicode.category(c) is not :nonspacing_mark { is_on_i = c is 'I' | 'i' | 'ı' }
+    if is_on_i and c == dot_above { continue }
+    plain.push_char(if c == 'ı' { 'i' } else { c })
+  }
+
+  plain
 }
 
 // Returns a text that's the same for readings that sound the same. Pauses are left out, since
