@@ -104,3 +104,22 @@ timeout 20 "$PROGRAM" check rules spelled > out
 echo '0 warnings for 1 tree.' | diff - out
 { printf '(do '; cat spelled; printf ')'; } | timeout 20 "$PROGRAM" expand rules - 2 > out
 expect_words $((3998 + 4 * 250000))
+
+# A short call under the longest chain of wrappers, and the last pages of a very long list of them.
+cat > rules <<'END'
+(do ?steps...) => {steps folded}
+(wrap ?x) => {x}
+(call ?f ?a ?b) => {f} of {a} and {b}
+summaries
+(call ?f _...) => call to {f}
+mode brief
+budget 8
+END
+
+{ printf '(do '; repeat 3998 '(wrap '; printf '(call f a b'; repeat 4000 ')'; } > wrapped
+timeout 20 "$PROGRAM" speak rules wrapped > out
+echo 'f of a and b.' | diff - out
+
+{ printf '(do '; repeat 200000 '(wrap (call f a b))'; printf ')'; } > wide
+timeout 20 "$PROGRAM" expand rules wide 1.1199988.1 > out
+echo 'f of a and b, more place 1.1199994.1.' | diff - out
