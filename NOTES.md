@@ -1,10 +1,6 @@
 # Notes
 
 ## Open questions
-- If an outer rule reaches into a list without spelling a part, and the list's own rule spells it,
-  what should I hear when I expand that list? For now the part is spelled, and so nothing in it is
-  summarized, even if it's folded: its own place isn't spelled, and a summary would break rule 5.
-  The other choice is to let the outer rule decide, as it does for the mode.
 - With the example rules, is it all right that a kind with no rule of its own closes with just "end"
   where it's tested for truth, as in "if in of key and table, end"? A plain reading would say "end
   in", but it would keep its parts in the condition's mode, and a rule can't speak the kind twice.
@@ -39,9 +35,9 @@
 - A summary's label is its node's kind, unless a summary rule gives one of at most 12 words. A label
   that leaves no room in the budget for "more" and its place is left out when space is short. A
   label quotes a part in full, even if it says `folded`.
-- A wrapper whose summary rule gives a label that's too long is passed over, as if it had none. So is
-  a node whose ranked rule says just one other node, unless it's grouped, and any node with no label
-  that would say nothing but another's summary.
+- A wrapper whose summary rule gives a label that's too long is passed over, as if it had none. So
+  is a node whose ranked rule says just one other node, unless it's grouped, and any node with no
+  label that would say nothing but another's summary.
 - Any node's number can be expanded, even if the rules drop that node. The trees themselves are
   places 1, 2 and so on. A node is read in the mode that the rules above it would give it, even
   inside a dropped node. If none of them speaks it, it has its parent's mode.
@@ -65,6 +61,9 @@
   Spelling never changes which ties I'm told of.
 - A node that no rule above it speaks is spelled if its parent is. A part that an outer rule spells
   is still spelled when I expand a list that the rule reached into.
+- If an outer rule reaches into a list without spelling a part, and the list's own rule spells it,
+  the part is spelled when I expand that list. Nothing in it is then summarized, even if it's
+  folded: its own place isn't spelled, and a summary would break rule 5.
 - Where pauses meet, only the longest is printed.
 - A tie is only found on a tree that meets it, and each set of tied rules is reported once.
 - Sounds are compared between whole trees in one file, read in full. Capitals, apostrophes and
