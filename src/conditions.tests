@@ -1,19 +1,13 @@
 // Tests how examples/code.rules reads a condition.
 import random
-import ./notation
-import ./report { Report }
-import ./rulebook
+import ./helpers { heard }
 
-const code_rules: [u8] = embed "../examples/code.rules"
-
-fn heard(tree: Str) -> Report {
-  book = rulebook.parse(code_rules.utf8() else panic("the rules are text"))
-  report.speak(book, notation.read_trees(tree), "default", :everything)
-}
+const code_rules_file: [u8] = embed "../examples/code.rules"
+const code_rules: Text = code_rules_file.utf8() else panic("the rules are text")
 
 test "a comparison is spoken in words" {
   (kind, words) = each(("!=", "is not"), ("<=", "is at most"), (">=", "is at least"))
-  expect heard("(while ({kind} (name n) 0) (return 1))").lines
+  expect heard([code_rules], "(while ({kind} (name n) 0) (return 1))", :everything).lines
     == ["while n {words} 0: return 1. end loop."]
 }
 
@@ -24,7 +18,7 @@ test "each comparison is ranked like ==" {
     ("({kind} (not a) (not b))", "open not a close {words} open not b close"),
     ("(- ({kind} a b) 1)", "open a {words} b close minus 1"),
   )
-  expect heard("(if {condition} c)").lines == ["if {line}, c, end if."]
+  expect heard([code_rules], "(if {condition} c)", :everything).lines == ["if {line}, c, end if."]
 }
 
 test "only what's tested for truth is said to be true" {
@@ -39,7 +33,8 @@ test "only what's tested for truth is said to be true" {
     ("(set (name line) (name next))", "set line to next"),
     ("(ready)", "ready of nothing"),
   )
-  expect heard("(if {condition} (return 1))").lines == ["if {line}, return 1, end if."]
+  expect heard([code_rules], "(if {condition} (return 1))", :everything).lines
+    == ["if {line}, return 1, end if."]
 }
 
 // A shape for each rule, and some that have none. TEST is a condition of its own, PART is tested
@@ -107,7 +102,7 @@ test "in any condition, just what's tested for truth is true or false, with no t
   var rng = random.new(seed)
   for _ in 0..20 {
     code = "(if {draw_code(edit rng, 3, true)} x)"
-    said = heard(code)
+    said = heard([code_rules], code, :everything)
     line = said.lines[0].replace(" is false", " is true")
     expect line.count("tested is true") == code.count("tested")
     expect line.count("is true") == code.count("tested")

@@ -1,8 +1,4 @@
-import ./notation
-import ./outline { Detail }
-import ./place { Place }
-import ./report
-import ./rulebook
+import ./helpers { expanded, heard, said }
 
 const arithmetic: List<Text> = [
   `(+ ?a ?b) rank 5 left => {a operand} plus {b operand}`,
@@ -11,25 +7,13 @@ const arithmetic: List<Text> = [
   `(expr ?e) => {e}`,
 ]
 
-// Speaks a tree by the rules for arithmetic, and these.
-fn said(rules: [Text], tree: Str, detail: Detail = :all_but_folded) -> Text {
-  book = rulebook.parse((arithmetic + rules).join("\n"))
-  report.speak(book, notation.read_trees(tree), "default", detail).lines[0]
-}
-
-fn expanded(rules: [Text], tree: Str, place: Str, detail: Detail = :everything) -> Text? {
-  book = rulebook.parse((arithmetic + rules).join("\n"))
-  trees = notation.read_trees(tree)
-  (try report.expand(book, trees, "default", detail, try Place.read(place))).lines[0]
-}
-
 test "an operand is grouped if its rank is lower" {
-  expect said([], "(* (+ a b) c)") == "open a plus b close times c."
-  expect said([], "(+ a (* b c))") == "a plus b times c."
+  expect said(arithmetic, "(* (+ a b) c)") == "open a plus b close times c."
+  expect said(arithmetic, "(+ a (* b c))") == "a plus b times c."
 }
 
 test "an operand of equal rank is grouped, unless its side is spared" {
-  rules: List<Text> = [
+  rules = arithmetic + [
     `(pow ?a ?b) rank 8 right => {a operand} to the {b operand}`,
     `(lt ?a ?b) rank 4 => {a operand} is below {b operand}`,
   ]
@@ -41,13 +25,16 @@ test "an operand of equal rank is grouped, unless its side is spared" {
 }
 
 test "a lone operand is both first and last" {
-  expect said(["(not ?a) rank 3 {each("left", "right")} => not \{a operand}"], "(not (not a))")
-    == "not not a."
-  expect said([`(not ?a) rank 3 => not {a operand}`], "(not (not a))") == "not open not a close."
+  expect said(
+    arithmetic + ["(not ?a) rank 3 {each("left", "right")} => not \{a operand}"],
+    "(not (not a))",
+  ) == "not not a."
+  expect said(arithmetic + [`(not ?a) rank 3 => not {a operand}`], "(not (not a))")
+    == "not open not a close."
 }
 
 test "first and last go by the order in which the operands are spoken" {
-  rules: List<Text> = [
+  rules = arithmetic + [
     `(or ?xs...) rank 1 left => {xs operand join "or"}`,
     `(and ?xs...) rank 2 left => {xs join "and" operand}`,
     `(sub ?a ?b) rank 5 left => {b operand} taken from {a operand}`,
@@ -63,38 +50,38 @@ test "first and last go by the order in which the operands are spoken" {
 }
 
 test "a node with no rank, or in an ordinary slot, is never grouped" {
-  rules: List<Text> = [`(at ?a ?i) rank 9 left => {a operand} at {i}, end index`]
+  rules = arithmetic + [`(at ?a ?i) rank 9 left => {a operand} at {i}, end index`]
   expect said(rules, "(at (+ a b) (+ i 1))") == "open a plus b close at i plus 1, end index."
   expect said(rules, "(* (max (+ a b) c) d)") == "max of a plus b and c, end max, times d."
 }
 
 test "a leaf can be grouped, and so can a node that says nothing" {
-  expect said(["tau rank 6 => 2 times pi"], "(* r tau)") == "r times open 2 times pi close."
-  expect said([`(skip _) rank 1 => {}`], "(* a (skip b))") == "a times open close."
+  expect said(arithmetic + ["tau rank 6 => 2 times pi"], "(* r tau)")
+    == "r times open 2 times pi close."
+  expect said(arithmetic + [`(skip _) rank 1 => {}`], "(* a (skip b))") == "a times open close."
 }
 
 test "only an unranked rule that says just one node is a wrapper" {
-  expect said([], "(* (expr (expr (+ a b))) c)") == "open a plus b close times c."
-  expect said([`(w ?e ?xs...) => {xs} {} {e}`], "(* (w (+ a b)) c)")
+  expect said(arithmetic, "(* (expr (expr (+ a b))) c)") == "open a plus b close times c."
+  expect said(arithmetic + [`(w ?e ?xs...) => {xs} {} {e}`], "(* (w (+ a b)) c)")
     == "open a plus b close times c."
-  expect said([`(w ?xs...) => {xs join ""}`], "(* (w (+ a b) d) c)") == "a plus b d times c."
-  expect said([`(await ?e) => await {e}`], "(* (await (+ a b)) c)") == "await a plus b times c."
-  expect said([`(w ?e) => {e},`], "(* (w (+ a b)) c)") == "a plus b, times c."
-  expect said([`(w ?e) rank 9 => {e}`], "(* (w (+ a b)) c)") == "a plus b times c."
+  expect said(arithmetic + [`(w ?xs...) => {xs join ""}`], "(* (w (+ a b) d) c)")
+    == "a plus b d times c."
+  expect said(arithmetic + [`(await ?e) => await {e}`], "(* (await (+ a b)) c)")
+    == "await a plus b times c."
+  expect said(arithmetic + [`(w ?e) => {e},`], "(* (w (+ a b)) c)") == "a plus b, times c."
+  expect said(arithmetic + [`(w ?e) rank 9 => {e}`], "(* (w (+ a b)) c)") == "a plus b times c."
 }
 
 test "a node has the rank of the rule that speaks it in its mode" {
-  rules: List<Text> = [
-    `(boxed ?e) => {e in closed}`,
-    "mode closed",
-    `(+ ?a ?b) => sum of {a} and {b}, end sum,`,
-  ]
+  rules = arithmetic
+    + [`(boxed ?e) => {e in closed}`, "mode closed", `(+ ?a ?b) => sum of {a} and {b}, end sum,`]
   expect said(rules, "(* (boxed (+ a b)) c)") == "sum of a and b, end sum, times c."
   expect said(rules, "(* a (boxed (* b c)))") == "a times open b times c close."
 }
 
 test "a group's words count toward the budget, and its summary hides them" {
-  rules: List<Text> = ["summaries", "(+ _ _) => sum"]
+  rules = arithmetic + ["summaries", "(+ _ _) => sum"]
   expect said(rules, "(* (+ a b) c)", :within(6)) == "sum place 2, times c."
   expect said(rules, "(* (expr (+ a b)) c)", :within(6)) == "sum place 3, times c."
   expect said(rules, "(* (+ a b) (* c d))", :within(10))
@@ -102,13 +89,14 @@ test "a group's words count toward the budget, and its summary hides them" {
 }
 
 test "expanding a grouped node speaks its group, across more places if need be" {
-  expect expanded([], "(* (expr (+ a b)) c)", each("2", "3"), :within(5)) == "open a plus b close."
-  expect expanded([], "(* (+ a_b c) d)", "2", :within(5)) == "open a, more place 2.2."
-  expect expanded([], "(* (+ a_b c) d)", "2.2", :within(5)) == "b plus c close."
+  expect expanded(arithmetic, "(* (expr (+ a b)) c)", each("2", "3"), :within(5))
+    == "open a plus b close."
+  expect expanded(arithmetic, "(* (+ a_b c) d)", "2", :within(5)) == "open a, more place 2.2."
+  expect expanded(arithmetic, "(* (+ a_b c) d)", "2.2", :within(5)) == "b plus c close."
 }
 
 test "a label speaks the grouping inside a part that it quotes, and none around it" {
-  rules: List<Text> = [
+  rules = arithmetic + [
     `(show ?x ?y) rank 9 => show {x operand} in large letters on {y}`,
     `(do ?x) => do {x folded}`,
     "summaries",
@@ -123,23 +111,23 @@ test "a label speaks the grouping inside a part that it quotes, and none around 
 }
 
 test "a grouped node has the words of its own mode, or else the default mode's" {
-  rules: List<Text> = [
-    `grouping "the quantity" "; end quantity," ; mine`,
+  modes: List<Text> = [
     `(brief ?e) => {e in terse}`,
     `(boxed ?e) => {e in closed}`,
     "mode terse",
     `grouping "in" "out"`,
     "mode closed",
   ]
+  rules = arithmetic + [`grouping "the quantity" "; end quantity," ; mine`] + modes
   expect said(rules, "(* (expr (expr (+ a b))) c)")
     == "the quantity a plus b; end quantity, times c."
   expect said(rules, "(* (brief (+ a b)) c)") == "in a plus b out times c."
   expect said(rules, each("(* a (boxed (* b c)))", "(brief (* a (boxed (* b c))))"))
     == "a times the quantity b times c; end quantity."
-  expect said(rules[1..], "(* (boxed (+ a b)) c)") == "open a plus b close times c."
+  expect said(arithmetic + modes, "(* (boxed (+ a b)) c)") == "open a plus b close times c."
 }
 
-const decrease: List<Text> = [
+const decrease: List<Text> = arithmetic + [
   `(set ?t (- ?t ?step)) => decrease {t} by {step}`,
   `(set ?t (- ?t (w ?step))) => decrease {t} by {step in terse}`,
   `(w ?e) => {e}`,
@@ -165,7 +153,7 @@ test "that group goes around any wrappers, whichever rule speaks them" {
 }
 
 test "a group that the outer rule needs is heard once, and belongs to the operand" {
-  rules: List<Text> = [`(scale (_ ?a ?b)) rank 7 => {a operand} by {b operand}`]
+  rules = arithmetic + [`(scale (_ ?a ?b)) rank 7 => {a operand} by {b operand}`]
   (kind, word) = each(("+", "plus"), ("*", "times"))
   tree = "(scale ({kind} (+ a b) c))"
   expect expanded(rules, tree, "2") == "open a plus b close {word} c."
@@ -174,13 +162,13 @@ test "a group that the outer rule needs is heard once, and belongs to the operan
 }
 
 test "a dropped node has its own groups" {
-  rules: List<Text> = [`(comment _) => {}`]
+  rules = arithmetic + [`(comment _) => {}`]
   expect expanded(rules, "(comment (* (+ a b) c))", "2") == "open a plus b close times c."
   expect expanded(rules, "(comment (* (+ a b) c))", "3") == "open a plus b close."
 }
 
 test "grouping words can make a label too long, but hide no tie in what it quotes" {
-  rules: List<Text> = [
+  rules = arithmetic + [
     `(do ?x) => do {x folded}`,
     "(f _) => a reading that is longer than its summary",
     "z => one",
@@ -189,10 +177,8 @@ test "grouping words can make a label too long, but hide no tie in what it quote
     "summaries",
     `(f ?x) => {x}`,
   ]
-  book = rulebook.parse((arithmetic + rules).join("\n"))
-  heard =
-    report.speak(book, notation.read_trees("(do (f (* (+ a b) z)))"), "default", :all_but_folded)
-  expect heard.lines == ["do f place 2."]
-  expect heard.warnings.map(warning => copy warning.message)
+  spoken = heard(rules, "(do (f (* (+ a b) z)))")
+  expect spoken.lines == ["do f place 2."]
+  expect spoken.warnings.map(warning => copy warning.message)
     == ["the rules on lines 7 and 8 tie. The first is used."]
 }

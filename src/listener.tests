@@ -2,6 +2,7 @@
 // with the model. It knows only what's printed, and picks a new budget for each place, and a new
 // mode for each "more" place.
 import random
+import ./helpers { words_in }
 import ./model { Model, nodes_of, tie, written }
 import ./notation
 import ./outline { Budget, Detail }
@@ -21,10 +22,6 @@ fn Listener.new(seed: u32) -> Listener {
     model: Model.new(sample.rules, sample.summaries, sample.groupings, sample.trees, sample.mode),
     rng,
   }
-}
-
-fn words_in(line: Str) -> List<Text> {
-  line.words().map(word => copy word.trim_chars(ascii_set(",.")))
 }
 
 fn Listener.draw_detail(edit self) -> Detail {

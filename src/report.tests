@@ -2,13 +2,14 @@
 // model. The model makes up a tree and works out its words by hand, with none of the program's
 // code.
 import random
+import ./helpers { words_in }
 import ./notation
 
 const rules = [
   `(if ?test ?then) => {then in default}, if {test in condition}`,
   `(name ?n) => {n}`,
   `(wrap ?x) => {x}`,
-  `(block ?steps...) => {steps count "step" "steps"}: {steps join ", then" last "and last"}`,
+  `(block ?steps...) => {steps count "step" "steps"}. {steps join ", then" last "and last"}`,
   `(def (body ?x)) => function {x folded}`,
   `(comment _) => {}`,
   "mode condition",
@@ -65,10 +66,6 @@ fn sample(edit rng: random.Rng, depth: Int, is_condition: Bool) -> Sample {
       }
     }
   }
-}
-
-fn words_in(line: Str) -> List<Text> {
-  line.words().map(word => copy word.trim_chars(ascii_set(",.:")))
 }
 
 type Listener { book: Rulebook, trees: List<Tree>, budget: outline.Budget }

@@ -1,42 +1,22 @@
-import ./notation
-import ./outline { Detail }
-import ./place { Place }
-import ./report { Report }
-import ./rulebook
+import ./helpers { expanded, heard, said }
 
 const say: List<Text> = [`(say ?x) => say {x spelled}`]
 
-// Speaks a tree by the rule for `say`, and these.
-fn heard(rules: [Text], tree: Str, detail: Detail = :all_but_folded) -> Report {
-  book = rulebook.parse((say + rules).join("\n"))
-  report.speak(book, notation.read_trees(tree), "default", detail)
-}
-
-fn said(rules: [Text], tree: Str, detail: Detail = :all_but_folded) -> Text {
-  heard(rules, tree, detail).lines[0]
-}
-
-fn expanded(rules: [Text], tree: Str, place: Str, detail: Detail = :everything) -> Text? {
-  book = rulebook.parse((say + rules).join("\n"))
-  trees = notation.read_trees(tree)
-  (try report.expand(book, trees, "default", detail, try Place.read(place))).lines[0]
-}
-
 test "only the slot that says so is spelled" {
-  rules: List<Text> = [`(def ?name ?value) => define {name spelled} as {value}`]
+  rules = say + [`(def ?name ?value) => define {name spelled} as {value}`]
   expect said(rules, "(def maxA_1 old_age)") == "define m a x cap A underscore 1 as old age."
   expect said(rules, `["def", "max-age", 30]`) == "define m a x minus a g e as 30."
 }
 
 test "strings, accents and other alphabets are spelled" {
-  expect said([], `(say "It's a-b")`) == "say quote cap I t apostrophe s space a minus b unquote."
-  expect said([], `(say "")`) == "say empty string."
-  expect said([], "(say Éte\u{301})") == "say cap É t e\u{301}."
-  expect said([], "(say Δx)") == "say cap Δ x."
+  expect said(say, `(say "It's a-b")`) == "say quote cap I t apostrophe s space a minus b unquote."
+  expect said(say, `(say "")`) == "say empty string."
+  expect said(say, "(say Éte\u{301})") == "say cap É t e\u{301}."
+  expect said(say, "(say Δx)") == "say cap Δ x."
 }
 
 test "spelling reaches through plain readings, rules and modes, but a name keeps its own rule" {
-  rules: List<Text> = [
+  rules = say + [
     `(show ?x ?y) => show {x spelled} beside {y}`,
     "strlen => string length",
     `(not ?x) => not {x in test}`,
@@ -48,7 +28,7 @@ test "spelling reaches through plain readings, rules and modes, but a name keeps
 }
 
 test "counts, joining words and grouping words aren't spelled" {
-  rules: List<Text> = [
+  rules = say + [
     `(use ?names...) => use {names last "and then" spelled}`,
     `(size ?xs...) => {xs count "item" "items"}`,
     `(+ ?a ?b) rank 5 left => {a operand} plus {b operand}`,
@@ -62,19 +42,19 @@ test "counts, joining words and grouping words aren't spelled" {
 }
 
 test "a kind is only spelled if a slot speaks it" {
-  expect said([], "(say (maxOf ab))") == "say max Of of a b, end max Of."
-  expect said([`(?f ?x) => {f} on {x}`], "(say (abs ab))") == "say a b s on a b."
+  expect said(say, "(say (maxOf ab))") == "say max Of of a b, end max Of."
+  expect said(say + [`(?f ?x) => {f} on {x}`], "(say (abs ab))") == "say a b s on a b."
 }
 
 test "spelled words count toward the budget, and are spelled when their place is expanded" {
-  expect said([], "(say maxAge)", :within(5)) == "say name place 3."
-  expect expanded([], "(say maxAge)", "3") == "m a x cap A g e."
-  expect expanded([], "(say maxAge)", "3", :within(5)) == "m a, more place 3.2."
-  expect expanded([], "(say maxAge)", "3.2", :within(5)) == "x cap A g e."
+  expect said(say, "(say maxAge)", :within(5)) == "say name place 3."
+  expect expanded(say, "(say maxAge)", "3") == "m a x cap A g e."
+  expect expanded(say, "(say maxAge)", "3", :within(5)) == "m a, more place 3.2."
+  expect expanded(say, "(say maxAge)", "3.2", :within(5)) == "x cap A g e."
 }
 
 test "a label spells a part if its own slot says so, or its node is spelled" {
-  rules: List<Text> = [
+  rules = say + [
     `(do ?x) => {x folded}`,
     "summaries",
     `(call ?f _...) => call to {f}`,
@@ -87,14 +67,14 @@ test "a label spells a part if its own slot says so, or its node is spelled" {
 }
 
 test "a node that's dropped or reached into is spelled if the rules above it say so" {
-  rules: List<Text> = [`(comment _) => {}`, `(def (body ?x ?y)) => {x spelled} {y}`]
+  rules = say + [`(comment _) => {}`, `(def (body ?x ?y)) => {x spelled} {y}`]
   expect expanded(rules, "(say (comment (f ab)))", "3") == "f of a b, end f."
   expect expanded(rules, "(def (body ab cd))", "2") == "body of a b and cd, end body."
   expect expanded(rules, "(comment (say ab))", "2") == "say a b."
 }
 
 test "spelling can make a label too long, but hides no tie in what it quotes" {
-  rules: List<Text> = [
+  rules = say + [
     `(do ?x) => do {x folded}`,
     "(f _ _) => a reading that is longer than its summary",
     "z => one",
@@ -109,7 +89,7 @@ test "spelling can make a label too long, but hides no tie in what it quotes" {
 }
 
 test "a list that's reached into spells what only its own rule spells, with no summary" {
-  rules: List<Text> = [`(def (say ?x)) => define {x}`]
+  rules = say + [`(def (say ?x)) => define {x}`]
   tree = "(def (say (f maxAge)))"
   expect said(rules, tree) == "define f of max Age, end f."
   expect expanded(rules, tree, "3") == "f of max Age, end f."
