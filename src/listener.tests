@@ -1,6 +1,5 @@
 // Follows the printed place numbers through drawn rules and trees, and compares all that's heard
-// with the model. It knows only what's printed, and picks a new budget for each place, and a new
-// mode for each "more" place.
+// with the model in model.tests.
 import random
 import ./helpers { words_in }
 import ./model { Model, nodes_of, tie, written }
@@ -11,6 +10,8 @@ import ./report { Report }
 import ./rulebook { Rulebook }
 import ./samples { Sample }
 
+// She knows only what's printed. She picks a new budget for each place, and a new mode for each
+// "more" place.
 type Listener { sample: Sample, book: Rulebook, model: Model, rng: random.Rng }
 
 fn Listener.new(seed: u32) -> Listener {

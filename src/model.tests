@@ -1,6 +1,7 @@
 // A slow, plain model of the rule language, written from README.md. It takes trees from the
 // program's reader, and shares no other code with it. It leaves out budgets, and only uses pauses
-// to tell whether a rule is a wrapper.
+// to tell whether a rule is a wrapper. listener.tests compares the program with it, on rules and
+// trees that samples.tests draws. report.tests has a smaller model, for one fixed set of rules.
 import ./tree { Leaf, Tree }
 
 pub data Slot {

@@ -1,6 +1,6 @@
-// Follows the printed place numbers, as a listener would, and compares all that's heard with a
-// model. The model makes up a tree and works out its words by hand, with none of the program's
-// code.
+// Tests budgets and places on one fixed set of rules. Its model makes up a tree and its words
+// together, so it needs none of the program's code and no matching of its own. The model in
+// model.tests covers any rules, but only this one tests that nothing is summarized needlessly.
 import random
 import ./helpers { words_in }
 import ./notation
@@ -18,26 +18,27 @@ const rules = [
   `(if ?test _) => a choice on {test}`,
 ]
 
-data Sample { source: Text, words: Text }
+// A tree as it's written, and the words of its whole reading.
+data WordedTree { source: Text, words: Text }
 
-fn sample(edit rng: random.Rng, depth: Int, is_condition: Bool) -> Sample {
+fn draw_tree(edit rng: random.Rng, depth: Int, is_condition: Bool) -> WordedTree {
   id = "v{rng.below(1000)}"
   match rng.below(if depth == 0 { 3 } else { 10 }) {
-    0 => Sample { source: "(name {id})", words: if is_condition { "{id} is true" } else { id } }
-    1 => Sample { source: "\"{id} a b c d e\"", words: "quote {id} a b c d e unquote" }
-    2 => Sample { source: "(comment {id})", words: "" }
+    0 => WordedTree { source: "(name {id})", words: if is_condition { "{id} is true" } else { id } }
+    1 => WordedTree { source: "\"{id} a b c d e\"", words: "quote {id} a b c d e unquote" }
+    2 => WordedTree { source: "(comment {id})", words: "" }
     3 => {
-      inner = sample(edit rng, depth - 1, is_condition)
-      Sample { source: "(wrap {inner.source})", words: inner.words }
+      inner = draw_tree(edit rng, depth - 1, is_condition)
+      WordedTree { source: "(wrap {inner.source})", words: inner.words }
     }
     4 => {
-      inner = sample(edit rng, depth - 1, is_condition)
-      Sample { source: "(def (body {inner.source}))", words: "function {inner.words}" }
+      inner = draw_tree(edit rng, depth - 1, is_condition)
+      WordedTree { source: "(def (body {inner.source}))", words: "function {inner.words}" }
     }
     5 | 6 => {
-      condition = sample(edit rng, depth - 1, true)
-      body = sample(edit rng, depth - 1, false)
-      Sample {
+      condition = draw_tree(edit rng, depth - 1, true)
+      body = draw_tree(edit rng, depth - 1, false)
+      WordedTree {
         source: "(if {condition.source} {body.source})",
         words: "{body.words} if {condition.words}",
       }
@@ -46,7 +47,7 @@ fn sample(edit rng: random.Rng, depth: Int, is_condition: Bool) -> Sample {
       size = rng.below(6)
       var source = "(block", words = if size == 1 { "1 step" } else { "{size} steps" }
       for at in 0..size {
-        step = sample(edit rng, depth - 1, is_condition)
+        step = draw_tree(edit rng, depth - 1, is_condition)
         if at > 0 {
           words.add(if at == size - 1 { " and last" } else { " then" })
         }
@@ -55,12 +56,12 @@ fn sample(edit rng: random.Rng, depth: Int, is_condition: Bool) -> Sample {
         source.add(" {step.source}")
       }
 
-      Sample { source: source + ")", words }
+      WordedTree { source: source + ")", words }
     }
     else => {
-      a = sample(edit rng, depth - 1, is_condition)
-      b = sample(edit rng, depth - 1, is_condition)
-      Sample {
+      a = draw_tree(edit rng, depth - 1, is_condition)
+      b = draw_tree(edit rng, depth - 1, is_condition)
+      WordedTree {
         source: "({id} {a.source} {b.source})",
         words: "{id} of {a.words} and {b.words} end {id}",
       }
@@ -68,10 +69,11 @@ fn sample(edit rng: random.Rng, depth: Int, is_condition: Bool) -> Sample {
   }
 }
 
-type Listener { book: Rulebook, trees: List<Tree>, budget: outline.Budget }
+// Expands every summary at one budget.
+type Expander { book: Rulebook, trees: List<Tree>, budget: outline.Budget }
 
 // Returns the words that are heard at a place, with each summary replaced by its expansion.
-fn Listener.hear(self, place: Place) -> List<Text> {
+fn Expander.words_at(self, place: Place) -> List<Text> {
   printed = expand(@book, @trees, "default", :within(@budget), place) else panic("no place {place}")
   words = words_in(printed.lines[0])
   if words.size > @budget { panic("over the budget: {printed.lines[0]}") }
@@ -85,7 +87,7 @@ fn Listener.hear(self, place: Place) -> List<Text> {
     if said.size < 2 {
       heard.extend(said)
     } else {
-      heard.append(@hear(Place.read(said[said.size - 1]) else panic("not a summary: {said}")))
+      heard.append(@words_at(Place.read(said[said.size - 1]) else panic("not a summary: {said}")))
     }
   }
 
@@ -99,18 +101,18 @@ test "expanding every place gives the whole reading, a budget at a time" (
   budget: SmallBudget,
 ) {
   var rng = random.new(seed)
-  samples = [sample(edit rng, 2, false), sample(edit rng, 5, false)]
-  trees = notation.read_trees(samples.map(each_one => copy each_one.source).join("\n"))
-  listener = Listener { book: rulebook.parse(rules.join("\n")), trees, budget }
-  spoken = speak(listener.book, trees, "default", :within(budget)).lines
-  in_full = speak(listener.book, trees, "default", :everything).lines
-  for at, made in samples {
+  drawn = [draw_tree(edit rng, 2, false), draw_tree(edit rng, 5, false)]
+  trees = notation.read_trees(drawn.map(each_one => copy each_one.source).join("\n"))
+  expander = Expander { book: rulebook.parse(rules.join("\n")), trees, budget }
+  spoken = speak(expander.book, trees, "default", :within(budget)).lines
+  in_full = speak(expander.book, trees, "default", :everything).lines
+  for at, made in drawn {
     place = Place { node: at + 1 }
     expected = words_in(made.words)
     expect words_in(in_full[at]) == expected
-    expect (try expand(listener.book, trees, "default", :within(budget), place)).lines
+    expect (try expand(expander.book, trees, "default", :within(budget), place)).lines
       == [copy spoken[at]]
-    expect listener.hear(place) == expected
+    expect expander.words_at(place) == expected
 
     // Nothing is summarized without a reason.
     if expected.size <= budget and not made.source.contains("(def") {
@@ -133,7 +135,7 @@ test "wrappers change no word, label or place that's heard" (seed: u32, budget: 
   var rng = random.new(seed)
   book = rulebook.parse(rules.join("\n"))
   for _ in 0..10 {
-    trees = notation.read_trees("(top {sample(edit rng, 4, false).source})")
+    trees = notation.read_trees("(top {draw_tree(edit rng, 4, false).source})")
     for detail in [Detail.all_but_folded, :within(budget)] {
       expect speak(book, trees, "default", detail)
         == speak(book, [without_wrappers(trees[0])], "default", detail)

@@ -1,4 +1,4 @@
-// Makes up trees, and rules that often match them, for the tests that compare with the model.
+// Makes up trees, and rules that often match them, to compare the program with model.tests.
 import random
 import ./helpers { tree_of }
 import ./model { Groupings, ModelRule, Piece, Rank, nodes_of, written }
@@ -7,6 +7,7 @@ import ./tree { Tree }
 
 pub const modes: List<Text> = ["default", "first", "second"]
 
+// Two trees and some rules, both as they're written and as the model takes them.
 pub data Sample {
   source: Text,
   trees: List<Tree>,
