@@ -2,7 +2,8 @@
 import random
 import server/scenarios { CommandResult, run_command, start_command, write_file }
 
-fn with_tool(scene: fn()) {
+// Runs a scene on a machine that has an empty file called rules.
+pub fn with_tool(scene: fn()) {
   scenarios.run(main, autostart: false, files: [("rules", "")], scene)
 }
 
@@ -569,44 +570,5 @@ test "a reader that goes away ends the tool with 141" with scenarios {
     process = start_command(each("speak rules trees", "expand rules trees 1", "check rules trees"))
     process.close_output()
     expect process.wait_for_exit(1m) == 141
-  })
-}
-
-const code_rules: [u8] = embed "../examples/code.rules"
-const cart_trees: [u8] = embed "../examples/cart.trees"
-const sample_trees: [u8] = embed "../examples/samples.trees"
-
-test "the examples" with scenarios {
-  with_tool(() => {
-    write_file("rules", code_rules)
-    write_file("cart", cart_trees)
-    write_file("samples", sample_trees)
-    expect run_command("speak rules cart --mode overview") == CommandResult {
-      stdout: "function cart total, 2 inputs: set total to 0, loop over items place 4, "
-        + "choice place 5, return total.\n",
-    }
-
-    expect run_command("expand rules cart 4 --budget 15").stdout
-      == "for each item in items: increase total by product place 20. end loop.\n"
-    expect run_command("expand rules cart 20").stdout == "item dot price times item dot count.\n"
-    expect run_command("check rules samples").stdout
-      == "1 warning for 5 trees.\nwarning: samples, line 8: tree 5 sounds the same as tree 4, on line 7.\n"
-  })
-}
-
-test "the example rules rank their operators" with scenarios {
-  with_tool(() => {
-    write_file("rules", code_rules)
-    (tree, line) = each(
-      ("(* (+ a b) c)", "open a plus b close times c."),
-      ("(- a (- b c))", "a minus open b minus c close."),
-      ("(not (< (+ a 1) b))", "not a plus 1 is below b."),
-      ("(== (not a) b)", "open not a close is b."),
-      ("(not (and a b))", "not open both a and b close."),
-      ("(and a (or b c))", "both a and open either b or c close."),
-      ("(or (and a b) c)", "either both a and b or c."),
-      ("(field (field (+ a b) c) d)", "open a plus b close dot c dot d is true."),
-    )
-    expect run_command("speak rules - --mode condition", input: tree).stdout == "{line}\n"
   })
 }

@@ -1,9 +1,48 @@
-// Tests how examples/code.rules reads a condition.
+// Tests the files in examples/, and what README.md says of them.
 import random
+import server/scenarios { CommandResult, run_command, write_file }
 import ./helpers { heard }
+import ./main { with_tool }
 
 const code_rules_file: [u8] = embed "../examples/code.rules"
 const code_rules: Text = code_rules_file.utf8() else panic("the rules are text")
+const cart_trees: [u8] = embed "../examples/cart.trees"
+const sample_trees: [u8] = embed "../examples/samples.trees"
+
+test "the examples" with scenarios {
+  with_tool(() => {
+    write_file("rules", code_rules)
+    write_file("cart", cart_trees)
+    write_file("samples", sample_trees)
+    expect run_command("speak rules cart --mode overview") == CommandResult {
+      stdout: "function cart total, 2 inputs: set total to 0, loop over items place 4, "
+        + "choice place 5, return total.\n",
+    }
+
+    expect run_command("expand rules cart 4 --budget 15").stdout
+      == "for each item in items: increase total by product place 20. end loop.\n"
+    expect run_command("expand rules cart 20").stdout == "item dot price times item dot count.\n"
+    expect run_command("check rules samples").stdout
+      == "1 warning for 5 trees.\nwarning: samples, line 8: tree 5 sounds the same as tree 4, on line 7.\n"
+  })
+}
+
+test "the example rules rank their operators" with scenarios {
+  with_tool(() => {
+    write_file("rules", code_rules)
+    (tree, line) = each(
+      ("(* (+ a b) c)", "open a plus b close times c."),
+      ("(- a (- b c))", "a minus open b minus c close."),
+      ("(not (< (+ a 1) b))", "not a plus 1 is below b."),
+      ("(== (not a) b)", "open not a close is b."),
+      ("(not (and a b))", "not open both a and b close."),
+      ("(and a (or b c))", "both a and open either b or c close."),
+      ("(or (and a b) c)", "either both a and b or c."),
+      ("(field (field (+ a b) c) d)", "open a plus b close dot c dot d is true."),
+    )
+    expect run_command("speak rules - --mode condition", input: tree).stdout == "{line}\n"
+  })
+}
 
 test "a comparison is spoken in words" {
   (kind, words) = each(("!=", "is not"), ("<=", "is at most"), (">=", "is at least"))
