@@ -46,6 +46,14 @@ test "a budget among the summaries is refused" with scenarios {
   })
 }
 
+test "a mode's second budget is refused, even in a later section" with scenarios {
+  with_tool(() => {
+    write_file("rules", "budget 9\nmode brief\nbudget 8\nmode default\nbudget 7\n")
+    expect run_command("speak rules -", input: "(f a)\n")
+      == refusal("rules, line 5: mode default already has a budget")
+  })
+}
+
 test "spelled is refused twice in a slot, or with count" with scenarios {
   with_tool(() => {
     write_file("rules", "; names\n(say ?s) => say \{s spelled spelled}\n")

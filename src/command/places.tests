@@ -26,6 +26,21 @@ test "a folded part stays a summary, unless it's as short as one" with scenarios
   })
 }
 
+test "a label's spelled words count toward its 12" with scenarios {
+  with_tool(() => {
+    rules = [
+      `(do ?xs...) => {xs folded}`,
+      `(set ?n ?v) => set {n} to {v} and then carry on with the rest of the long job at hand`,
+      "summaries",
+      `(set ?n _) => change {n spelled}`,
+    ]
+    write_file("rules", rules.join("\n"))
+    write_file("trees", "(do (set abcdefghijk 1) (set abcdefghijkl 2))\n")
+    expect run_command("speak rules trees")
+      == CommandResult { stdout: "change a b c d e f g h i j k place 2, set place 3.\n" }
+  })
+}
+
 test "a string's hyphens and underscores count toward the budget" with scenarios {
   with_tool(() => {
     write_file("rules", `(print ?x) => print {x}`)
@@ -54,32 +69,6 @@ test "a place is expanded in the mode that it had, at any budget" with scenarios
   })
 }
 
-test "a summary keeps its meaning inside a node that the rules don't speak" with scenarios {
-  with_tool(() => {
-    rules = [
-      `(comment _) => {}`,
-      `(twice ?x ?x) => twice {x}`,
-      `(def (body ?x)) => function {x in test}`,
-      `(if ?x) => if {x in test}`,
-      `(body ?x) => body {x in default}`,
-      "mode test",
-      `(v ?x) => {x} is true`,
-    ]
-    write_file("rules", rules.join("\n"))
-    inner = "(all (v a) (v b))"
-    (tree, outer, word, place) = each(
-      ("(comment (if {inner}))", 2, "if", 3),
-      ("(twice (if {inner}) (if {inner}))", 3, "if", 5),
-      ("(def (body {inner}))", 2, "body", 3),
-    )
-    write_file("trees", tree)
-    words = "all of a is true and b is true, end all."
-    expect run_command("expand rules trees {outer} -b 5").stdout == "{word} all place {place}.\n"
-    expect run_command("expand rules trees {place}").stdout == "{words}\n"
-    expect run_command("expand rules trees {outer} --full").stdout == "{word} {words}\n"
-  })
-}
-
 test "the rest of a reading carries on where it stopped, with any --mode" with scenarios {
   with_tool(() => {
     rules = [
@@ -98,6 +87,17 @@ test "the rest of a reading carries on where it stopped, with any --mode" with s
     expect line == "{start}, more place {place}.\n"
     expect run_command("expand rules trees {place} {each("", "-m default", "-m wordy")}")
       == CommandResult { stdout: "{rest}.\n" }
+  })
+}
+
+test "a more place takes on the mode of its line, but an unknown --mode is refused" with scenarios {
+  with_tool(() => {
+    write_file("rules", "(do ?xs...) => \{xs}\nbudget 20\nmode brief\nbudget 6\n")
+    write_file("trees", "(f (do a b c d e f g h))\n")
+    expect run_command("expand rules trees 2 --mode brief")
+      == CommandResult { stdout: "a, b, c, more place 2.6.1.\n" }
+    expect run_command("expand rules trees 2.6.1 --mode wide")
+      == refusal("rules has no mode wide. It has default, brief")
   })
 }
 

@@ -100,3 +100,21 @@ test "a backslash only escapes what would mean something else in a pattern" with
     }
   })
 }
+
+test "an escaped rest, a JSON pattern, a late semicolon and a leading digit" with scenarios {
+  with_tool(() => {
+    rules = [`(f \?xs...) => just that name`, "[] => nothing there", `(g ?a) => gee {a} ; note`]
+    write_file("rules", rules.join("\n"))
+    write_file("trees", "(f ?xs...)\n(f a)\n(h () [])\n(g a)\n(1+ n)\n")
+    expect run_command("speak rules trees") == CommandResult {
+      stdout: """
+        just that name.
+        f of a, end f.
+        h of nothing there and open bracket close bracket, end h.
+        gee a; note.
+        group of 1 plus and n, end group.
+
+        """,
+    }
+  })
+}
