@@ -1,12 +1,12 @@
 // What ranks do to a whole reading: they add groups that are properly nested, and nothing else.
 // This module only has proofs.
-import ./grouping { are_alike, is_grouped, with_operands }
-import ./meaning { are_inside, rank_of, steps_of, steps_reading, unranked_steps, whole_reading }
-import ./phrase { GroupWords }
-import ./phrasing { Context, Step }
-import ./rulebook { Rulebook }
-import ./speech { Token }
-import ./tree { Tree }
+import ../grouping { are_alike, is_grouped, with_operands }
+import ../meaning { are_inside, rank_of, steps_of, steps_reading, unranked_steps, whole_reading }
+import ../phrase { GroupWords }
+import ../phrasing { Context, Step }
+import ../rulebook { Rulebook }
+import ../speech { Token }
+import ../tree { Tree }
 
 // A reading in this form can't have an opening without its closing.
 spec type Piece = token(Token) | group(GroupWords, List<Piece>)
