@@ -97,41 +97,10 @@ fn Parser.apply_setting(edit self, start: Tree, rest: Str) {
   line = start.line
   values = rest.cut(';').0.words().list()
   match start.form {
-    :leaf(:symbol("mode")) => {
-      [name] = values else fail Mistake { line, message: "a mode needs a name of one word" }
-      @mode = name
-      @is_in_summaries = false
-      _ = @book.modes.push_unique(name)
-    }
-    :leaf(:symbol("summaries")) if values.is_empty() => {
-      @mode = default_mode
-      @is_in_summaries = true
-    }
-    :leaf(:symbol("homophones")) => {
-      if values.size < 2 or values.any(word => pronounce.words(word) != [copy word]) {
-        fail Mistake {
-          line,
-          message: "homophones are two or more plain words, with spaces between",
-        }
-      }
-
-      for word in values[1..] {
-        @book.homophones.add(values[0], word)
-        @homophone_pairs.push(HomophonePair { line, first: values[0], other: word })
-      }
-    }
-    :leaf(:symbol("budget")) => {
-      if @is_in_summaries {
-        fail Mistake { line, message: "a budget belongs under a mode, not among the summaries" }
-      }
-
-      if @book.budgets.has(@mode) {
-        fail Mistake { line, message: "mode {@mode} already has a budget" }
-      }
-
-      @book.budgets[@mode] = parse_budget(values)
-        else fail Mistake { line, message: "a budget is a number of words, at least 5" }
-    }
+    :leaf(:symbol("mode")) => @begin_mode(line, values)
+    :leaf(:symbol("summaries")) if values.is_empty() => @begin_summaries()
+    :leaf(:symbol("homophones")) => @add_homophones(line, values)
+    :leaf(:symbol("budget")) => @set_budget(line, values)
     :leaf(:symbol("grouping")) => @set_grouping(line, rest)
     else => fail Mistake {
       line,
@@ -140,17 +109,51 @@ fn Parser.apply_setting(edit self, start: Tree, rest: Str) {
   }
 }
 
+fn Parser.begin_mode(edit self, line: Int, values: [Str]) {
+  [name] = values else fail Mistake { line, message: "a mode needs a name of one word" }
+  @mode = name
+  @is_in_summaries = false
+  _ = @book.modes.push_unique(name)
+}
+
+fn Parser.begin_summaries(edit self) {
+  @mode = default_mode
+  @is_in_summaries = true
+}
+
+fn Parser.add_homophones(edit self, line: Int, words: [Str]) {
+  if words.size < 2 or words.any(word => pronounce.words(word) != [copy word]) {
+    fail Mistake { line, message: "homophones are two or more plain words, with spaces between" }
+  }
+
+  for word in words[1..] {
+    @book.homophones.add(words[0], word)
+    @homophone_pairs.push(HomophonePair { line, first: words[0], other: word })
+  }
+}
+
+fn Parser.set_budget(edit self, line: Int, values: [Str]) {
+  @check_mode_setting(line, "budget", is_set: @book.budgets.has(@mode))
+  @book.budgets[@mode] = parse_budget(values)
+    else fail Mistake { line, message: "a budget is a number of words, at least 5" }
+}
+
+// This takes the whole text, since a semicolon inside its quotes doesn't begin a comment.
 fn Parser.set_grouping(edit self, line: Int, text: Str) {
-  if @is_in_summaries {
-    fail Mistake { line, message: "a grouping belongs under a mode, not among the summaries" }
-  }
-
-  if @book.groupings.has(@mode) {
-    fail Mistake { line, message: "mode {@mode} already has a grouping" }
-  }
-
+  @check_mode_setting(line, "grouping", is_set: @book.groupings.has(@mode))
   @book.groupings[@mode] = phrase.parse_group_words(text) catch e {
     fail Mistake { line, message: e.message }
+  }
+}
+
+// A mode's setting has to stand under that mode, and only once.
+fn Parser.check_mode_setting(self, line: Int, setting: Str, is_set: Bool) {
+  if @is_in_summaries {
+    fail Mistake { line, message: "a {setting} belongs under a mode, not among the summaries" }
+  }
+
+  if is_set {
+    fail Mistake { line, message: "mode {@mode} already has a {setting}" }
   }
 }
 
