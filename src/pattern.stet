@@ -152,12 +152,10 @@ fn Pattern.compile(edit self, written: Tree, edit route: List<Int>) -> Shape {
 
   match written.form {
     :leaf(:string(text)) => :leaf(:string(text))
-    :leaf(:symbol(symbol)) => {
-      if rest_hole(written) is not none {
-        fail mistake(written, "three dots can only follow the last item of a list")
-      }
-
-      @compile_symbol(written, symbol, route, is_rest: false)
+    :leaf(:symbol(symbol)) => match role_of(symbol) {
+      :literal(name) => :leaf(:symbol(name))
+      :hole => :hole(@declare(written, symbol, route, is_rest: false))
+      :rest(_) => fail mistake(written, "three dots can only follow the last item of a list")
     }
     :list(items) => {
       var shapes = List<Shape>()
@@ -167,10 +165,14 @@ fn Pattern.compile(edit self, written: Tree, edit route: List<Int>) -> Shape {
         }
 
         route.push(at)
-        if at == items.size - 1 and rest_hole(item) is some(hole) {
-          if hole.is_empty() or @compile_symbol(item, hole, route, is_rest: true) is not :hole(_) {
+        if at == items.size - 1
+            and item.form is :leaf(:symbol(symbol))
+            and role_of(symbol) is :rest(hole) {
+          if not is_hole(hole) {
             fail mistake(item, "three dots have to be joined to a variable or an underscore")
           }
+
+          _ = @declare(item, hole, route, is_rest: true)
         } else {
           shapes.push(@compile(item, edit route))
         }
@@ -184,29 +186,15 @@ fn Pattern.compile(edit self, written: Tree, edit route: List<Int>) -> Shape {
   }
 }
 
-// Returns what comes before the dots of a symbol such as `?args...`.
-fn rest_hole(written: Tree) -> Str? {
-  :leaf(:symbol(symbol)) = written.form else return none
-  if symbol.starts_with("\\") { none } else { symbol.strip_suffix("...") }
-}
-
-fn Pattern.compile_symbol(
-  edit self,
-  written: Tree,
-  symbol: Str,
-  route: [Int],
-  is_rest: Bool,
-) -> Shape {
+// Declares a hole's variable, and returns its name. An underscore has none.
+fn Pattern.declare(edit self, written: Tree, hole: Str, route: [Int], is_rest: Bool) -> Text? {
   proved require every variable in @variables { variable.is_left_of(route) }
 
   claim every variable in @variables {
     (old @variables).has(variable) or (variable.route == route and variable.is_rest == is_rest)
   }
 
-  if symbol == "_" { return :hole(none) }
-  if escaped_name(symbol) is some(exact) { return :leaf(:symbol(exact)) }
-  name = variable_name(symbol) else return :leaf(:symbol(symbol))
-
+  name = try variable_name(hole)
   if @variables.first_where(variable => variable.name == name) is some(earlier) {
     if is_rest or earlier.is_rest {
       fail mistake(written, "the variable {name} is the rest of a list, so it can't be repeated")
@@ -217,17 +205,28 @@ fn Pattern.compile_symbol(
     @variables.push(Variable { name, route, is_rest })
   }
 
-  :hole(name)
+  name
 }
 
-// A first backslash is only an escape if what follows all the leading ones would be read as a hole,
-// as the rest of a list or as JSON. That leaves names such as `\=` to stand for themselves.
-fn escaped_name(symbol: Str) -> Str? {
-  name = try symbol.strip_prefix("\\")
-  (_, bare) = unicode.split_prefix_where(name, c => c == '\\')
-  is_hole = bare == "_" or variable_name(bare) is not none
-  if is_hole or bare.ends_with("...") or bare.starts_with("[") { name } else { none }
+// What a symbol means in a pattern.
+type Role = literal(Str) | hole | rest(before_dots: Str)
+
+fn role_of(symbol: Str) -> Role {
+  if backslashed_name(symbol) is some(name) { return :literal(name) }
+  if symbol.strip_suffix("...") is some(before_dots) { return :rest(before_dots) }
+  if is_hole(symbol) { :hole } else { :literal(symbol) }
 }
+
+// A symbol that begins with a backslash always matches one name, which this returns. The first
+// backslash is only an escape if what follows all the leading ones would be read as a hole, as the
+// rest of a list or as JSON. That leaves names such as `\=` to stand for themselves.
+fn backslashed_name(symbol: Str) -> Str? {
+  escaped = try symbol.strip_prefix("\\")
+  (_, bare) = unicode.split_prefix_where(escaped, c => c == '\\')
+  if is_hole(bare) or bare.ends_with("...") or bare.starts_with("[") { escaped } else { symbol }
+}
+
+fn is_hole(symbol: Str) -> Bool { symbol == "_" or variable_name(symbol) is not none }
 
 // A name begins with a letter, which leaves operators such as `??` to stand for themselves.
 fn variable_name(symbol: Str) -> Str? {
