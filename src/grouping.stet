@@ -17,7 +17,7 @@ pub fn apply_rank(
 
   rank = rule_rank else return pass_on(steps, context.operand)
   marked = mark_operands(steps, rank)
-  if context.groups(rank) { enclose(marked, book.group_words(context.mode)) } else { marked }
+  if context.groups(rank) { enclose(marked, book.group_words(context.voice.mode)) } else { marked }
 }
 
 // If the steps are a wrapper's, the node that it wraps becomes the operand in its place.
@@ -55,7 +55,7 @@ pub spec fn ranked(steps: [Step], rank: Rank?, context: Context, book: Rulebook)
 
   inner = with_operands(steps, rank, context)
   proof same_children(inner, steps)
-  words = book.group_words(context.mode)
+  words = book.group_words(context.voice.mode)
   if is_grouped(rank, context) {
     [Step.grouping(words.opening)] + inner + [Step.grouping(words.closing)]
   } else {
@@ -103,13 +103,11 @@ spec fn as_operand(child: Child, operand: Operand?) -> Step {
   :child(Child { ..child, context: Context { ..child.context, operand } })
 }
 
-// The steps have the same words and pauses, and the same nodes in the same modes, spelled alike.
+// The steps have the same words and pauses, and the same nodes in the same voices.
 pub spec fn are_alike(steps: [Step], others: [Step]) -> Bool {
   steps.size == others.size and every at in 0..steps.size {
     if steps[at] is :child(a) and others[at] is :child(b) {
-      a.tree == b.tree
-        and a.context.mode == b.context.mode
-        and a.context.is_spelled == b.context.is_spelled
+      a.tree == b.tree and a.context.voice == b.context.voice
     } else {
       steps[at] == others[at]
     }

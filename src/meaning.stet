@@ -6,7 +6,7 @@ import ./grouping
 import ./outline { Summary }
 import ./pattern
 import ./phrase { Item }
-import ./phrasing { Child, Context, Step, children, plain_steps, rule_steps, slot_nodes }
+import ./phrasing { Child, Context, Step, Voice, children, plain_steps, rule_steps, slot_nodes }
 import ./place { is_numbered, uses_in }
 import ./rank { Rank }
 import ./rule { Rule, winners }
@@ -15,7 +15,7 @@ import ./speech { Token }
 import ./tree { Tree }
 
 // How a node is phrased: by the first of the rules that win, or plainly if there are none.
-pub spec fn unranked_steps(book: Rulebook, tree: Tree, mode: Str, is_spelled: Bool) -> [Step] {
+pub spec fn unranked_steps(book: Rulebook, tree: Tree, voice: Voice) -> [Step] {
   opaque
 
   claim are_inside(result, tree)
@@ -24,13 +24,13 @@ pub spec fn unranked_steps(book: Rulebook, tree: Tree, mode: Str, is_spelled: Bo
 
   proof tree.items_are_smaller()
 
-  if winners(book.rules, mode, tree).first() is some(winner) {
+  if winners(book.rules, voice.mode, tree).first() is some(winner) {
     phrase = book.rules[winner].phrase
-    if not (rule_steps(phrase, tree, mode, is_spelled) returns _) { return [] }
-    rule_steps(phrase, tree, mode, is_spelled)
+    if not (rule_steps(phrase, tree, voice) returns _) { return [] }
+    rule_steps(phrase, tree, voice)
   } else {
-    if not (plain_steps(tree, mode, is_spelled) returns _) { return [] }
-    plain_steps(tree, mode, is_spelled)
+    if not (plain_steps(tree, voice) returns _) { return [] }
+    plain_steps(tree, voice)
   }
 }
 
@@ -44,10 +44,10 @@ pub spec fn steps_of(book: Rulebook, tree: Tree, context: Context) -> [Step] {
   opaque
 
   claim are_inside(result, tree)
-  claim children(result) == children(unranked_steps(book, tree, context.mode, context.is_spelled))
+  claim children(result) == children(unranked_steps(book, tree, context.voice))
 
-  steps = unranked_steps(book, tree, context.mode, context.is_spelled)
-  grouping.ranked(steps, rank_of(book, tree, context.mode), context, book)
+  steps = unranked_steps(book, tree, context.voice)
+  grouping.ranked(steps, rank_of(book, tree, context.voice.mode), context, book)
 }
 
 // The node's own words and pauses, with the whole reading of each part in its place.
@@ -80,8 +80,8 @@ pub spec fn are_inside(steps: [Step], tree: Tree) -> Bool {
 pub spec fn meets_tie(book: Rulebook, tree: Tree, context: Context, rule_lines: [Int]) -> Bool {
   decreases tree.node_count()
 
-  is_tie(book.rules, tree, context.mode, rule_lines)
-    or is_tie(book.summaries, tree, context.mode, rule_lines)
+  is_tie(book.rules, tree, context.voice.mode, rule_lines)
+    or is_tie(book.summaries, tree, context.voice.mode, rule_lines)
     or any step in steps_of(book, tree, context) {
       step is :child(child) and meets_tie(book, child.tree, child.context, rule_lines)
     }
@@ -106,11 +106,12 @@ pub spec fn spoken_at(book: Rulebook, tree: Tree, context: Context, number: Int)
 // All that's spoken inside a spelled node is spelled, however deep and whatever its mode. Nothing
 // else is, if no rule asks for it.
 pub proof fn spelling_is_inherited(book: Rulebook, tree: Tree, context: Context, number: Int) {
-  require context.is_spelled or every rule in book.rules { not phrasing.asks_to_spell(rule.phrase) }
+  require context.voice.is_spelled
+    or every rule in book.rules { not phrasing.asks_to_spell(rule.phrase) }
   decreases tree.node_count()
 
   claim if spoken_at(book, tree, context, number) is some(node) {
-    node.context.is_spelled == context.is_spelled
+    node.context.voice.is_spelled == context.voice.is_spelled
   }
 
   steps_inherit_spelling(book, tree, context)
@@ -126,13 +127,13 @@ pub spec fn leads_to(step: Step, number: Int) -> Bool {
 
 // The same, among trees that each start in `mode`.
 pub spec fn spoken_among(book: Rulebook, trees: [Tree], mode: Str, number: Int) -> Child? {
-  spoken_at(book, try place.tree_with(trees, number), Context { mode }, number)
+  spoken_at(book, try place.tree_with(trees, number), Context.starting_in(mode), number)
 }
 
 // All that the node says is one other node, and no rule gives it a label.
 pub spec fn is_bare_wrapper(book: Rulebook, tree: Tree, context: Context) -> Bool {
   steps_of(book, tree, context) is [:child(_)]
-    and winners(book.summaries, context.mode, tree).is_empty()
+    and winners(book.summaries, context.voice.mode, tree).is_empty()
 }
 
 // Each summary has the number of a node that's spoken, and hides just that node's whole reading.

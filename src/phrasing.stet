@@ -1,12 +1,22 @@
 // Decides how one node is phrased: its own words, and where its parts are spoken among them.
-import ./phrase { Item }
+import ./phrase { Item, Slot }
 import ./pronounce
 import ./rank { Operand, Rank }
 import ./speech { Token }
 import ./tree { Tree }
 
+// A node passes its voice on to all that it speaks, unless a slot changes it.
+pub data Voice { mode: Text, is_spelled: Bool = false }
+
+fn Voice.in_slot(self, slot: Slot) -> Voice {
+  Voice { mode: slot.mode else @mode, is_spelled: @is_spelled or slot.is_spelled }
+}
+
 // All that the rules above a node decide about its reading.
-pub data Context { mode: Text, is_spelled: Bool = false, operand: Operand? = none }
+pub data Context { voice: Voice, operand: Operand? = none }
+
+// Returns the context of a whole tree.
+pub fn Context.starting_in(mode: Str) -> Context { Context { voice: Voice { mode } } }
 
 pub fn Context.groups(self, rank: Rank) -> Bool {
   @operand is some(operand) and operand.needs_group(rank)
@@ -26,14 +36,14 @@ pub type Step =
   | grouping(List<Token>)  // the opening or the closing of a group
 
 // Fills in the phrase of a rule that matches the tree.
-pub fn rule_steps(items: [Item], tree: Tree, mode: Str, is_spelled: Bool) -> List<Step> {
+pub fn rule_steps(items: [Item], tree: Tree, voice: Voice) -> List<Step> {
   from tree
 
   // Every node of each slot is spoken, once and in order.
   claim children(result) == items.flat_map(item => slot_nodes(item, tree))
-  claim every item in items { is_spoken_in(result, item, tree, mode, is_spelled) }
+  claim every item in items { is_spoken_in(result, item, tree, voice) }
   claim are_unranked(result)
-  claim if is_spelled or not asks_to_spell(items) { have_spelling(result, is_spelled) }
+  claim if voice.is_spelled or not asks_to_spell(items) { have_spelling(result, voice.is_spelled) }
 
   var steps = List<Step>()
   for item in items {
@@ -49,25 +59,12 @@ pub fn rule_steps(items: [Item], tree: Tree, mode: Str, is_spelled: Bool) -> Lis
         spec before = steps
         for at, node in nodes {
           invariant children(steps) == children(before) + nodes[..at]
-          invariant every earlier in nodes[..at] {
-            steps.has(:child(Child {
-              tree: earlier,
-              context: Context {
-                mode: slot.mode else mode,
-                is_spelled: is_spelled or slot.is_spelled,
-              },
-              is_folded: slot.is_folded,
-              is_in_operand_slot: slot.is_operand,
-            }))
-          }
+          invariant every earlier in nodes[..at] { has_slot_node(steps, slot, earlier, voice) }
 
           add_tokens(edit steps, slot.join_before(at, nodes.size))
           steps.push(:child(Child {
             tree: node,
-            context: Context {
-              mode: slot.mode else mode,
-              is_spelled: is_spelled or slot.is_spelled,
-            },
+            context: Context { voice: voice.in_slot(slot) },
             is_folded: slot.is_folded,
             is_in_operand_slot: slot.is_operand,
           }))
@@ -80,20 +77,20 @@ pub fn rule_steps(items: [Item], tree: Tree, mode: Str, is_spelled: Bool) -> Lis
 }
 
 // Speaks every item of a list, and where the list ends, as in "max of a and b, end max".
-pub fn plain_steps(tree: Tree, mode: Str, is_spelled: Bool) -> List<Step> {
+pub fn plain_steps(tree: Tree, voice: Voice) -> List<Step> {
   from tree
 
   // Each item is spoken once and in order, apart from the kind, which is spoken as the name.
   claim children(result) == if tree.kind() is none { tree.items() } else { tree.items()[1..] }
 
   claim are_unranked(result)
-  claim have_spelling(result, is_spelled)
+  claim have_spelling(result, voice.is_spelled)
 
   // Even a leaf or an empty list makes a sound.
   claim result.first() is some(:token(:word(_)))
 
   claim if tree.form is :leaf(leaf) {
-    if is_spelled {
+    if voice.is_spelled {
       are_words(result, pronounce.spelled_leaf_words(leaf))
     } else {
       are_words(result, pronounce.leaf_words(leaf))
@@ -101,7 +98,12 @@ pub fn plain_steps(tree: Tree, mode: Str, is_spelled: Bool) -> List<Step> {
   }
 
   if tree.form is :leaf(leaf) {
-    words = if is_spelled { pronounce.spelled_leaf_words(leaf) } else { pronounce.leaf_words(leaf) }
+    words = if voice.is_spelled {
+      pronounce.spelled_leaf_words(leaf)
+    } else {
+      pronounce.leaf_words(leaf)
+    }
+
     return word_steps(words)
   }
 
@@ -114,7 +116,7 @@ pub fn plain_steps(tree: Tree, mode: Str, is_spelled: Bool) -> List<Step> {
     invariant children(steps) == parts[..at]
 
     steps.push(word(if at == 0 { "of" } else { "and" }))
-    steps.push(:child(Child { tree: part, context: Context { mode, is_spelled } }))
+    steps.push(:child(Child { tree: part, context: Context { voice } }))
   }
 
   steps + [:token(:pause(:comma)), word("end")] + name + [:token(:pause(:comma))]
@@ -132,7 +134,7 @@ pub spec fn asks_to_spell(items: [Item]) -> Bool {
 // All the nodes of the steps are spelled, or none of them is.
 pub spec fn have_spelling(steps: [Step], is_spelled: Bool) -> Bool {
   every step in steps {
-    if step is :child(child) { child.context.is_spelled == is_spelled }
+    if step is :child(child) { child.context.voice.is_spelled == is_spelled }
   }
 }
 
@@ -156,21 +158,29 @@ pub spec fn slot_nodes(item: Item, tree: Tree) -> [Tree] {
   tree.nodes_at(slot.variable.route, slot.variable.is_rest)
 }
 
-// The steps have the phrase's own word or pause, or each node of its slot in the mode that it
-// names. A node is spelled if its slot says so, or if the whole tree is.
-spec fn is_spoken_in(steps: [Step], item: Item, tree: Tree, mode: Str, is_spelled: Bool) -> Bool {
+// The steps have the phrase's own word or pause, or each node of its slot.
+spec fn is_spoken_in(steps: [Step], item: Item, tree: Tree, voice: Voice) -> Bool {
   match item {
     :token(token) => steps.has(:token(token))
-    :slot(slot) => every node in slot_nodes(item, tree) {
-      steps.has(:child(Child {
-        tree: node,
-        context: Context { mode: slot.mode else mode, is_spelled: is_spelled or slot.is_spelled },
-        is_folded: slot.is_folded,
-        is_in_operand_slot: slot.is_operand,
-      }))
-    }
+    :slot(slot) => every node in slot_nodes(item, tree) { has_slot_node(steps, slot, node, voice) }
     :count(_) => true
   }
+}
+
+// The node is in the mode that its slot names. It's spelled if the slot says so, or if the whole
+// tree is.
+spec fn has_slot_node(steps: [Step], slot: Slot, node: Tree, voice: Voice) -> Bool {
+  steps.has(:child(Child {
+    tree: node,
+    context: Context {
+      voice: Voice {
+        mode: slot.mode else voice.mode,
+        is_spelled: voice.is_spelled or slot.is_spelled,
+      },
+    },
+    is_folded: slot.is_folded,
+    is_in_operand_slot: slot.is_operand,
+  }))
 }
 
 fn add_tokens(edit steps: List<Step>, tokens: [Token]) {

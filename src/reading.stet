@@ -122,7 +122,7 @@ fn Narrator.read_tree(edit self, tree: Tree, context: Context) -> NodeReading {
   claim if @pinned.is_empty() {
     every tie: List<Int> {
       if meets_tie(@book, tree, context, tie) {
-        @ties.has(tie) or is_tie(@book.summaries, tree, context.mode, tie)
+        @ties.has(tie) or is_tie(@book.summaries, tree, context.voice.mode, tie)
       }
     }
   }
@@ -136,7 +136,7 @@ fn Narrator.read_tree(edit self, tree: Tree, context: Context) -> NodeReading {
 
     invariant has_all(@ties, old @ties)
     invariant every tie: List<Int> {
-      if is_tie(@book.rules, tree, context.mode, tie) { @ties.has(tie) }
+      if is_tie(@book.rules, tree, context.voice.mode, tie) { @ties.has(tie) }
     }
 
     invariant if @pinned.is_empty() {
@@ -183,17 +183,17 @@ fn Narrator.spoken_context(edit self, path: [read Tree], first_mode: Str) -> Con
   spec number = path[path.size - 1].number
   spec is_sound = place.is_numbered(path[0]) and place.is_path(path, number)
   claim if is_sound
-      and spoken_at(@book, path[0], Context { mode: first_mode }, number) is some(node) {
+      and spoken_at(@book, path[0], Context.starting_in(first_mode), number) is some(node) {
     result == node.context
   }
 
   on_path = Set.of(path.map(tree => tree.number))
-  var current = Child { tree: path[0], context: Context { mode: first_mode } }
+  var current = Child { tree: path[0], context: Context.starting_in(first_mode) }
   while current.tree.number != path[path.size - 1].number {
     invariant if is_sound {
       path[0].has_node(current.tree)
         and spoken_at(@book, current.tree, current.context, number)
-          == spoken_at(@book, path[0], Context { mode: first_mode }, number)
+          == spoken_at(@book, path[0], Context.starting_in(first_mode), number)
     }
 
     steps = @steps(current.tree, current.context)
@@ -218,10 +218,10 @@ fn Narrator.pin_contexts(edit self, path: [read Tree], first_mode: Str) -> Conte
   place.add_numbers(edit needed, path[path.size - 1])
 
   // A node that nothing above it speaks has its parent's mode and spelling.
-  var inherited = Context { mode: first_mode }
+  var inherited = Context.starting_in(first_mode)
   for tree in path {
     @pin(tree, inherited, needed)
-    inherited = Context { ..@pinned[tree.number], operand: none }
+    inherited = Context { voice: @pinned[tree.number].voice }
   }
 
   @pinned[path[path.size - 1].number]
@@ -262,21 +262,20 @@ fn Narrator.missing_group(self, child: Child) -> GroupWords? {
   var tree: read Tree = child.tree
   loop {
     pinned = @pinned[tree.number]
-    rule = @book.rules[try best_rules(@book.rules, pinned.mode, tree).first()]
+    rule = @book.rules[try best_rules(@book.rules, pinned.voice.mode, tree).first()]
     if rule.rank is some(rank) {
       is_missing = child.context.groups(rank) and not pinned.groups(rank)
-      return if is_missing { @book.group_words(pinned.mode) } else { none }
+      return if is_missing { @book.group_words(pinned.voice.mode) } else { none }
     }
 
-    [:child(wrapped)] =
-      rule_steps(rule.phrase, tree, pinned.mode, pinned.is_spelled) else return none
+    [:child(wrapped)] = rule_steps(rule.phrase, tree, pinned.voice) else return none
     tree = wrapped.tree
   }
 }
 
 // An outer rule may have pinned a node unspelled, where the list's own rule spells it.
 fn Narrator.is_missing_spelling(self, child: Child) -> Bool {
-  child.context.is_spelled and @pinned.get(child.tree.number)?.is_spelled == false
+  child.context.voice.is_spelled and @pinned.get(child.tree.number)?.voice.is_spelled == false
 }
 
 // The list then speaks all of that node's words as its own. There can be no summary among them,
@@ -284,7 +283,8 @@ fn Narrator.is_missing_spelling(self, child: Child) -> Bool {
 fn Narrator.add_spelled(edit self, edit parts: List<Part>, tree: Tree) {
   claim has_all(@ties, old @ties)
 
-  context = Context { ..@pinned[tree.number], is_spelled: true }
+  var context = copy @pinned[tree.number]
+  context.voice.is_spelled = true
   for step in @with_missing_groups(@steps(tree, context)) {
     match step {
       :token(token) => parts.push(:token(token))
@@ -323,8 +323,8 @@ fn Narrator.read_child(edit self, tree: Tree, context: Context) -> List<Part> {
 
 // Returns none if no rule gives the node a label, or if that label is too long.
 fn Narrator.own_label(edit self, tree: Tree, context: Context) -> List<Token>? {
-  winner = try @choose(@book.summaries, tree, context.mode)
-  steps = rule_steps(@book.summaries[winner].phrase, tree, context.mode, context.is_spelled)
+  winner = try @choose(@book.summaries, tree, context.voice.mode)
+  steps = rule_steps(@book.summaries[winner].phrase, tree, context.voice)
   label = try @label_of(steps)
   if label.fits() { take label.tokens } else { none }
 }
@@ -362,9 +362,9 @@ fn Narrator.quote(edit self, child: Child) -> Label? {
 fn Narrator.new_quote(edit self, child: Child) -> Label? {
   claim has_all(@ties, old @ties)
 
-  if child.context.is_spelled
+  if child.context.voice.is_spelled
       and child.tree.form is :leaf(leaf)
-      and best_rules(@book.rules, child.context.mode, child.tree).is_empty() {
+      and best_rules(@book.rules, child.context.voice.mode, child.tree).is_empty() {
     tokens = pronounce.spelled_leaf_words(leaf).map(word => Token.word(word))
     phrase_words = pronounce.leaf_words(leaf).size
     return Label { added_words: tokens.size - phrase_words, phrase_words, tokens }
@@ -388,10 +388,10 @@ fn Narrator.steps(edit self, tree: Tree, context: Context) -> List<Step> {
 
   claim result == steps_of(@book, tree, context)
 
-  winner = @choose(@book.rules, tree, context.mode)
-    else return plain_steps(tree, context.mode, context.is_spelled)
+  winner =
+    @choose(@book.rules, tree, context.voice.mode) else return plain_steps(tree, context.voice)
   rule = @book.rules[winner]
-  steps = rule_steps(rule.phrase, tree, context.mode, context.is_spelled)
+  steps = rule_steps(rule.phrase, tree, context.voice)
   grouping.apply_rank(steps, rule.rank, context, @book)
 }
 

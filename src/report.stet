@@ -21,7 +21,7 @@ pub fn speak(book: Rulebook, trees: [Tree], mode: Str, detail: Detail) -> Report
   claim every line in result.lines { is_within(line, detail) }
   claim every at, tree in trees {
     result.lines[at] == line_of(
-      reading.read_tree(book, tree, Context { mode }).parts,
+      reading.read_tree(book, tree, Context.starting_in(mode)).parts,
       place_in(book, mode, tree.number),
       detail,
     )
@@ -29,26 +29,28 @@ pub fn speak(book: Rulebook, trees: [Tree], mode: Str, detail: Detail) -> Report
 
   claim if detail is :everything {
     every at, tree in trees {
-      speech.says(result.lines[at].bytes, whole_reading(book, tree, Context { mode }))
+      speech.says(result.lines[at].bytes, whole_reading(book, tree, Context.starting_in(mode)))
     }
   }
 
   claim every tree in trees {
     every tie: List<Int> {
-      if meets_tie(book, tree, Context { mode }, tie) { warns_of(result.warnings, tie) }
+      if meets_tie(book, tree, Context.starting_in(mode), tie) { warns_of(result.warnings, tie) }
     }
   }
 
   claim every clash: sound.Clash {
     if clash.is_due(
       trees,
-      trees.map(tree => book.homophones.sound_of(whole_reading(book, tree, Context { mode }))),
+      trees.map(
+        tree => book.homophones.sound_of(whole_reading(book, tree, Context.starting_in(mode)))
+      ),
     ) {
       result.warnings.has(clash_warning(trees[clash.first], trees[clash.other]))
     }
   }
 
-  context = Context { mode }
+  context = Context.starting_in(mode)
   var ties = Ties(), lines = List<Text>(), sounds = List<Text>()
   for done, tree in trees {
     invariant lines.size == done

@@ -109,7 +109,7 @@ proof fn children_are_apart(book: Rulebook, tree: Tree, context: Context, number
   claim place.uses(children(steps_of(book, tree, context)), number)
     <= place.uses(tree.items(), number)
 
-  if winners(book.rules, context.mode, tree).first() is some(winner) {
+  if winners(book.rules, context.voice.mode, tree).first() is some(winner) {
     slots_are_apart(book.rules[winner].phrase, tree, number)
   }
 }
@@ -211,7 +211,7 @@ pub proof fn path_ends_at_spoken(book: Rulebook, trees: [Tree], mode: Str, path:
 
   if place.are_numbered(trees) and spoken_among(book, trees, mode, last.number) is some(spoken) {
     place.each_is_numbered(trees, path[0])
-    spoken_is_inside(book, path[0], Context { mode }, last.number)
+    spoken_is_inside(book, path[0], Context.starting_in(mode), last.number)
     place.same_number_same_node(path[0], spoken.tree, last)
   }
 }
@@ -278,13 +278,14 @@ pub proof fn spoken_below(book: Rulebook, trees: [Tree], mode: Str, outer: Int, 
   }
 
   if place.tree_with(trees, outer) is some(tree) {
-    spoken_inside(book, tree, Context { mode }, outer, inner)
-    spoken_is_inside(book, tree, Context { mode }, outer)
+    spoken_inside(book, tree, Context.starting_in(mode), outer, inner)
+    spoken_is_inside(book, tree, Context.starting_in(mode), outer)
     prove place.uses(trees, inner) <= 1
   }
 }
 
 proof fn steps_inherit_spelling(book: Rulebook, tree: Tree, context: Context) {
-  require context.is_spelled or every rule in book.rules { not phrasing.asks_to_spell(rule.phrase) }
-  claim phrasing.have_spelling(steps_of(book, tree, context), context.is_spelled)
+  require context.voice.is_spelled
+    or every rule in book.rules { not phrasing.asks_to_spell(rule.phrase) }
+  claim phrasing.have_spelling(steps_of(book, tree, context), context.voice.is_spelled)
 }

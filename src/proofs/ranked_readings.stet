@@ -3,7 +3,7 @@
 import ../grouping { are_alike, is_grouped, with_operands }
 import ../meaning { are_inside, rank_of, steps_of, steps_reading, unranked_steps, whole_reading }
 import ../phrase { GroupWords }
-import ../phrasing { Context, Step }
+import ../phrasing { Context, Step, Voice }
 import ../rulebook { Rulebook }
 import ../speech { Token }
 import ../tree { Tree }
@@ -38,29 +38,28 @@ pub proof fn ranks_only_add_groups(book: Rulebook, tree: Tree, context: Context)
   decreases (tree.node_count(), 1, 0)
 
   claim whole_reading(book, tree, context) == with_groups(pieces_of(book, tree, context))
-  claim unranked_reading(book, tree, context.mode, context.is_spelled)
+  claim unranked_reading(book, tree, context.voice)
     == without_groups(pieces_of(book, tree, context))
   claim if book.rules.all(rule => rule.rank is none) {
-    whole_reading(book, tree, context)
-      == unranked_reading(book, tree, context.mode, context.is_spelled)
+    whole_reading(book, tree, context) == unranked_reading(book, tree, context.voice)
   }
 
-  unranked = unranked_steps(book, tree, context.mode, context.is_spelled)
-  rank = rank_of(book, tree, context.mode)
+  unranked = unranked_steps(book, tree, context.voice)
+  rank = rank_of(book, tree, context.voice.mode)
   steps = with_operands(unranked, rank, context)
   steps_only_add_groups(book, tree, steps, unranked)
   prove steps_of(book, tree, context) == grouping.ranked(unranked, rank, context, book)
   if is_grouped(rank, context) {
-    words = book.group_words(context.mode)
+    words = book.group_words(context.voice.mode)
     opening_comes_first(book, tree, :grouping(words.opening), steps)
   }
 }
 
 // The whole reading, with no regard to ranks.
-spec fn unranked_reading(book: Rulebook, tree: Tree, mode: Str, is_spelled: Bool) -> [Token] {
+spec fn unranked_reading(book: Rulebook, tree: Tree, voice: Voice) -> [Token] {
   decreases (tree.node_count(), 1, 0)
 
-  unranked_steps_reading(book, tree, unranked_steps(book, tree, mode, is_spelled))
+  unranked_steps_reading(book, tree, unranked_steps(book, tree, voice))
 }
 
 spec fn unranked_steps_reading(book: Rulebook, tree: Tree, steps: [Step]) -> [Token] {
@@ -71,8 +70,7 @@ spec fn unranked_steps_reading(book: Rulebook, tree: Tree, steps: [Step]) -> [To
   unranked_steps_reading(book, tree, steps[..steps.size - 1]) + match last {
     :token(token) => [token]
     :grouping(_) => []
-    :child(child) =>
-      unranked_reading(book, child.tree, child.context.mode, child.context.is_spelled)
+    :child(child) => unranked_reading(book, child.tree, child.context.voice)
   }
 }
 
@@ -80,11 +78,11 @@ spec fn unranked_steps_reading(book: Rulebook, tree: Tree, steps: [Step]) -> [To
 spec fn pieces_of(book: Rulebook, tree: Tree, context: Context) -> [Piece] {
   decreases (tree.node_count(), 1, 0)
 
-  rank = rank_of(book, tree, context.mode)
-  steps = with_operands(unranked_steps(book, tree, context.mode, context.is_spelled), rank, context)
+  rank = rank_of(book, tree, context.voice.mode)
+  steps = with_operands(unranked_steps(book, tree, context.voice), rank, context)
   inside = steps_pieces(book, tree, steps)
   if is_grouped(rank, context) {
-    [Piece.group(book.group_words(context.mode), inside)]
+    [Piece.group(book.group_words(context.voice.mode), inside)]
   } else {
     inside
   }
