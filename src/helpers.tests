@@ -26,7 +26,8 @@ pub fn said(rules: [Text], tree: Str, detail: Detail = :all_but_folded) -> Text 
 pub fn expanded(rules: [Text], tree: Str, place: Str, detail: Detail = :everything) -> Text? {
   book = rulebook.parse(rules.join("\n"))
   trees = notation.read_trees(tree)
-  (try report.expand(book, trees, default_mode, detail, try Place.read(place))).lines[0]
+  meant = report.place_meant(book, default_mode, try Place.read(place))
+  (try report.expand(book, trees, meant, detail)).lines[0]
 }
 
 // Returns a line's words, without their commas and periods.

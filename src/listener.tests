@@ -38,17 +38,14 @@ fn Listener.speak(self, detail: Detail) -> Report {
 }
 
 fn Listener.expand(self, place: Place, mode: Str, detail: Detail) -> Report {
-  report.expand(@book, @sample.trees, mode, detail, place) else panic("no place {place}")
+  meant = report.place_meant(@book, mode, place)
+  report.expand(@book, @sample.trees, meant, detail) else panic("no place {place}")
 }
 
 // Returns whether the place gives these words, once every summary in it has been expanded.
 fn Listener.hears_at(edit self, place: Place, expected: [Text]) -> Bool {
   detail = @draw_detail()
-  mode = if place.skipped > 0 {
-    samples.modes[@rng.below(samples.modes.size)]
-  } else {
-    @sample.mode
-  }
+  mode = if place.is_more() { samples.modes[@rng.below(samples.modes.size)] } else { @sample.mode }
 
   @hears_in(@expand(place, mode, detail).lines[0], detail, expected)
 }
@@ -65,7 +62,7 @@ fn Listener.hears(edit self, printed: [Text], budget: Budget?, expected: [Text])
   place = Place.read(printed[at + 1]) else return false
   before = printed[..at]
   after = printed[at + 2..]
-  if place.skipped > 0 {
+  if place.is_more() {
     return after.is_empty()
       and own_words(before, ["more"], expected) is some(size)
       and @hears_at(place, expected[size..])

@@ -63,6 +63,8 @@ fn load_trees(file: cli.FileOrDash) -> List<Tree> {
 }
 
 fn load_rules(file: cli.File, mode: Str) -> Rulebook {
+  claim if succeeds { result.modes.has(mode) }
+
   source = read_text(file.path(), file.text())
   book = rulebook.parse(source) catch mistake { fail mistake_in(file.text(), mistake) }
   if not book.modes.has(mode) {
@@ -88,31 +90,32 @@ fn expand(rules: cli.File, trees: cli.FileOrDash, place: Place, options: Options
 }
 
 // Returns none if there's no such place.
-fn expansion(book: Rulebook, trees: [Tree], place: Place, options: Options) -> Report? {
+fn expansion(book: Rulebook, trees: [Tree], asked: Place, options: Options) -> Report? {
   proved require are_numbered(trees)
+  proved require asked.is_more() or book.modes.has(options.mode)
 
   // She never hears more of a "more" place than its own mode's budget, unless she asks to.
-  claim if place.skipped > 0
+  claim if asked.is_more()
       and not options.full
       and result is some(said)
-      and book.modes.get(place.mode) is some(mode)
+      and book.modes.get(asked.mode) is some(mode)
       and (options.budget else book.budget(mode)) is some(words) {
     said.lines[0].bytes.word_list().size <= words
   }
 
-  mode = if place.skipped > 0 { try book.modes.get(place.mode) } else { options.mode }
-  report.expand(book, trees, mode, options.detail(book, mode), place)
+  place = report.place_meant(book, options.mode, asked)
+  report.expand(book, trees, place, options.detail(book, try book.modes.get(place.mode)))
 }
 
 // A "more" place says exactly the same whatever --mode it's expanded with.
-pub proof fn the_rest_ignores_the_mode_option(
+pub proof fn a_more_place_ignores_the_mode_option(
   book: Rulebook,
   trees: [Tree],
   place: Place,
   options: Options,
   other_mode: Text,
 ) {
-  require are_numbered(trees), place.skipped > 0
+  require are_numbered(trees), place.is_more()
 
   claim if expansion(book, trees, place, options) returns said {
     if expansion(book, trees, place, Options { ..options, mode: other_mode }) returns also_said {

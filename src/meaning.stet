@@ -145,7 +145,7 @@ pub spec fn are_true_of(
   context: Context,
 ) -> Bool {
   every summary in summaries {
-    summary.place.skipped == 0
+    not summary.place.is_more()
       and spoken_at(book, tree, context, summary.place.node) is some(node)
       and summary.hidden == whole_reading(book, node.tree, node.context)
       and not is_bare_wrapper(book, node.tree, node.context)

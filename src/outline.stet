@@ -53,8 +53,9 @@ spec fn has_summaries_of(parts: [Part], shown: [Part]) -> Bool {
   every summary in summaries(shown) { summaries(parts).has(summary) }
 }
 
-// The summary stands for the rest of the parts of `place`, and skips at least one of them.
-pub spec fn Summary.is_rest_of(self, parts: [Part], place: Place) -> Bool {
+// The summary is a "more" place that skips at least one of the parts of `place`, and hides the
+// others.
+pub spec fn Summary.is_more_of(self, parts: [Part], place: Place) -> Bool {
   end = @place.skipped - place.skipped
   @place.node == place.node
     and @place.mode == place.mode
@@ -62,12 +63,12 @@ pub spec fn Summary.is_rest_of(self, parts: [Part], place: Place) -> Bool {
     and @hidden == content(parts[end..])
 }
 
-// Each summary that's shown is one of the parts' own, or else stands for the rest of them.
+// Each summary that's shown is one of the parts' own, or else a "more" place for the last of them.
 pub spec fn has_true_summaries(shown: [Part], parts: [Part], place: Place) -> Bool {
   every part in shown {
     if part is :passage(passage) {
       summaries(parts).has(passage.value.summary())
-        or passage.value.summary().is_rest_of(parts, place)
+        or passage.value.summary().is_more_of(parts, place)
     }
   }
 }
@@ -245,7 +246,7 @@ fn open_level(parts: [Part], budget: Budget) -> List<Part>? {
   if has_opened { opened } else { none }
 }
 
-// Even as summaries the parts are too long, so the last of them go behind one more summary.
+// Even as summaries the parts are too long, so the last of them go behind a "more" place.
 fn first_page(parts: [Part], place: Place, budget: Budget) -> List<Part> {
   claim content(result) == content(parts)
   claim words_heard(result) <= budget
@@ -261,14 +262,14 @@ fn first_page(parts: [Part], place: Place, budget: Budget) -> List<Part> {
   end = page_end(short, room)
   prove 0 < end < parts.size
   prove content(short[end..]) == content(parts[end..])
-  rest = Passage {
+  more = Passage {
     place: Place { ..place, skipped: place.skipped + end },
     label: [:pause(:comma), :word("more")],
     parts: short[end..],
   }
 
   var page = copy short[..end]
-  page.push(:passage(Frozen.of(rest)))
+  page.push(:passage(Frozen.of(more)))
   page
 }
 

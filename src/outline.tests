@@ -21,7 +21,7 @@ test "deeper parts are summarized first" {
   expect fitted(parts, 6) == "first place 2, second place 3."
 }
 
-test "parts that are too long even as summaries end with a place for the rest" {
+test "parts that are too long even as summaries end with a more place" {
   expect fitted(words("a b c d e f g h"), 7) == "a b c d, more place 1.4."
   expect fitted(passage(2, "loop", words("a b c d")) + words("and then e f g"), 7)
     == "loop place 2, more place 1.1."

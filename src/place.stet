@@ -4,17 +4,22 @@ part proofs/place
 
 import ./tree { Tree }
 
-// Place 7 is the node with that number. Place 7.12 is its reading after the first 12 parts. Those
-// depend on the mode that the trees start in, so any but the default one is added, as in 7.12.3.
+type Natural = Int where it >= 0
+
+// Place 7 is the node with that number. Place 7.12 is a "more" place: that node's reading after its
+// first 12 parts. Those depend on the mode that the trees start in, so any but the default one is
+// added, as in 7.12.3.
 pub data Place {
   node: Int,
-  skipped: Int = 0,
-  mode: Int = 0,  // a position in the rulebook's modes
+  skipped: Natural = 0,
+  mode: Int = 0,  // the one that the trees start in, as a position in the rulebook's modes
 }
+
+pub fn Place.is_more(self) -> Bool { @skipped > 0 }
 
 pub Place is Shown {
   fn text(self) -> Text {
-    if @skipped == 0 { return "{@node}" }
+    if not @is_more() { return "{@node}" }
     if @mode == 0 { "{@node}.{@skipped}" } else { "{@node}.{@skipped}.{@mode}" }
   }
 }
@@ -26,13 +31,16 @@ pub Place is FromText {
     match text.split('.').map(parse_number) {
       [some(node)] => Place { node }
       [some(node), some(skipped)] => Place { node, skipped }
-      [some(node), some(skipped), some(mode)] if skipped > 0 => Place { node, skipped, mode }
+      [some(node), some(skipped), some(mode)] => {
+        place = Place { node, skipped, mode }
+        if place.is_more() { place } else { none }
+      }
       else => none
     }
   }
 }
 
-fn parse_number(digits: Str) -> Int? { Int.of(try digits.to_u64()) }
+fn parse_number(digits: Str) -> Natural? { Natural.of(try digits.to_u64()) }
 
 // How many of the nodes in the trees have this number.
 pub spec fn uses(trees: [Tree], number: Int) -> Int {

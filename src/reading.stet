@@ -55,7 +55,7 @@ pub fn read_tree(book: Rulebook, tree: Tree, context: Context) -> Reading {
 // Returns what a place stands for, when each of the trees starts in the place's mode.
 pub fn read_place(book: Rulebook, trees: [Tree], wanted: Place) -> Reading? {
   var whole = try read_node(book, trees, try book.modes.get(wanted.mode), wanted.node)
-  if wanted.skipped > 0 and wanted.skipped >= whole.parts.size { return none }
+  if wanted.is_more() and wanted.skipped >= whole.parts.size { return none }
   Reading { parts: whole.parts.split_off(wanted.skipped), ties: take whole.ties }
 }
 

@@ -17,6 +17,8 @@ pub data Warning { line: Int, message: Text }
 pub data Report { lines: List<Text>, warnings: List<Warning> }
 
 pub fn speak(book: Rulebook, trees: [Tree], mode: Str, detail: Detail) -> Report {
+  proved require book.modes.has(mode)
+
   claim result.lines.size == trees.size
   claim every line in result.lines { is_within(line, detail) }
   claim every at, tree in trees {
@@ -77,43 +79,55 @@ pub fn speak(book: Rulebook, trees: [Tree], mode: Str, detail: Detail) -> Report
   Report { lines, warnings: tie_warnings(ties) + clashes }
 }
 
+// The command refuses a mode that the rules don't have, in `load_rules`.
 fn place_in(book: Rulebook, mode: Str, node: Int) -> Place {
+  proved require book.modes.has(mode)
+
   Place { node, mode: book.modes.find(mode) else panic("the rules have the mode") }
 }
 
-// A "more" place has a mode of its own. Any other takes the one that she asks for.
-fn place_meant(book: Rulebook, mode: Str, asked: Place) -> Place {
-  if asked.skipped > 0 { asked } else { place_in(book, mode, asked.node) }
+// Decides the mode of a place that she asks for. A "more" place has one of its own, and any other
+// takes the one that she chose.
+pub fn place_meant(book: Rulebook, mode: Str, asked: Place) -> Place {
+  proved require asked.is_more() or book.modes.has(mode)
+
+  claim result.node == asked.node and result.skipped == asked.skipped
+  claim if asked.is_more() {
+    result.mode == asked.mode
+  } else {
+    book.modes.get(result.mode) == mode
+  }
+
+  if asked.is_more() { asked } else { place_in(book, mode, asked.node) }
 }
 
-// Returns none if there's no such place.
-pub fn expand(book: Rulebook, trees: [Tree], mode: Str, detail: Detail, asked: Place) -> Report? {
+// Takes a place from `place_meant`. Returns none if there's no such place.
+pub fn expand(book: Rulebook, trees: [Tree], place: Place, detail: Detail) -> Report? {
   proved require are_numbered(trees)
 
   claim if result is some(said) { said.lines.size == 1 and is_within(said.lines[0], detail) }
-  claim if reading.read_place(book, trees, place_meant(book, mode, asked)) is some(found) {
-    result is some(said)
-      and said.lines[0] == line_of(found.parts, place_meant(book, mode, asked), detail)
+  claim if reading.read_place(book, trees, place) is some(found) {
+    result is some(said) and said.lines[0] == line_of(found.parts, place, detail)
   } else {
     result is none
   }
 
   claim if detail is :everything
-      and asked.skipped == 0
-      and spoken_among(book, trees, mode, asked.node) is some(node) {
+      and not place.is_more()
+      and book.modes.get(place.mode) is some(mode)
+      and spoken_among(book, trees, mode, place.node) is some(node) {
     result is some(said)
       and speech.says(said.lines[0].bytes, whole_reading(book, node.tree, node.context))
   }
 
   claim if result is some(said)
-      and book.modes.get(place_meant(book, mode, asked).mode) is some(first_mode)
-      and spoken_among(book, trees, first_mode, asked.node) is some(node) {
+      and book.modes.get(place.mode) is some(mode)
+      and spoken_among(book, trees, mode, place.node) is some(node) {
     every tie: List<Int> {
       if meets_tie(book, node.tree, node.context, tie) { warns_of(said.warnings, tie) }
     }
   }
 
-  place = place_meant(book, mode, asked)
   found = try reading.read_place(book, trees, place)
   Report { lines: [line_of(found.parts, place, detail)], warnings: tie_warnings(found.ties) }
 }
@@ -129,8 +143,9 @@ pub proof fn each_tree_is_a_place(
   require are_numbered(trees), 0 <= at < trees.size
 
   claim spoken_among(book, trees, mode, trees[at].number) is not none
-  claim if speak(book, trees, mode, detail) returns spoken {
-    if expand(book, trees, mode, detail, Place { node: trees[at].number }) returns expanded {
+  claim if book.modes.has(mode) and speak(book, trees, mode, detail) returns spoken {
+    place = place_meant(book, mode, Place { node: trees[at].number })
+    if expand(book, trees, place, detail) returns expanded {
       expanded is some(said) and said.lines[0] == spoken.lines[at]
     }
   }
@@ -156,7 +171,7 @@ pub proof fn a_summary_expands_to_what_it_hid(
     if outline.show(found.parts, place, detail) returns shown {
       if shown.get(at) is some(:passage(summary)) {
         spoken_among(book, trees, mode, summary.place.node) is some(hidden)
-          and (summary.place.skipped > 0 or not is_bare_wrapper(book, hidden.tree, hidden.context))
+          and (summary.place.is_more() or not is_bare_wrapper(book, hidden.tree, hidden.context))
           and if reading.read_place(
             book,
             trees,
@@ -176,7 +191,7 @@ pub proof fn a_summary_expands_to_what_it_hid(
         meaning.spoken_below(book, trees, mode, place.node, summary.place.node)
         whole = reading.read_tree(book, node.tree, node.context).parts
         prove found.parts == whole[place.skipped..]
-        if summary.value.summary().is_rest_of(found.parts, place) {
+        if summary.value.summary().is_more_of(found.parts, place) {
           prove found.parts[summary.place.skipped - place.skipped..]
             == whole[summary.place.skipped..]
         } else {
@@ -184,24 +199,6 @@ pub proof fn a_summary_expands_to_what_it_hid(
           prove outline.summaries(whole).has(summary.value.summary())
         }
       }
-    }
-  }
-}
-
-// A "more" place says the same thing whatever mode it's expanded with.
-pub proof fn the_rest_needs_no_mode(
-  book: Rulebook,
-  trees: [Tree],
-  mode: Str,
-  other_mode: Str,
-  detail: Detail,
-  place: Place,
-) {
-  require are_numbered(trees), place.skipped > 0
-
-  claim if expand(book, trees, mode, detail, place) returns some(said) {
-    if expand(book, trees, other_mode, detail, place) returns other {
-      other is some(also_said) and also_said.lines[0] == said.lines[0]
     }
   }
 }

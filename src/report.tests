@@ -74,7 +74,7 @@ type Expander { book: Rulebook, trees: List<Tree>, budget: outline.Budget }
 
 // Returns the words that are heard at a place, with each summary replaced by its expansion.
 fn Expander.words_at(self, place: Place) -> List<Text> {
-  printed = expand(@book, @trees, "default", :within(@budget), place) else panic("no place {place}")
+  printed = expand(@book, @trees, place, :within(@budget)) else panic("no place {place}")
   words = words_in(printed.lines[0])
   if words.size > @budget { panic("over the budget: {printed.lines[0]}") }
 
@@ -110,8 +110,7 @@ test "expanding every place gives the whole reading, a budget at a time" (
     place = Place { node: at + 1 }
     expected = words_in(made.words)
     expect words_in(in_full[at]) == expected
-    expect (try expand(expander.book, trees, "default", :within(budget), place)).lines
-      == [copy spoken[at]]
+    expect (try expand(expander.book, trees, place, :within(budget))).lines == [copy spoken[at]]
     expect expander.words_at(place) == expected
 
     // Nothing is summarized without a reason.

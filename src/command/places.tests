@@ -69,7 +69,7 @@ test "a place is expanded in the mode that it had, at any budget" with scenarios
   })
 }
 
-test "the rest of a reading carries on where it stopped, with any --mode" with scenarios {
+test "a more place carries on where it stopped, with any --mode" with scenarios {
   with_tool(() => {
     rules = [
       `(do ?steps...) => {steps}`,
@@ -105,7 +105,7 @@ fn numbers(first: Int, last: Int, separator: Str) -> Text {
   List.filled_by(last - first + 1, at => "{first + at}").join(separator)
 }
 
-test "the rest of a reading has the budget of its own mode" with scenarios {
+test "a more place has the budget of its own mode" with scenarios {
   with_tool(() => {
     write_file("trees", "(do {numbers(1, each(40, 500), " ")})")
     write_file("rules", "(do ?xs...) => \{xs}\nmode brief\nbudget 8\n")
@@ -127,7 +127,7 @@ test "the rest of a reading has the budget of its own mode" with scenarios {
 
 type SmallBudget = Int where 5 <= it <= 20
 
-test "the rest of a reading fills the budget of the mode that it began in, with any --mode" (
+test "a more place fills the budget of the mode that it began in, with any --mode" (
   budgets: [SmallBudget?; 3],
   asked: SmallBudget?,
 ) with scenarios {
