@@ -1,14 +1,15 @@
 // Reads a whole tree, by phrasing each of its nodes.
+import ./choice { Ties, add_ties, choose, has_all, node_steps }
 import ./grouping
 import ./meaning {
   are_true_of, is_tie, meets_tie, spoken_among, spoken_at, steps_of, steps_reading, whole_reading,
 }
 import ./outline { Part, Passage, content, summaries }
 import ./phrase { GroupWords }
-import ./phrasing { Child, Context, Step, plain_steps, rule_steps }
+import ./phrasing { Child, Context, Step, rule_steps }
 import ./place { Place }
 import ./pronounce
-import ./rule { Rule, best_rules }
+import ./rule { best_rules }
 import ./rulebook { Rulebook }
 import ./speech { Token, word_count }
 import ./tree { Tree }
@@ -22,22 +23,7 @@ data Label { tokens: List<Token>, phrase_words: Int = 0, added_words: Int = 0 }
 
 fn Label.fits(self) -> Bool { @phrase_words + @added_words <= max_label_words }
 
-// The lines of each set of rules that has tied, with the line of the first node that they tied on.
-pub type Ties = Map<List<Int>, Int>
-
 pub data Reading { parts: List<Part>, ties: Ties }
-
-spec fn has_all(ties: Ties, earlier: Ties) -> Bool {
-  every rule_lines: List<Int> {
-    if earlier.has(rule_lines) { ties.has(rule_lines) }
-  }
-}
-
-pub fn add_ties(edit ties: Ties, later: Ties) {
-  claim has_all(ties, old ties) and has_all(ties, later)
-
-  for rule_lines, line in later { _ = ties.get_or_insert(rule_lines, line) }
-}
 
 // Each tree gets a narrator of its own, so its parts can't depend on what was read before it.
 pub fn read_tree(book: Rulebook, tree: Tree, context: Context) -> Reading {
@@ -128,7 +114,7 @@ fn Narrator.read_tree(edit self, tree: Tree, context: Context) -> NodeReading {
   }
 
   var parts = List<Part>()
-  steps = @with_missing_groups(@steps(tree, context))
+  steps = @with_missing_groups(node_steps(@book, tree, context, edit @ties))
   for at, step in steps {
     invariant if @pinned.is_empty() and place.is_numbered(tree) {
       are_true_of(summaries(parts), @book, tree, context)
@@ -196,7 +182,7 @@ fn Narrator.spoken_context(edit self, path: [read Tree], first_mode: Str) -> Con
           == spoken_at(@book, path[0], Context.starting_in(first_mode), number)
     }
 
-    steps = @steps(current.tree, current.context)
+    steps = node_steps(@book, current.tree, current.context, edit @ties)
     proof meaning.steps_on_path(@book, current.tree, current.context, path, number)
     next = steps.first_where(step => step is :child(child) and on_path.has(child.tree.number))
     prove if is_sound {
@@ -231,7 +217,7 @@ fn Narrator.pin_contexts(edit self, path: [read Tree], first_mode: Str) -> Conte
 fn Narrator.pin(edit self, tree: Tree, context: Context, needed: Set<Int>) {
   if @pinned.has(tree.number) or not needed.has(tree.number) { return }
   @pinned[tree.number] = context
-  for step in @steps(tree, context) {
+  for step in node_steps(@book, tree, context, edit @ties) {
     if step is :child(child) { @pin(child.tree, child.context, needed) }
   }
 }
@@ -285,7 +271,7 @@ fn Narrator.add_spelled(edit self, edit parts: List<Part>, tree: Tree) {
 
   var context = copy @pinned[tree.number]
   context.voice.is_spelled = true
-  for step in @with_missing_groups(@steps(tree, context)) {
+  for step in @with_missing_groups(node_steps(@book, tree, context, edit @ties)) {
     match step {
       :token(token) => parts.push(:token(token))
       :grouping(tokens) => parts.append(outline.token_parts(tokens))
@@ -323,7 +309,7 @@ fn Narrator.read_child(edit self, tree: Tree, context: Context) -> List<Part> {
 
 // Returns none if no rule gives the node a label, or if that label is too long.
 fn Narrator.own_label(edit self, tree: Tree, context: Context) -> List<Token>? {
-  winner = try @choose(@book.summaries, tree, context.voice.mode)
+  winner = try choose(@book.summaries, tree, context.voice.mode, edit @ties)
   steps = rule_steps(@book.summaries[winner].phrase, tree, context.voice)
   label = try @label_of(steps)
   if label.fits() { take label.tokens } else { none }
@@ -370,7 +356,7 @@ fn Narrator.new_quote(edit self, child: Child) -> Label? {
     return Label { added_words: tokens.size - phrase_words, phrase_words, tokens }
   }
 
-  @label_of(@steps(child.tree, child.context))
+  @label_of(node_steps(@book, child.tree, child.context, edit @ties))
 }
 
 fn plain_label(tree: Tree) -> List<Token> {
@@ -381,32 +367,4 @@ fn plain_label(tree: Tree) -> List<Token> {
   }
 
   pronounce.words(name).map(word => Token.word(word))
-}
-
-fn Narrator.steps(edit self, tree: Tree, context: Context) -> List<Step> {
-  from tree
-
-  claim result == steps_of(@book, tree, context)
-
-  winner =
-    @choose(@book.rules, tree, context.voice.mode) else return plain_steps(tree, context.voice)
-  rule = @book.rules[winner]
-  steps = rule_steps(rule.phrase, tree, context.voice)
-  grouping.apply_rank(steps, rule.rank, context, @book)
-}
-
-// Returns the position of the best of the rules, or none if no rule matches.
-fn Narrator.choose(edit self, rules: [Rule], tree: Tree, mode: Str) -> Int? {
-  // It records this node's tie, and no other.
-  claim every tie: List<Int> {
-    @ties.has(tie) == ((old @ties).has(tie) or is_tie(rules, tree, mode, tie))
-  }
-
-  best = best_rules(rules, mode, tree)
-  winner = try best.first()
-  if best.size > 1 {
-    _ = @ties.get_or_insert(best.map(at => rules[at].line), tree.line)
-  }
-
-  winner
 }

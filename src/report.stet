@@ -1,11 +1,12 @@
 // What each command has to say: lines of speech, and warnings about the rules.
 part proofs/report
 
+import ./choice { Ties }
 import ./meaning { is_bare_wrapper, meets_tie, spoken_among, whole_reading }
 import ./outline { Detail, Part }
 import ./phrasing { Context }
 import ./place { Place, are_numbered }
-import ./reading { Ties }
+import ./reading
 import ./rulebook { Rulebook }
 import ./sound
 import ./speech { Token }
@@ -66,7 +67,7 @@ pub fn speak(book: Rulebook, trees: [Tree], mode: Str, detail: Detail) -> Report
     }
 
     whole = reading.read_tree(book, tree, context)
-    reading.add_ties(edit ties, whole.ties)
+    choice.add_ties(edit ties, whole.ties)
     place = place_in(book, mode, tree.number)
     lines.push(line_of(whole.parts, place, detail))
 
