@@ -1,6 +1,7 @@
 // Reads a whole tree, by phrasing each of its nodes.
-import ./choice { Ties, add_ties, choose, has_all, node_steps }
+import ./choice { Ties, add_ties, has_all, node_steps }
 import ./grouping
+import ./label { Labeler, plain_label }
 import ./meaning {
   are_true_of, is_tie, meets_tie, spoken_among, spoken_at, steps_of, steps_reading, whole_reading,
 }
@@ -8,20 +9,9 @@ import ./outline { Part, Passage, content, summaries }
 import ./phrase { GroupWords }
 import ./phrasing { Child, Context, Step, rule_steps }
 import ./place { Place }
-import ./pronounce
 import ./rule { best_rules }
 import ./rulebook { Rulebook }
-import ./speech { Token, word_count }
 import ./tree { Tree }
-
-// A label can quote a part of its node, which may be of any size. Past this, it's no summary.
-const max_label_words = 12
-
-// A label, or a piece of one. It only has all of its tokens if it fits. The added words are
-// those that it wouldn't have without grouping and spelling.
-data Label { tokens: List<Token>, phrase_words: Int = 0, added_words: Int = 0 }
-
-fn Label.fits(self) -> Bool { @phrase_words + @added_words <= max_label_words }
 
 pub data Reading { parts: List<Part>, ties: Ties }
 
@@ -73,20 +63,17 @@ fn read_node(book: Rulebook, trees: [Tree], first_mode: Str, number: Int) -> Rea
 type Narrator {
   book: read Rulebook,
   ties: Ties = Map(),
+  labeler: Labeler = Labeler.new(),
 
   // The context of each node by its number, whatever the phrase that speaks it says. It's only
   // filled to expand a node that the rules don't speak.
   pinned: Map<Int, Context> = Map(),
-
-  // What a label says for a node, by its number and context, or none if that's too long. Without
-  // it, each label in a chain would read the whole chain below it.
-  quotes: Map<(Int, Context), Label?> = Map(),
 }
 
 // The top of a reading is never summarized, but a sample has to show any tie on its label too.
 fn Narrator.read_top(edit self, tree: Tree, context: Context) -> List<Part> {
   parts = @read_tree(tree, context).parts
-  _ = @own_label(tree, context)
+  _ = @labeler.own_label(@book, tree, context.voice, edit @ties)
   parts
 }
 
@@ -279,7 +266,7 @@ fn Narrator.add_spelled(edit self, edit parts: List<Part>, tree: Tree) {
     }
   }
 
-  _ = @own_label(tree, context)  // for any ties on it
+  _ = @labeler.own_label(@book, tree, context.voice, edit @ties)  // for any ties on it
 }
 
 fn Narrator.read_child(edit self, tree: Tree, context: Context) -> List<Part> {
@@ -296,7 +283,7 @@ fn Narrator.read_child(edit self, tree: Tree, context: Context) -> List<Part> {
   }
 
   NodeReading { parts, is_wrapper } = @read_tree(tree, context)
-  label = @own_label(tree, context)
+  label = @labeler.own_label(@book, tree, context.voice, edit @ties)
 
   // With no label, a wrapper is passed over. So is any node that says just one other's summary.
   if label is none and (is_wrapper or parts is [:passage(_)]) { return parts }
@@ -305,66 +292,4 @@ fn Narrator.read_child(edit self, tree: Tree, context: Context) -> List<Part> {
     label: label else plain_label(tree),
     parts,
   }.into_parts()
-}
-
-// Returns none if no rule gives the node a label, or if that label is too long.
-fn Narrator.own_label(edit self, tree: Tree, context: Context) -> List<Token>? {
-  winner = try choose(@book.summaries, tree, context.voice.mode, edit @ties)
-  steps = rule_steps(@book.summaries[winner].phrase, tree, context.voice)
-  label = try @label_of(steps)
-  if label.fits() { take label.tokens } else { none }
-}
-
-// Returns none as soon as the phrases' own words are too many. Added words don't stop it, or a rank
-// or `spelled` could hide a tie in the rest of what's quoted.
-fn Narrator.label_of(edit self, steps: [Step]) -> Label? {
-  claim has_all(@ties, old @ties)
-
-  var label = Label { tokens: [] }
-  for step in steps {
-    piece = match step {
-      :token(token) => Label { tokens: [token], phrase_words: Int(token is :word(_)) }
-      :grouping(tokens) => Label { tokens, added_words: word_count(tokens) }
-      :child(child) => try @quote(child)
-    }
-
-    label.phrase_words += piece.phrase_words
-    label.added_words += piece.added_words
-    if label.phrase_words > max_label_words { return none }
-    if label.fits() { label.tokens.append(piece.tokens) }
-  }
-
-  label
-}
-
-fn Narrator.quote(edit self, child: Child) -> Label? {
-  claim has_all(@ties, old @ties)
-
-  key = (child.tree.number, copy child.context)
-  if not @quotes.has(key) { @quotes[key] = @new_quote(child) }
-  @quotes[key]
-}
-
-fn Narrator.new_quote(edit self, child: Child) -> Label? {
-  claim has_all(@ties, old @ties)
-
-  if child.context.voice.is_spelled
-      and child.tree.form is :leaf(leaf)
-      and best_rules(@book.rules, child.context.voice.mode, child.tree).is_empty() {
-    tokens = pronounce.spelled_leaf_words(leaf).map(word => Token.word(word))
-    phrase_words = pronounce.leaf_words(leaf).size
-    return Label { added_words: tokens.size - phrase_words, phrase_words, tokens }
-  }
-
-  @label_of(node_steps(@book, child.tree, child.context, edit @ties))
-}
-
-fn plain_label(tree: Tree) -> List<Token> {
-  name = match tree.form {
-    :leaf(:symbol(_)) => "name"
-    :leaf(:string(_)) => "string"
-    :list(_) => tree.kind() else "group"
-  }
-
-  pronounce.words(name).map(word => Token.word(word))
 }
