@@ -1,19 +1,18 @@
 // Reads a whole tree, by phrasing each of its nodes.
+import ./assembly { NodeReading, Reading, add_child, add_words }
 import ./choice { Ties, add_ties, has_all, node_steps }
 import ./grouping
-import ./label { Labeler, plain_label }
+import ./label { Labeler }
 import ./meaning {
   are_true_of, is_tie, meets_tie, spoken_among, spoken_at, steps_of, steps_reading, whole_reading,
 }
-import ./outline { Part, Passage, content, summaries }
+import ./outline { Part, content, summaries }
 import ./phrase { GroupWords }
 import ./phrasing { Child, Context, Step, rule_steps }
 import ./place { Place }
 import ./rule { best_rules }
 import ./rulebook { Rulebook }
 import ./tree { Tree }
-
-pub data Reading { parts: List<Part>, ties: Ties }
 
 // Each tree gets a narrator of its own, so its parts can't depend on what was read before it.
 pub fn read_tree(book: Rulebook, tree: Tree, context: Context) -> Reading {
@@ -77,10 +76,6 @@ fn Narrator.read_top(edit self, tree: Tree, context: Context) -> List<Part> {
   parts
 }
 
-// A node's own words, with a passage for each subtree that's worth summarizing. A wrapper says one
-// other node, and adds no word or pause.
-data NodeReading { parts: List<Part>, is_wrapper: Bool }
-
 fn Narrator.read_tree(edit self, tree: Tree, context: Context) -> NodeReading {
   claim if @pinned.is_empty() {
     content(result.parts) == whole_reading(@book, tree, context)
@@ -125,8 +120,7 @@ fn Narrator.read_tree(edit self, tree: Tree, context: Context) -> NodeReading {
     invariant if @pinned.is_empty() { content(parts) == steps_reading(@book, tree, steps[..at]) }
 
     match step {
-      :token(token) => parts.push(:token(token))
-      :grouping(tokens) => parts.append(outline.token_parts(tokens))
+      :token(_) | :grouping(_) => add_words(edit parts, step)
       :child(child) if @is_missing_spelling(child) => @add_spelled(edit parts, child.tree)
       :child(child) => {
         its_context = @pinned.get(child.tree.number) else child.context
@@ -135,13 +129,7 @@ fn Narrator.read_tree(edit self, tree: Tree, context: Context) -> NodeReading {
           meaning.true_of_parent(summaries(inner), @book, tree, context, child)
         }
 
-        spec before = parts
-        for done, part in inner {
-          invariant content(parts) == content(before) + content(inner[..done])
-          invariant summaries(parts) == summaries(before) + summaries(inner[..done])
-
-          parts.push(if child.is_folded { part.folded() } else { part })
-        }
+        add_child(edit parts, inner, child.is_folded)
       }
     }
   }
@@ -260,8 +248,7 @@ fn Narrator.add_spelled(edit self, edit parts: List<Part>, tree: Tree) {
   context.voice.is_spelled = true
   for step in @with_missing_groups(node_steps(@book, tree, context, edit @ties)) {
     match step {
-      :token(token) => parts.push(:token(token))
-      :grouping(tokens) => parts.append(outline.token_parts(tokens))
+      :token(_) | :grouping(_) => add_words(edit parts, step)
       :child(child) => @add_spelled(edit parts, child.tree)
     }
   }
@@ -282,14 +269,6 @@ fn Narrator.read_child(edit self, tree: Tree, context: Context) -> List<Part> {
     }
   }
 
-  NodeReading { parts, is_wrapper } = @read_tree(tree, context)
-  label = @labeler.own_label(@book, tree, context.voice, edit @ties)
-
-  // With no label, a wrapper is passed over. So is any node that says just one other's summary.
-  if label is none and (is_wrapper or parts is [:passage(_)]) { return parts }
-  Passage {
-    place: Place { node: tree.number },
-    label: label else plain_label(tree),
-    parts,
-  }.into_parts()
+  node = @read_tree(tree, context)
+  node.into_child(tree, @labeler.own_label(@book, tree, context.voice, edit @ties))
 }
