@@ -14,7 +14,7 @@ pub fn tree_of(source: Str) -> Tree {
 
 // Returns all that `speak` has to say of the trees.
 pub fn heard(rules: [Text], trees: Str, detail: Detail = :all_but_folded) -> Report {
-  report.speak(rulebook.parse(rules.join("\n")), notation.read_trees(trees), default_mode, detail)
+  report.speak(rulebook.parse(rules.join("\n")), notation.parse_trees(trees), default_mode, detail)
 }
 
 // Returns the line that `speak` prints for a tree.
@@ -25,7 +25,7 @@ pub fn said(rules: [Text], tree: Str, detail: Detail = :all_but_folded) -> Text 
 // Returns the line that `expand` prints, or none if there's no such place.
 pub fn expanded(rules: [Text], tree: Str, place: Str, detail: Detail = :everything) -> Text? {
   book = rulebook.parse(rules.join("\n"))
-  trees = notation.read_trees(tree)
+  trees = notation.parse_trees(tree)
   meant = report.place_meant(book, default_mode, try Place.read(place))
   (try report.expand(book, trees, meant, detail)).lines[0]
 }

@@ -152,7 +152,7 @@ test "a tree is reported just if it differs from the first that has the same wor
 
   // The subtrees of one sample are alike, so some of them often sound the same.
   sources = nodes_of(sample.trees).first_items(30).map(node => written(node))
-  trees = notation.read_trees(sources.join("\n"))
+  trees = notation.parse_trees(sources.join("\n"))
   model = Model.new(sample.rules, sample.summaries, sample.groupings, trees, sample.mode)
   words = trees.map(tree => model.words(tree.number))
   var expected = List<Text>()

@@ -59,7 +59,7 @@ fn name_of(file: cli.FileOrDash) -> Str {
 
 fn load_trees(file: cli.FileOrDash) -> List<Tree> {
   source = read_text(file.path(), name_of(file))
-  notation.read_trees(source) catch mistake { fail mistake_in(name_of(file), mistake) }
+  notation.parse_trees(source) catch mistake { fail mistake_in(name_of(file), mistake) }
 }
 
 fn load_rules(file: cli.File, mode: Str) -> Rulebook {

@@ -31,7 +31,7 @@ fn line_starts(text: Str) -> List<Int> {
   starts
 }
 
-pub fn read_trees(source: Str) -> List<Tree> {
+pub fn parse_trees(source: Str) -> List<Tree> {
   claim if succeeds { place.are_numbered(result) }
 
   var reader = Reader.new(source), trees = List<Tree>()

@@ -2,7 +2,7 @@ import json
 import ./helpers { tree_of }
 
 test "lists nest, and each node knows its line" {
-  trees = read_trees("; a comment\n(if (< a 1)\n  ())  x")
+  trees = parse_trees("; a comment\n(if (< a 1)\n  ())  x")
   expect trees.map(tree => tree.line) == [2, 3]
   expect trees[0].kind() == "if" and trees[0].items()[1].kind() == "<"
   expect trees[0].items()[2].form == :list([]) and trees[0].items()[2].line == 3
@@ -18,8 +18,8 @@ test "any run of line endings counts the same between trees, after a comment and
   for gap in gaps {
     line = 1 + gap.count("\n") + gap.count("\r") - gap.count("\r\n")
     for start in ["a{gap}", "a ; c{gap}", "(a ;{gap})", "[1 ;{gap}]", "\"{gap}\"", "[\"{gap}\"]"] {
-      expect (start, read_trees("{start}b").map(tree => tree.line)) == (start, [1, line])
-      expect read_trees("{start})") fails Mistake(mistake) and mistake.line == line
+      expect (start, parse_trees("{start}b").map(tree => tree.line)) == (start, [1, line])
+      expect parse_trees("{start})") fails Mistake(mistake) and mistake.line == line
     }
 
     expect tree_of("\"{gap}\"").form == :leaf(:string(gap))
@@ -37,14 +37,19 @@ test "code is the same whatever its layout, but a string isn't a symbol" {
 }
 
 expect tree_of("(1 2)").kind() is none and tree_of("((f) x)").kind() is none
-expect read_trees(" ; nothing").is_empty()
-expect read_trees("\n(a\n(b)") fails Mistake { line: 2, message: "a list is never closed" }
-expect read_trees("a)") fails Mistake { line: 1, message: "a closing bracket has no list to close" }
-expect read_trees("\"a\n") fails Mistake { line: 1, message: "a string is never closed" }
-expect read_trees(`"\q"`) fails Mistake { line: 1, message: "a string has an unknown escape" }
+expect parse_trees(" ; nothing").is_empty()
+expect parse_trees("\n(a\n(b)") fails Mistake { line: 2, message: "a list is never closed" }
+
+expect parse_trees("a)") fails Mistake {
+  line: 1,
+  message: "a closing bracket has no list to close",
+}
+
+expect parse_trees("\"a\n") fails Mistake { line: 1, message: "a string is never closed" }
+expect parse_trees(`"\q"`) fails Mistake { line: 1, message: "a string has an unknown escape" }
 
 test "a backslash at the end of a line is a mistake on that line, however it ends" {
-  expect read_trees("\n\"a\\{each("\r\n", "\n", "\r")}b\"") fails Mistake {
+  expect parse_trees("\n\"a\\{each("\r\n", "\n", "\r")}b\"") fails Mistake {
     line: 2,
     message: "a string has an unknown escape",
   }
@@ -55,14 +60,14 @@ test "any escape that JSON doesn't have is a mistake on its backslash's line" {
   for code in 0..256 {
     c = "{Char(u8(code))}"
     if `"\/bfnrt`.contains(c) { continue }
-    expect read_trees("{start}\\{c}\n\"") fails Mistake {
+    expect parse_trees("{start}\\{c}\n\"") fails Mistake {
       line: 2,
       message: "a string has an unknown escape",
     }
   }
 }
 
-expect read_trees("(".repeat(6000)) fails Mistake {
+expect parse_trees("(".repeat(6000)) fails Mistake {
   line: 1,
   message: "lists are nested more than 4000 deep",
 }
@@ -77,7 +82,7 @@ test "in JSON, not everything that begins with a digit is a number" {
     .is_same_code(tree_of(`(1+ 3dPoint "-2e5" 1E+400)`))
 }
 
-expect read_trees(each("[1}]", "[1:2]", "[1abc]", "[1.]")) fails Mistake { line: 1, .. }
+expect parse_trees(each("[1}]", "[1:2]", "[1abc]", "[1.]")) fails Mistake { line: 1, .. }
 
 test "commas and square brackets are ordinary symbols inside round brackets" {
   expect tree_of("(op , [])").items().map(item => item.form)
@@ -86,7 +91,7 @@ test "commas and square brackets are ordinary symbols inside round brackets" {
 
 test "broken JSON is refused" {
   source = each(`["a" "b"]`, `["a",]`, `["a"`, `['a']`, `[{"a": 1}]`, `{"a": 1}`, "[]]", "[], []")
-  expect read_trees(source) fails Mistake { line: 1, .. }
+  expect parse_trees(source) fails Mistake { line: 1, .. }
 }
 
 test "any text that the json library writes is read back" (text: Text) {
@@ -105,7 +110,7 @@ test "an array is read as one tree just if the json library accepts it" {
 
   for start in sources {
     source = start + "]"
-    is_one_tree = (read_trees(source).size == 1) catch _ { false }
+    is_one_tree = (parse_trees(source).size == 1) catch _ { false }
     expect (source, is_one_tree) == (source, json.find_error(source, from_request: false) is none)
   }
 }

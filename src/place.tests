@@ -10,10 +10,11 @@ fn numbers(trees: [Tree]) -> List<Int> {
   found
 }
 
-expect numbers(notation.read_trees("(a (b (c)) (d)) e (())")) == [1, 8, 4, 9, 7, 10, 5, 11, 2, 3, 6]
+expect numbers(notation.parse_trees("(a (b (c)) (d)) e (())"))
+  == [1, 8, 4, 9, 7, 10, 5, 11, 2, 3, 6]
 
 test "a path leads down to its node" {
-  trees = notation.read_trees("(a (b (c)) (d)) e (())")
+  trees = notation.parse_trees("(a (b (c)) (d)) e (())")
   expect (try path_to(trees, 10)).map(tree => tree.number) == [1, 4, 7, 10]
   expect path_to(trees, each(0, 12)) is none
 }

@@ -21,7 +21,7 @@ pub fn read_tree(book: Rulebook, tree: Tree, context: Context) -> Reading {
   }
 
   var narrator = Narrator { book }
-  parts = narrator.read_tree(tree, context).parts
+  parts = narrator.read_node(tree, context).parts
 
   // The top of a reading is never summarized, but a sample has to show any tie on its label too.
   _ = narrator.labeler.own_label(book, tree, context.voice, edit narrator.ties)
@@ -30,13 +30,13 @@ pub fn read_tree(book: Rulebook, tree: Tree, context: Context) -> Reading {
 
 // Returns what a place stands for, when each of the trees starts in the place's mode.
 pub fn read_place(book: Rulebook, trees: [Tree], wanted: Place) -> Reading? {
-  var whole = try read_node(book, trees, try book.modes.get(wanted.mode), wanted.node)
+  var whole = try read_numbered(book, trees, try book.modes.get(wanted.mode), wanted.node)
   if wanted.is_more() and wanted.skipped >= whole.parts.size { return none }
   Reading { parts: whole.parts.split_off(wanted.skipped), ties: take whole.ties }
 }
 
 // The ties include those above the node, since they may decide its context.
-fn read_node(book: Rulebook, trees: [Tree], first_mode: Str, number: Int) -> Reading? {
+fn read_numbered(book: Rulebook, trees: [Tree], first_mode: Str, number: Int) -> Reading? {
   claim (result is none) == (place.uses(trees, number) == 0)
   claim if place.are_numbered(trees)
       and spoken_among(book, trees, first_mode, number) is some(spoken) {
@@ -95,7 +95,7 @@ fn spoken_context(book: Rulebook, path: [read Tree], first_mode: Str, edit ties:
 
 type Narrator { book: read Rulebook, ties: Ties = Map(), labeler: Labeler = Labeler.new() }
 
-fn Narrator.read_tree(edit self, tree: Tree, context: Context) -> NodeReading {
+fn Narrator.read_node(edit self, tree: Tree, context: Context) -> NodeReading {
   claim content(result.parts) == whole_reading(@book, tree, context)
   claim result.is_wrapper == (steps_of(@book, tree, context) is [:child(_)])
   claim if place.is_numbered(tree) { are_true_of(summaries(result.parts), @book, tree, context) }
@@ -144,6 +144,6 @@ fn Narrator.read_child(edit self, tree: Tree, context: Context) -> List<Part> {
     if meets_tie(@book, tree, context, tie) { @ties.has(tie) }
   }
 
-  node = @read_tree(tree, context)
+  node = @read_node(tree, context)
   node.into_child(tree, @labeler.own_label(@book, tree, context.voice, edit @ties))
 }

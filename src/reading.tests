@@ -61,6 +61,6 @@ test "two labels can quote one node in different modes" {
 test "a tie between summary rules is recorded too" {
   book = rulebook.parse("summaries\n(g a _) => left\n(g _ b) => right")
   ties =
-    read_tree(book, notation.read_trees("(f\n(g a b))")[0], Context.starting_in("default")).ties
+    read_tree(book, notation.parse_trees("(f\n(g a b))")[0], Context.starting_in("default")).ties
   expect ties.keys() == [[2, 3]] and ties.values() == [2]
 }

@@ -102,7 +102,7 @@ test "expanding every place gives the whole reading, a budget at a time" (
 ) {
   var rng = random.new(seed)
   drawn = [draw_tree(edit rng, 2, false), draw_tree(edit rng, 5, false)]
-  trees = notation.read_trees(drawn.map(each_one => copy each_one.source).join("\n"))
+  trees = notation.parse_trees(drawn.map(each_one => copy each_one.source).join("\n"))
   expander = Expander { book: rulebook.parse(rules.join("\n")), trees, budget }
   spoken = speak(expander.book, trees, "default", :within(budget)).lines
   in_full = speak(expander.book, trees, "default", :everything).lines
@@ -134,7 +134,7 @@ test "wrappers change no word, label or place that's heard" (seed: u32, budget: 
   var rng = random.new(seed)
   book = rulebook.parse(rules.join("\n"))
   for _ in 0..10 {
-    trees = notation.read_trees("(top {draw_tree(edit rng, 4, false).source})")
+    trees = notation.parse_trees("(top {draw_tree(edit rng, 4, false).source})")
     for detail in [Detail.all_but_folded, :within(budget)] {
       expect speak(book, trees, "default", detail)
         == speak(book, [without_wrappers(trees[0])], "default", detail)

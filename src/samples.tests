@@ -20,7 +20,7 @@ pub data Sample {
 
 pub fn draw(edit rng: random.Rng) -> Sample {
   source = "{draw_tree(edit rng, 2)}\n{draw_tree(edit rng, 4)}"
-  trees = notation.read_trees(source)
+  trees = notation.parse_trees(source)
   nodes = nodes_of(trees)
   var lines: List<Text> = ["mode first", "mode second"]
   var rules = List<ModelRule>(), summaries = List<ModelRule>()
