@@ -14,8 +14,8 @@ pub data Reading { parts: List<Part>, ties: Ties }
 pub data NodeReading { parts: List<Part>, is_wrapper: Bool }
 
 // Adds the words and pauses that a step says itself.
-pub fn add_words(edit parts: List<Part>, step: Step) {
-  match step {
+pub fn add_words(edit parts: List<Part>, take step: Step) {
+  match take step {
     :token(token) => parts.push(:token(token))
     :grouping(tokens) => parts.append(outline.token_parts(tokens))
     :child(_) => {}
@@ -23,13 +23,13 @@ pub fn add_words(edit parts: List<Part>, step: Step) {
 }
 
 // Adds the parts that were read for a child.
-pub fn add_child(edit parts: List<Part>, inner: [Part], is_folded: Bool) {
-  claim content(parts) == content(old parts) + content(inner)
-  claim summaries(parts) == summaries(old parts) + summaries(inner)
+pub fn add_child(edit parts: List<Part>, take inner: List<Part>, is_folded: Bool) {
+  claim content(parts) == content(old parts) + content(old inner)
+  claim summaries(parts) == summaries(old parts) + summaries(old inner)
 
-  for done, part in inner {
-    invariant content(parts) == content(old parts) + content(inner[..done])
-    invariant summaries(parts) == summaries(old parts) + summaries(inner[..done])
+  for done, part in take inner {
+    invariant content(parts) == content(old parts) + content((old inner)[..done])
+    invariant summaries(parts) == summaries(old parts) + summaries((old inner)[..done])
 
     parts.push(if is_folded { part.folded() } else { part })
   }

@@ -60,35 +60,40 @@ fn UnspokenReader.pin(edit self, tree: Tree, context: Context, needed: Set<Int>)
 
 fn UnspokenReader.read_node(edit self, tree: Tree, context: Context) -> NodeReading {
   var parts = List<Part>()
-  steps = @steps(tree, context)
-  @add_steps(edit parts, steps, is_adding_spelling: false)
-  NodeReading { parts, is_wrapper: steps is [:child(_)] }
+  is_wrapper = @add_node(edit parts, tree, context, is_adding_spelling: false)
+  NodeReading { parts, is_wrapper }
 }
 
-// If a child is pinned unspelled where the list's own rule spells it, the list speaks all of that
-// child's words as its own. There can be no summary among them, since its place wouldn't be
-// spelled.
-fn UnspokenReader.add_steps(
+// Adds a node's parts, and returns whether it's a wrapper.
+fn UnspokenReader.add_node(
   edit self,
   edit parts: List<Part>,
-  steps: [Step],
+  tree: Tree,
+  context: Context,
   is_adding_spelling: Bool,
-) {
-  for step in steps {
+) -> Bool {
+  steps = @steps(tree, context)
+  is_wrapper = steps is [:child(_)]
+  for step in take steps {
     :child(child) = step else {
       add_words(edit parts, step)
       continue
     }
 
-    var context = copy @pinned[child.tree.number]
-    if is_adding_spelling or (child.context.voice.is_spelled and not context.voice.is_spelled) {
-      context.voice.is_spelled = true
-      @add_steps(edit parts, @steps(child.tree, context), is_adding_spelling: true)
-      @note_label_ties(child.tree, context.voice)
+    // If a child is pinned unspelled where the list's own rule spells it, the list speaks all of
+    // its words as its own. There can be no summary among them, since its place wouldn't be
+    // spelled.
+    var pinned = copy @pinned[child.tree.number]
+    if is_adding_spelling or (child.context.voice.is_spelled and not pinned.voice.is_spelled) {
+      pinned.voice.is_spelled = true
+      _ = @add_node(edit parts, child.tree, pinned, is_adding_spelling: true)
+      @note_label_ties(child.tree, pinned.voice)
     } else {
-      add_child(edit parts, @read_child(child.tree, context), child.is_folded)
+      add_child(edit parts, @read_child(child.tree, pinned), child.is_folded)
     }
   }
+
+  is_wrapper
 }
 
 fn UnspokenReader.read_child(edit self, tree: Tree, context: Context) -> List<Part> {
@@ -106,8 +111,10 @@ fn UnspokenReader.note_label_ties(edit self, tree: Tree, voice: Voice) {
 fn UnspokenReader.steps(edit self, tree: Tree, context: Context) -> List<Step> {
   from tree
 
+  own = node_steps(@book, tree, context, edit @ties)
   var steps = List<Step>()
-  for step in take node_steps(@book, tree, context, edit @ties) {
+  steps.reserve(own.size)
+  for step in take own {
     if step is :child(child) and @missing_group(child) is some(words) {
       steps.append(grouping.enclose([step], words))
     } else {
