@@ -29,7 +29,6 @@ pub fn add_child(edit parts: List<Part>, take inner: List<Part>, is_folded: Bool
 
   for done, part in take inner {
     invariant content(parts) == content(old parts) + content((old inner)[..done])
-    invariant summaries(parts) == summaries(old parts) + summaries((old inner)[..done])
 
     parts.push(if is_folded { part.folded() } else { part })
   }

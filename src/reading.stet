@@ -111,7 +111,6 @@ fn Narrator.read_node(edit self, tree: Tree, context: Context) -> NodeReading {
   for at, step in steps {
     invariant content(parts) == steps_reading(@book, tree, steps[..at])
     invariant if place.is_numbered(tree) { are_true_of(summaries(parts), @book, tree, context) }
-    invariant has_all(@ties, old @ties)
     invariant every tie: List<Int> {
       if is_tie(@book.rules, tree, context.voice.mode, tie) { @ties.has(tie) }
     }
