@@ -6,8 +6,19 @@ import ./main { with_tool }
 
 const code_rules_file: [u8] = embed "../examples/code.rules"
 const code_rules: Text = code_rules_file.utf8() else panic("the rules are text")
+const first_rules: [u8] = embed "../examples/first.rules"
+const first_trees: [u8] = embed "../examples/first.trees"
 const cart_trees: [u8] = embed "../examples/cart.trees"
 const sample_trees: [u8] = embed "../examples/samples.trees"
+
+test "the first example" with scenarios {
+  with_tool(() => {
+    write_file("rules", first_rules)
+    write_file("trees", first_trees)
+    expect run_command("speak rules trees")
+      == CommandResult { stdout: "set total to total plus price.\n" }
+  })
+}
 
 test "the examples" with scenarios {
   with_tool(() => {

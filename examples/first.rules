@@ -1,0 +1,2 @@
+(set ?name ?value) => set {name} to {value}
+(+ ?a ?b) => {a} plus {b}
