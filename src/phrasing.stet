@@ -16,7 +16,12 @@ fn Voice.in_slot(self, slot: Slot) -> Voice {
 pub data Context { voice: Voice, operand: Operand? = none }
 
 // Returns the context of a whole tree.
-pub fn Context.starting_in(mode: Str) -> Context { Context { voice: Voice { mode } } }
+pub fn Context.starting_in(mode: Str) -> Context {
+  // Other claims call this, so they wouldn't notice if a tree began spelled or as an operand.
+  claim result.voice.mode == mode and not result.voice.is_spelled and result.operand is none
+
+  Context { voice: Voice { mode } }
+}
 
 pub fn Context.groups(self, rank: Rank) -> Bool {
   @operand is some(operand) and operand.needs_group(rank)

@@ -15,7 +15,12 @@ pub data Place {
   mode: Int = 0,  // the one that the trees start in, as a position in the rulebook's modes
 }
 
-pub fn Place.is_more(self) -> Bool { @skipped > 0 }
+pub fn Place.is_more(self) -> Bool {
+  // Other claims call this, and rely on an ordinary place being the only kind that skips nothing.
+  claim result == (@skipped != 0)
+
+  @skipped > 0
+}
 
 pub Place is Shown {
   fn text(self) -> Text {
